@@ -1,0 +1,44 @@
+// The quantities on a bill. All are exact decimals, and nothing here is ever a float.
+pub module
+
+pub type Kwh = Decimal(3)    // Energy, to the watt-hour.
+pub type Kvarh = Decimal(3)  // Reactive energy, to the var-hour.
+pub type Kw = Decimal(3)     // Power, to the watt.
+pub type Money = Decimal(2)
+type PerUnit = Decimal(6)
+
+// The spec has no limits. These come from the arithmetic: a whole month at the largest reading and
+// the largest rate has to fit in 64 bits. They allow a site that draws 40 GW.
+pub type IntervalKwh = Kwh where 0 <= it <= 10_000_000
+pub type IntervalKvarh = Kvarh where 0 <= it <= 10_000_000
+pub type PeakKw = Kw where 0 <= it <= 40_000_000
+pub type Rate = PerUnit where 0 <= it <= 1_000_000  // The price of one kWh, kvarh or kW.
+pub type Fee = Money where 0 <= it <= 1_000_000_000_000_000
+
+// Whether `amount` is the exact price to the nearest cent, where half a cent rounds up.
+pub spec fn is_price(amount: Money, thousandths: Int, rate: Rate) -> Bool {
+  -5_000_000 < amount.units * 10_000_000 - thousandths * rate.units <= 5_000_000
+}
+
+// Prices a quantity that's given in thousandths of the rate's unit, as `kwh.units` is. This is the
+// only place where money is rounded.
+pub fn price(thousandths: Int, rate: Rate) -> Money {
+  require thousandths >= 0
+  claim is_price(result, thousandths, rate)
+  claim result >= 0
+
+  cents = thousandths.mul_div(rate.units, 10_000_000, :half_up)
+    else panic("the limits on readings and rates keep every price in range")
+  Money.units(cents)
+}
+
+test "a price is rounded once, and half a cent rounds up" {
+  expect price(1_234_567, 0.1825) == 225.31
+  expect price(1_000, 0.005) == 0.01
+  expect price(999, 0.005) == 0
+  expect price(0, 1_000_000) == 0
+}
+
+test "a month of the largest readings can be priced at the largest rate" {
+  expect price(32 * 96 * 10_000_000_000, 1_000_000) == 30_720_000_000_000_000
+}
