@@ -1,0 +1,31 @@
+import ./samples { moment_of, period_of }
+
+test "a month runs from one local midnight to another" {
+  january = period_of("2026-01", "America/New_York")
+  expect january.start == moment_of("2026-01-01T05:00:00Z")
+  expect january.quarters == 31 * 96
+  expect not january.contains(moment_of("2025-12-31T23:59:59-05:00"))
+  expect january.contains(moment_of("2026-01-01T00:00:00-05:00"))
+  expect january.contains(moment_of("2026-01-31T23:59:59-05:00"))
+  expect not january.contains(moment_of("2026-02-01T00:00:00-05:00"))
+}
+
+test "leap days and clock changes alter a month's length" {
+  expect period_of("2028-02").quarters == 29 * 96
+  expect period_of("2026-03", "America/New_York").quarters == 31 * 96 - 4
+  expect period_of("2026-10", "Europe/London").quarters == 31 * 96 + 4
+  expect period_of("2026-04", "Australia/Lord_Howe").quarters == 30 * 96 + 2
+  expect period_of("2011-12", "Pacific/Apia").quarters == 30 * 96  // It skipped the 30th.
+}
+
+test "a repeated hour is shown with two offsets" {
+  november = period_of("2026-11", "America/New_York")
+  expect november.local_time(4) == november.local_time(8)
+  expect november.show(november.start_of(4)) == "2026-11-01 01:00 -04:00"
+  expect november.show(november.start_of(8)) == "2026-11-01 01:00 -05:00"
+}
+
+test "a month that has no row of quarter hours is refused" {
+  expect period_of("1883-11", "America/New_York") fails UnbillableMonth { .. }
+  expect period_of(each("0000-01", "9999-12"), "Asia/Tokyo") fails UnbillableMonth { .. }
+}
