@@ -15,7 +15,7 @@ pub type Period {
   pub readonly start: Moment,
   pub readonly quarters: QuarterCount,
   clocks: zone.Zone,
-}
+} where time.min_millis <= start.ms() <= time.max_millis
 
 pub data UnbillableMonth { month: time.YearMonth }
 

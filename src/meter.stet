@@ -1,0 +1,99 @@
+// Sets a meter's readings against the quarter hours of a month, and finds those that are missing.
+pub module
+
+import time
+import ./period { Period, quarter_hour }
+import ./units { IntervalKvarh, IntervalKwh, Kvarh, Kwh }
+
+// What the meter recorded in the quarter hour from `start`.
+pub data Reading {
+  start: Moment,
+  imported: IntervalKwh,
+  exported: IntervalKwh = 0,
+  reactive: IntervalKvarh = 0,  // Lagging only.
+}
+
+// A quarter hour's reading, or none if it's missing.
+pub type Slot = Reading?
+
+// Either of these could bill some energy twice, since there's no telling what the readings share.
+pub type BadReading = off_the_quarter_hour(Moment) | repeated(Moment)
+
+pub BadReading is Shown {
+  fn text(self) -> Text {
+    match self {
+      :off_the_quarter_hour(start) => "the reading at {time.format(start)} is off the quarter hour"
+      :repeated(start) => "there's more than one reading at {time.format(start)}"
+    }
+  }
+}
+
+// A missing reading is never estimated, so nothing is billed for it.
+pub fn imported_in(slot: Slot) -> IntervalKwh { slot?.imported else 0 }
+
+// Returns a slot for each quarter hour of the month. The readings may come in any order, and those
+// of other months are left out.
+pub fn place(period: Period, readings: [Reading]) -> List<Slot> fails BadReading {
+  claim if succeeds { is_placed(result, period, readings) }
+
+  // No watt-hour of the month is lost, or counted twice.
+  claim if succeeds {
+    result.sum(slot => imported_in(slot)) == imported_during(period, readings)
+  }
+
+  var slots = List<Slot>.filled(period.quarters, none)
+  for at, reading in readings {
+    invariant is_placed(slots, period, readings[..at])
+    invariant slots.sum(slot => imported_in(slot)) == imported_during(period, readings[..at])
+
+    if not period.contains(reading.start) { continue }
+
+    index = (reading.start - period.start) / quarter_hour
+    if period.start_of(index) != reading.start {
+      fail BadReading.off_the_quarter_hour(reading.start)
+    }
+
+    if slots[index] is not none { fail BadReading.repeated(reading.start) }
+    slots[index] = reading
+  }
+
+  slots
+}
+
+// Each slot holds the reading that starts when it does, and is empty only if there isn't one.
+pub spec fn is_placed(slots: [Slot], period: Period, readings: [Reading]) -> Bool {
+  slots.size == period.quarters and every index, slot in slots {
+    match slot {
+      some(reading) => reading.start == period.start_of(index) and readings.has(reading)
+      none => every reading in readings { reading.start != period.start_of(index) }
+    }
+  }
+}
+
+pub spec fn imported_during(period: Period, readings: [Reading]) -> Kwh {
+  readings.sum(reading => if period.contains(reading.start) { reading.imported } else { 0 })
+}
+
+// Returns the start of each quarter hour that has no reading, in order.
+pub fn missing(period: Period, slots: [Slot]) -> List<Moment> {
+  require slots.size == period.quarters
+  claim every index, slot in slots { result.has(period.start_of(index)) == (slot is none) }
+  claim result.size == slots.count(slot => slot is none)
+
+  var starts = List<Moment>()
+  for index, slot in slots {
+    if slot is none { starts.push(period.start_of(index)) }
+  }
+
+  starts
+}
+
+pub data Totals { imported: Kwh, exported: Kwh, reactive: Kvarh }
+
+pub fn totals(slots: [Slot]) -> Totals {
+  Totals {
+    imported: slots.sum(slot => imported_in(slot)),
+    exported: slots.sum(slot => slot?.exported else 0),
+    reactive: slots.sum(slot => slot?.reactive else 0),
+  }
+}
