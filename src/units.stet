@@ -5,7 +5,7 @@ pub type Kwh = Decimal(3)    // Energy, to the watt-hour.
 pub type Kvarh = Decimal(3)  // Reactive energy, to the var-hour.
 pub type Kw = Decimal(3)     // Power, to the watt.
 pub type Money = Decimal(2)
-type PerUnit = Decimal(6)
+pub type PerUnit = Decimal(6)
 
 // The spec has no limits. These come from the arithmetic: a whole month at the largest reading and
 // the largest rate has to fit in 64 bits. They allow a site that draws 40 GW.
