@@ -49,5 +49,9 @@ pub fn Period.contains(self, moment: Moment) -> Bool {
 // What the site's clocks and calendar show when a quarter hour starts.
 pub fn Period.local_time(self, index: Int) -> zone.LocalTime { @clocks.to_local(@start_of(index)) }
 
+pub fn Period.month_of(self, moment: Moment) -> time.YearMonth {
+  @clocks.to_local(moment).date.year_month()
+}
+
 // Writes a moment in local time. The offset tells apart the two hours on which clocks go back.
 pub fn Period.show(self, moment: Moment) -> Text { @clocks.format("%F %H:%M %:z", moment) }

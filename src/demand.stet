@@ -1,0 +1,123 @@
+// Decides the billed demand, from this month's peak, earlier peaks and the contract.
+pub module
+
+import time
+import ./peak { Peak, Window }
+import ./period { Period }
+import ./units { Kw, PeakKw, Rate }
+
+pub type Hundredths = Decimal(2)
+pub type Percent = Hundredths where 0 <= it <= 100
+pub type MonthCount = Int where it >= 1
+
+// Holds demand up to `percent` of the highest peak in the `months` before the one that's billed.
+pub data Ratchet { percent: Percent, months: MonthCount }
+
+pub data Terms {
+  rate: Rate,  // per kW
+  window: Window = Window {},
+  ratchet: Ratchet? = none,
+  minimum_kw: PeakKw = 0,
+}
+
+// What was measured in an earlier month, and not what was billed. `start` is only for showing.
+pub data PastPeak { month: time.YearMonth, kw: PeakKw, start: Moment? = none }
+
+pub data Carried { kw: Kw, percent: Percent, from: PastPeak }
+
+pub type Source = measured | carried | minimum
+
+pub data Demand { billed: Kw, set_by: Source, measured: Peak, carried: Carried?, minimum: Kw }
+
+pub type BadHistory = repeated(time.YearMonth) | starts_in_another_month(time.YearMonth)
+
+pub BadHistory is Shown {
+  fn text(self) -> Text {
+    match self {
+      :repeated(month) => "there's more than one peak for {month}"
+      :starts_in_another_month(month) => "the peak for {month} starts in another month"
+    }
+  }
+}
+
+pub fn check_history(period: Period, history: [PastPeak]) fails BadHistory {
+  var seen = Set<time.YearMonth>()
+  for past in history {
+    if seen.has(past.month) { fail BadHistory.repeated(past.month) }
+    seen.add(past.month)
+    if past.start is some(start) and period.month_of(start) != past.month {
+      fail BadHistory.starts_in_another_month(past.month)
+    }
+  }
+}
+
+pub fn Ratchet.reaches(self, month: time.YearMonth, past: time.YearMonth) -> Bool {
+  claim result == (1 <= (month.year - past.year) * 12 + month.month - past.month <= @months)
+
+  1 <= past.months_until(month) <= @months
+}
+
+// Of past peaks that tie, the earliest is named.
+pub fn Ratchet.carry(self, month: time.YearMonth, history: [PastPeak]) -> Carried? {
+  claim @is_carried(result, month, history)
+
+  from = try history
+    .filter(past => @reaches(month, past.month))
+    .max_by(past => (past.kw, past.month.months_until(month)))
+  watts = from.kw.units.mul_div(@percent.units, 10_000, :half_up) else never
+  Carried { kw: Kw.units(watts), percent: @percent, from }
+}
+
+// The carried peak is the ratchet's share, to the nearest watt, of the highest peak in its reach.
+pub spec fn Ratchet.is_carried(
+  self,
+  carried: Carried?,
+  month: time.YearMonth,
+  history: [PastPeak],
+) -> Bool {
+  some(Carried { kw, percent, from }) = carried
+    else return every past in history { not @reaches(month, past.month) }
+
+  history.has(from)
+    and @reaches(month, from.month)
+    and percent == @percent
+    and -5000 < kw.units * 10_000 - from.kw.units * percent.units <= 5000
+    and every past in history {
+      if @reaches(month, past.month) { past.kw <= from.kw }
+    }
+}
+
+// The months in the ratchet's reach that have no peak, in order. One of them may have been higher.
+pub fn Ratchet.unknown_months(
+  self,
+  month: time.YearMonth,
+  history: [PastPeak],
+) -> List<time.YearMonth> {
+  known = Set.of(history.map(past => past.month))
+  earliest = month.plus_months(-@months) else time.YearMonth { year: 0, month: 1 }
+  earliest.through(month).filter(past => @reaches(month, past) and not known.has(past))
+}
+
+// The contract or the past is blamed only if it raised the bill, so a tie goes to the measured
+// peak, and then to the carried one.
+pub fn decide(measured: Peak, carried: Carried?, minimum: Kw) -> Demand {
+  claim result.is_greatest()
+  claim result.measured == measured and result.carried == carried and result.minimum == minimum
+
+  var billed = measured.kw, set_by = Source.measured
+  if carried is some(held) and held.kw > billed { (billed, set_by) = (held.kw, :carried) }
+  if minimum > billed { (billed, set_by) = (minimum, :minimum) }
+  Demand { billed, set_by, measured, carried, minimum }
+}
+
+// Billed demand is no less than any of the three, and equals the one that's named.
+pub spec fn Demand.is_greatest(self) -> Bool {
+  @billed >= @measured.kw
+    and @billed >= @minimum
+    and (if @carried is some(held) { @billed >= held.kw })
+    and match @set_by {
+      :measured => @billed == @measured.kw
+      :carried => @carried is some(held) and @billed == held.kw and @billed > @measured.kw
+      :minimum => @billed == @minimum and @billed > @measured.kw
+    }
+}
