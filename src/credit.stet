@@ -1,0 +1,58 @@
+// Credits exported energy against the charges that the tariff doesn't protect.
+pub module
+
+import ./units { Kwh, Money, Rate, is_price, price }
+
+pub type Charge = fixed | energy | demand | reactive
+
+pub data Terms {
+  rate: Rate,               // per kWh exported
+  protected: List<Charge>,  // This has no default, since forgetting it would change the bill.
+}
+
+// What a month is charged, before any credit.
+pub data Charges { fixed: Money, energy: Money, demand: Money, reactive: Money }
+  where fixed >= 0 and energy >= 0 and demand >= 0 and reactive >= 0
+
+pub fn Charges.total(self) -> Money { @fixed + @energy + @demand + @reactive }
+
+fn Charges.amount(self, charge: Charge) -> Money {
+  match charge {
+    :fixed => @fixed
+    :energy => @energy
+    :demand => @demand
+    :reactive => @reactive
+  }
+}
+
+pub spec fn protected_part(charges: Charges, protected: [Charge]) -> Money {
+  (if protected.has(:fixed) { charges.fixed } else { 0 })
+    + (if protected.has(:energy) { charges.energy } else { 0 })
+    + (if protected.has(:demand) { charges.demand } else { 0 })
+    + (if protected.has(:reactive) { charges.reactive } else { 0 })
+}
+
+// `applied` comes off the bill, and `unused` is the rest of what was earned.
+pub data Credit { exported: Kwh, earned: Money, applied: Money, unused: Money }
+
+pub fn apply(terms: Terms, exported: Kwh, charges: Charges) -> Credit {
+  require exported >= 0
+  claim result.exported == exported and result.is_fair(terms, charges)
+
+  earned = price(exported.units, terms.rate)
+  room =
+    Charge.all.sum(charge => if terms.protected.has(charge) { 0 } else { charges.amount(charge) })
+  applied = min(earned, room)
+  Credit { exported, earned, applied, unused: earned - applied }
+}
+
+// The protected charges are left whole, and credit goes unused only if nothing else is left.
+pub spec fn Credit.is_fair(self, terms: Terms, charges: Charges) -> Bool {
+  left = charges.fixed + charges.energy + charges.demand + charges.reactive - @applied
+  is_price(@earned, @exported.units, terms.rate)
+    and @applied >= 0
+    and @unused >= 0
+    and @applied + @unused == @earned
+    and left >= protected_part(charges, terms.protected)
+    and (@unused == 0 or left == protected_part(charges, terms.protected))
+}
