@@ -1,7 +1,14 @@
-// Short ways for tests to write months, moments and periods.
+// Short ways for tests to write months, moments and periods, and a tariff that has every feature.
 import time
 import tzdata
+import ./credit
+import ./demand { Ratchet }
+import ./energy { Band }
+import ./peak { Window }
 import ./period { Period }
+import ./power_factor
+import ./tariff { Tariff }
+import ./times { ClockTime, Span }
 
 pub fn month_of(text: Str) -> time.YearMonth { time.YearMonth.parse(text) else panic("a month") }
 
@@ -9,4 +16,32 @@ pub fn moment_of(text: Str) -> Moment { time.parse(text) else panic("a timestamp
 
 pub fn period_of(month: Str, time_zone: Str = "UTC") -> Period {
   Period(month_of(month), tzdata.load(time_zone) else panic("a time zone"))
+}
+
+pub fn full_tariff() -> Tariff {
+  working_hours = Span {
+    days: [:mon, :tue, :wed, :thu, :fri],
+    from: ClockTime { minute: 8 * 60 },
+    to: ClockTime { minute: 20 * 60 },
+  }
+
+  Tariff {
+    name: "Business",
+    currency: "USD",
+    time_zone: "America/New_York",
+    holidays: [time.Date { year: 2026, month: 2, day: 16 }],
+    fixed_charge: 50,
+    energy: [
+      Band { name: "Peak", rate: 0.2, times: [working_hours] },
+      Band { name: "Off-peak", rate: 0.1 },
+    ],
+    demand: demand.Terms {
+      rate: 10,
+      window: Window { minutes: 30 },
+      ratchet: Ratchet { percent: 80, months: 2 },
+      minimum_kw: 25,
+    },
+    power_factor: power_factor.Terms { threshold: 0.8, rate: 0.02 },
+    export: credit.Terms { rate: 0.05, protected: [:fixed, :demand] },
+  }
 }

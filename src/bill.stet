@@ -1,0 +1,187 @@
+// The library's entry point, which builds a month's bill. It reads no file and no clock.
+pub module
+
+import time
+import tzdata
+import ./credit { Charges, Credit }
+import ./demand { Demand, PastPeak }
+import ./energy
+import ./meter { Reading, Slot, Totals }
+import ./peak
+import ./period { Period }
+import ./power_factor { Factor }
+import ./tariff { Tariff }
+import ./units { Kvarh, Kwh, Money, Rate, is_price, price }
+
+pub data EnergyLine { band: Text, kwh: Kwh, rate: Rate, amount: Money }
+
+// A bill keeps everything that's needed to work it out again.
+pub data Bill {
+  tariff: Tariff,
+  period: Period,
+  slots: List<Slot>,
+  usage: Totals,
+  energy: List<EnergyLine>,  // One for each of the tariff's bands, in its order.
+  demand: Demand,
+  power_factor: Factor?,
+  excess_reactive: Kvarh,
+  charges: Charges,
+  credit: Credit,
+  total: Money,
+  missing: List<Moment>,                // The starts of the quarter hours that have no reading.
+  unknown_peaks: List<time.YearMonth>,  // The months in the ratchet's reach that have no peak.
+  ignored_readings: Size,               // How many were for other months.
+}
+
+pub data UnknownTimeZone { name: Text }
+
+pub UnknownTimeZone is Shown {
+  fn text(self) -> Text {
+    "\"{@name}\" isn't a time zone's name, such as Europe/London"
+  }
+}
+
+// Missing readings don't stop a bill, so look at `missing` before you rely on its total.
+pub fn build(
+  take tariff: Tariff,
+  month: time.YearMonth,
+  readings: [Reading],
+  history: [PastPeak],
+) -> Bill
+    fails UnknownTimeZone | demand.BadHistory | energy.BadBands | meter.BadReading | period.UnbillableMonth {
+  claim if succeeds { result.tariff == old tariff and result.period.month == month }
+  claim if succeeds { result.accounts_for(readings) }
+  claim if succeeds { result.reports_what_is_missing_from(readings) }
+  claim if succeeds { result.prices_energy_once(readings) }
+  claim if succeeds { result.bills_the_greatest_demand(history) }
+  claim if succeeds { result.penalizes_only_the_excess() }
+  claim if succeeds { result.adds_up() }
+
+  // However much is exported, the utility gets its protected charges, and never owes anything.
+  claim if succeeds {
+    result.total >= credit.protected_part(result.charges, result.tariff.export.protected) >= 0
+  }
+
+  clocks = tzdata.load(tariff.time_zone) else fail UnknownTimeZone { name: tariff.time_zone }
+  period = Period(month, clocks)
+  energy.check_bands(tariff.energy, tariff.holidays)
+  demand.check_history(period, history)
+  slots = meter.place(period, readings)
+  usage = meter.totals(slots)
+
+  lines = energy_lines(tariff, period, slots)
+  ratchet = tariff.demand.ratchet
+  billed_demand = demand.decide(
+    peak.measure(tariff.demand.window, period, slots),
+    ratchet?.carry(month, history),
+    tariff.demand.minimum_kw,
+  )
+  excess = power_factor.excess(tariff.power_factor.threshold, usage.imported, usage.reactive)
+  charges = Charges {
+    fixed: tariff.fixed_charge,
+    energy: lines.sum(line => line.amount),
+    demand: price(billed_demand.billed.units, tariff.demand.rate),
+    reactive: price(excess.units, tariff.power_factor.rate),
+  }
+
+  export_credit = credit.apply(tariff.export, usage.exported, charges)
+
+  Bill {
+    energy: lines,
+    demand: billed_demand,
+    power_factor: power_factor.measure(usage.imported, usage.reactive),
+    excess_reactive: excess,
+    total: charges.total() - export_credit.applied,
+    charges,
+    credit: export_credit,
+    missing: meter.missing(period, slots),
+    unknown_peaks: ratchet?.unknown_months(month, history) else [],
+    ignored_readings: readings.count(reading => not period.contains(reading.start)),
+    usage,
+    slots,
+    period,
+    tariff,
+  }
+}
+
+fn energy_lines(tariff: Tariff, period: Period, slots: [Slot]) -> List<EnergyLine> {
+  require slots.size == period.quarters
+  claim if succeeds {
+    result.sum(line => line.kwh) == slots.sum(slot => meter.imported_in(slot))
+  }
+
+  claim if succeeds { has_a_line_for_each_band(result, tariff, period, slots) }
+
+  imported = energy.by_band(tariff.energy, energy.times_of_use(period, tariff.holidays), slots)
+  var lines = List<EnergyLine>()
+  for at, band in tariff.energy {
+    kwh = imported[at]
+    lines.push(EnergyLine {
+      band: band.name,
+      kwh,
+      rate: band.rate,
+      amount: price(kwh.units, band.rate),
+    })
+  }
+
+  lines
+}
+
+spec fn has_a_line_for_each_band(
+  lines: [EnergyLine],
+  tariff: Tariff,
+  period: Period,
+  slots: [Slot],
+) -> Bool {
+  whens = energy.times_of_use(period, tariff.holidays)
+  lines.size == tariff.energy.size and every at, band in tariff.energy {
+    line = lines[at]
+    line.band == band.name
+      and line.rate == band.rate
+      and line.kwh == energy.imported_under(band, tariff.energy, whens, slots)
+      and is_price(line.amount, line.kwh.units, band.rate)
+  }
+}
+
+spec fn Bill.accounts_for(self, readings: [Reading]) -> Bool {
+  meter.is_placed(@slots, @period, readings) and @usage == meter.totals(@slots)
+}
+
+spec fn Bill.reports_what_is_missing_from(self, readings: [Reading]) -> Bool {
+  @missing.size == @slots.count(slot => slot is none) and every index in 0..@period.quarters {
+    @missing.has(@period.start_of(index))
+      == every reading in readings { reading.start != @period.start_of(index) }
+  }
+}
+
+spec fn Bill.prices_energy_once(self, readings: [Reading]) -> Bool {
+  @energy.sum(line => line.kwh) == meter.imported_during(@period, readings)
+    and has_a_line_for_each_band(@energy, @tariff, @period, @slots)
+}
+
+spec fn Bill.bills_the_greatest_demand(self, history: [PastPeak]) -> Bool {
+  terms = @tariff.demand
+  @demand.is_greatest()
+    and peak.is_measured(@demand.measured, terms.window, @period, @slots)
+    and @demand.minimum == terms.minimum_kw
+    and is_price(@charges.demand, @demand.billed.units, terms.rate)
+    and match terms.ratchet {
+      some(ratchet) => ratchet.is_carried(@demand.carried, @period.month, history)
+      none => @demand.carried is none
+    }
+}
+
+spec fn Bill.penalizes_only_the_excess(self) -> Bool {
+  terms = @tariff.power_factor
+  power_factor.is_excess(@excess_reactive, terms.threshold, @usage.imported, @usage.reactive)
+    and is_price(@charges.reactive, @excess_reactive.units, terms.rate)
+}
+
+spec fn Bill.adds_up(self) -> Bool {
+  @charges.fixed == @tariff.fixed_charge
+    and @charges.energy == @energy.sum(line => line.amount)
+    and @credit.exported == @usage.exported
+    and @credit.is_fair(@tariff.export, @charges)
+    and @total
+      == @charges.fixed + @charges.energy + @charges.demand + @charges.reactive - @credit.applied
+}

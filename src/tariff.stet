@@ -1,0 +1,21 @@
+// The utility's prices and rules.
+pub module
+
+import time
+import ./credit
+import ./demand
+import ./energy { Band }
+import ./power_factor
+import ./units { Fee }
+
+pub data Tariff {
+  name: Text,
+  currency: Text,   // This is only shown. Every currency has two decimal places here.
+  time_zone: Text,  // An IANA name, such as Europe/London.
+  holidays: List<time.Date> = [],
+  fixed_charge: Fee = 0,  // for each month
+  energy: List<Band>,
+  demand: demand.Terms,
+  power_factor: power_factor.Terms = power_factor.Terms { threshold: 0, rate: 0 },
+  export: credit.Terms = credit.Terms { rate: 0, protected: [] },
+}
