@@ -1,6 +1,7 @@
 // The utility's prices and rules.
 pub module
 
+import json { Json }
 import time
 import ./credit
 import ./demand
@@ -19,3 +20,5 @@ pub data Tariff {
   power_factor: power_factor.Terms = power_factor.Terms { threshold: 0, rate: 0 },
   export: credit.Terms = credit.Terms { rate: 0, protected: [] },
 }
+
+pub Tariff is Json

@@ -1,0 +1,47 @@
+// Reads a tariff from JSON, and readings and past peaks from CSV.
+pub module
+
+import csv
+import json
+import time
+import ./demand { PastPeak }
+import ./meter { Reading }
+import ./tariff { Tariff }
+import ./units { IntervalKvarh, IntervalKwh, PeakKw }
+
+// An unknown name is refused, since a misspelled "ratchet" would silently change the bill.
+pub fn read_tariff(text: Str) -> Tariff fails json.Error { json.decode_strict<Tariff>(text) }
+
+// Every column is required, since a misspelled heading would silently lose a credit or a penalty.
+data ReadingRow {
+  start: Moment,
+  import_kwh: IntervalKwh?,
+  export_kwh: IntervalKwh?,
+  reactive_kvarh: IntervalKvarh?,
+}
+  where (import_kwh is none) == (export_kwh is none)
+      and (import_kwh is none) == (reactive_kvarh is none),
+    "give all three values, or leave them all blank for a missing reading"
+
+ReadingRow is csv.Csv
+
+// A row whose values are blank is a missing reading, as if it weren't there.
+pub fn read_readings(text: Str) -> List<Reading> fails csv.ParseError | csv.RecordError {
+  rows = csv.decode<ReadingRow>(text, ',', csv.RecordOptions { trim_cells: true })
+  rows.filter_map(row => Reading {
+    start: row.start,
+    imported: try row.import_kwh,
+    exported: try row.export_kwh,
+    reactive: try row.reactive_kvarh,
+  })
+}
+
+data PeakRow { month: time.YearMonth, peak_kw: PeakKw, start: Moment? }
+
+PeakRow is csv.Csv
+
+pub fn read_peaks(text: Str) -> List<PastPeak> fails csv.ParseError | csv.RecordError {
+  options = csv.RecordOptions { allow_missing: ["start"], trim_cells: true }
+  rows = csv.decode<PeakRow>(text, ',', options)
+  rows.map(row => PastPeak { month: row.month, kw: row.peak_kw, start: row.start })
+}

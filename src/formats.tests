@@ -1,0 +1,89 @@
+import ./samples { full_tariff, moment_of, month_of }
+
+const tariff_json = """
+  \{
+    "name": "Business", "currency": "USD", "time_zone": "America/New_York",
+    "holidays": ["2026-02-16"],
+    "fixed_charge": 50,
+    "energy": [
+      \{"name": "Peak", "rate": 0.2,
+       "times": [\{"days": ["mon", "tue", "wed", "thu", "fri"], "from": "08:00", "to": "20:00"}]},
+      \{"name": "Off-peak", "rate": 0.1}
+    ],
+    "demand": \{"rate": 10, "window": \{"minutes": 30}, "minimum_kw": 25,
+               "ratchet": \{"percent": 80, "months": 2}},
+    "power_factor": \{"threshold": 0.8, "rate": 0.02},
+    "export": \{"rate": 0.05, "protected": ["fixed", "demand"]}
+  }
+  """
+
+test "a tariff is read" { expect read_tariff(tariff_json) == full_tariff() }
+
+fn tariff_error(good: Str, bad: Str) -> Text {
+  _ = read_tariff(tariff_json.replace(good, bad)) catch e { return "{e}" }
+  "it was accepted"
+}
+
+test "a slip in a tariff is refused, and its place is named" {
+  expect tariff_error("ratchet", "rachet")
+    == `"demand": line 11: rachet isn't allowed here. Did you mean ratchet?`
+  expect tariff_error("80,", "101,") == `"demand.ratchet.percent": must be 0 to 100`
+  expect tariff_error("0.2,", "-0.2,") == `"energy[0].rate": must be 0 to 1000000`
+  expect tariff_error("0.2,", "0.2000001,")
+    == `"energy[0].rate": must have at most 6 digits after the point`
+  expect tariff_error("30", "45") == `"demand.window.minutes": must be 15, 30 or 60`
+  expect tariff_error("08:00", "08:10")
+    == `"energy[0].times[0].from": must be a quarter hour from 00:00 to 24:00`
+  expect tariff_error("08:00", "22:00")
+    == `"energy[0].times[0]": must end after it starts, so split a night in two at 24:00`
+  expect tariff_error(`, "protected": ["fixed", "demand"]`, "") == `"export.protected": is needed`
+}
+
+const heading = "start,import_kwh,export_kwh,reactive_kvarh\n"
+
+test "readings are read by their columns' names, and a blank row is left out" {
+  text = "meter, reactive_kvarh, start, export_kwh, import_kwh\r\n"
+    + "A1, 0.5, 2026-02-01T00:00:00-05:00, 0, 1.2340\r\n"
+    + "A1, , 2026-02-01T00:15:00-05:00, , \r\n"
+  expect read_readings(text)
+    == [Reading { start: moment_of("2026-02-01T05:00:00Z"), imported: 1.234, reactive: 0.5 }]
+}
+
+fn readings_error(text: Str) -> Text {
+  _ = read_readings(text) catch e { return "{e}" }
+  "it was accepted"
+}
+
+test "a reading that would have to be guessed at is refused" {
+  expect readings_error(heading + "2026-02-01T00:00:00Z," + each("1,,0", ",0,0", "1,0,"))
+    == "give all three values, or leave them all blank for a missing reading, on line 2"
+  expect readings_error(heading + "2026-02-01T00:00:00,1,0,0")
+    == "start: must be a date and time, such as 2026-01-02T03:04:05Z, on line 2"
+  expect readings_error(heading + "2026-02-01T00:00:00Z,-1,0,0")
+    == "import_kwh: must be 0 to 10000000, on line 2"
+  expect readings_error(heading + "2026-02-01T00:00:00Z,1.2345,0,0")
+    == "import_kwh: must be a number with at most 3 decimal places, on line 2"
+  expect readings_error(heading + "2026-02-01T00:00:00Z,1,234,0,0")
+    == "a row has a different number of cells than the header, on line 2"
+}
+
+test "readings need their heading" {
+  expect read_readings(each("", "2026-02-01T00:00:00Z,1,2,3")) fails csv.RecordError {
+    column: "start",
+    ..,
+  }
+
+  expect read_readings(heading.replace("export_kwh", "exports")) fails csv.RecordError {
+    column: "export_kwh",
+    ..,
+  }
+}
+
+test "past peaks are read, with or without their starts" {
+  expect read_peaks("month,peak_kw\n2026-01,410.5\n")
+    == [PastPeak { month: month_of("2026-01"), kw: 410.5 }]
+  expect read_peaks("month,peak_kw,start\n2026-01,1,2026-01-05T09:00:00Z\n2025-12,2,\n")
+      .map(past => past.start)
+    == [moment_of("2026-01-05T09:00:00Z"), none]
+  expect read_peaks("month,peak_kw\n2026-13,1\n") fails csv.RecordError { line: 2, .. }
+}
