@@ -1,19 +1,4 @@
-import ./samples { full_tariff, moment_of, month_of, period_of }
-import ./units { IntervalKvarh, IntervalKwh }
-
-fn steady(
-  month: Period,
-  imported: IntervalKwh,
-  exported: IntervalKwh,
-  reactive: IntervalKvarh,
-) -> List<Reading> {
-  List.filled_by(month.quarters, index => Reading {
-    start: month.start_of(index),
-    imported,
-    exported,
-    reactive,
-  })
-}
+import ./samples { full_tariff, moment_of, month_of, period_of, steady }
 
 fn february() -> Period { period_of("2026-02", "America/New_York") }
 

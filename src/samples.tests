@@ -4,11 +4,13 @@ import tzdata
 import ./credit
 import ./demand { Ratchet }
 import ./energy { Band }
+import ./meter { Reading }
 import ./peak { Window }
 import ./period { Period }
 import ./power_factor
 import ./tariff { Tariff }
 import ./times { ClockTime, Span }
+import ./units { IntervalKvarh, IntervalKwh }
 
 pub fn month_of(text: Str) -> time.YearMonth { time.YearMonth.parse(text) else panic("a month") }
 
@@ -16,6 +18,21 @@ pub fn moment_of(text: Str) -> Moment { time.parse(text) else panic("a timestamp
 
 pub fn period_of(month: Str, time_zone: Str = "UTC") -> Period {
   Period(month_of(month), tzdata.load(time_zone) else panic("a time zone"))
+}
+
+// The same reading in each of a month's quarter hours.
+pub fn steady(
+  month: Period,
+  imported: IntervalKwh,
+  exported: IntervalKwh,
+  reactive: IntervalKvarh,
+) -> List<Reading> {
+  List.filled_by(month.quarters, index => Reading {
+    start: month.start_of(index),
+    imported,
+    exported,
+    reactive,
+  })
 }
 
 pub fn full_tariff() -> Tariff {

@@ -1,0 +1,178 @@
+// Writes a bill for people to read, with every figure that they need to check it.
+pub module
+
+import printf
+import unicode
+import ./bill { Bill }
+import ./credit { Charge }
+import ./demand { Carried }
+import ./period { quarter_hour }
+import ./units { Money, Rate }
+
+pub fn itemize(bill: Bill) -> Text {
+  sections = [
+    heading(bill),
+    charges(bill),
+    demand_details(bill),
+    power_factor_details(bill),
+    credit_details(bill),
+    missing_readings(bill),
+    notes(bill),
+  ]
+
+  sections.filter(section => not section.is_empty()).join("\n")
+}
+
+fn heading(bill: Bill) -> Text {
+  tariff = bill.tariff
+  title = "{tariff.name}: bill for {bill.period.month}, in {tariff.currency}"
+  var text = printf.replace_control_chars(title) + "\n"
+  if not bill.missing.is_empty() {
+    text += "INCOMPLETE: no reading for {bill.missing.size.with_commas()} of "
+      + "{bill.period.quarters.with_commas()} quarter hours. Nothing was estimated.\n"
+  }
+
+  text
+}
+
+fn charges(bill: Bill) -> Text {
+  (tariff, amounts, credit) = (bill.tariff, bill.charges, bill.credit)
+  var rows: List<List<Text>> = [["Item", "Quantity", "", "Rate", "Amount"]]
+  if amounts.fixed > 0 { rows.push(flat_row("Fixed charge", amounts.fixed)) }
+  for line in bill.energy {
+    rows.push(priced_row("Energy: {line.band}", line.kwh, "kWh", line.rate, line.amount))
+  }
+
+  rows.push(priced_row("Demand", bill.demand.billed, "kW", tariff.demand.rate, amounts.demand))
+  if tariff.power_factor.threshold > 0 {
+    rate = tariff.power_factor.rate
+    rows.push(priced_row("Reactive penalty", bill.excess_reactive, "kvarh", rate, amounts.reactive))
+  }
+
+  if credit.exported > 0 {
+    rows.push(
+      priced_row("Export credit", credit.exported, "kWh", tariff.export.rate, -credit.earned)
+    )
+  }
+
+  if credit.unused > 0 { rows.push(flat_row("Credit not usable", credit.unused)) }
+  rows.push(flat_row("Total", bill.total))
+  unicode.format_table(rows, [:left, :right, :left, :right, :right])
+}
+
+fn priced_row<Q: Decimal>(
+  item: Str,
+  quantity: Q,
+  unit: Str,
+  rate: Rate,
+  amount: Money,
+) -> List<Text> {
+  [item, figure(quantity), unit, figure(rate).without_trailing_zeros(), figure(amount)]
+}
+
+fn flat_row(item: Str, amount: Money) -> List<Text> { [item, "", "", "", figure(amount)] }
+
+fn figure<D: Decimal>(number: D) -> Text { number.text().with_commas() }
+
+fn demand_details(bill: Bill) -> Text {
+  (demand, period) = (bill.demand, bill.period)
+  interval = if demand.measured.kw == 0 {
+    "nothing was imported"
+  } else {
+    "{period.show(demand.measured.start)} to {period.show(demand.measured.end)}"
+  }
+
+  var rows: List<List<Text>> = [["Measured peak", "{figure(demand.measured.kw)} kW", interval]]
+  if demand.carried is some(carried) {
+    rows.push(["Carried peak", "{figure(carried.kw)} kW", carried_from(bill, carried)])
+  }
+
+  if demand.minimum > 0 {
+    rows.push(["Contract minimum", "{figure(demand.minimum)} kW"])
+  }
+
+  source = match demand.set_by {
+    :measured => "measured peak"
+    :carried => "carried peak"
+    :minimum => "contract minimum"
+  }
+
+  table = unicode.format_table(rows, [:left, :right])
+  section("Demand was set by the {source}", table.lines())
+}
+
+fn carried_from(bill: Bill, carried: Carried) -> Text {
+  share = "{carried.percent.text().without_trailing_zeros()}% of {figure(carried.from.kw)} kW"
+  match carried.from.start {
+    some(start) => "{share} at {bill.period.show(start)}"
+    none => "{share} in {carried.from.month}"
+  }
+}
+
+fn power_factor_details(bill: Bill) -> Text {
+  threshold = bill.tariff.power_factor.threshold
+  factor = bill.power_factor else return ""
+  if threshold == 0 { return "" }
+
+  usage = bill.usage
+  drawn = "{figure(usage.reactive)} kvarh with {figure(usage.imported)} kWh"
+  if bill.excess_reactive == 0 {
+    return section("Power factor was {factor}, which meets {threshold}", [drawn])
+  }
+
+  allowed = figure(usage.reactive - bill.excess_reactive)
+  section("Power factor was {factor}, below {threshold}", [
+    "{drawn}, where {allowed} kvarh are free",
+  ])
+}
+
+fn credit_details(bill: Bill) -> Text {
+  if bill.credit.unused == 0 { return "" }
+
+  protected = Charge.all.filter(charge => bill.tariff.export.protected.has(charge))
+  reason = if protected.is_empty() {
+    "Credit can't take a bill below zero."
+  } else {
+    "The tariff protects these charges: {protected.map(charge => charge.name).join(", ")}."
+  }
+
+  section("Only {figure(bill.credit.applied)} of the export credit could be used", [reason])
+}
+
+// Quarter hours that follow one another are shown as one gap.
+fn missing_readings(bill: Bill) -> Text {
+  var lines = List<Text>(), first = 0
+  for at, start in bill.missing {
+    end = start + quarter_hour
+    if bill.missing.get(at + 1) == end { continue }
+
+    length = (at + 1 - first).with_noun("quarter hour", "quarter hours")
+    lines.push("{bill.period.show(bill.missing[first])} to {bill.period.show(end)} ({length})")
+    first = at + 1
+  }
+
+  section("Missing readings", lines)
+}
+
+fn notes(bill: Bill) -> Text {
+  var lines = List<Text>()
+  if not bill.unknown_peaks.is_empty() {
+    months = bill.unknown_peaks.map(month => "{month}").join(", ")
+    lines.push("The carried peak may be too low, as no peak was given for {months}.")
+  }
+
+  if bill.ignored_readings > 0 {
+    lines.push(
+      "Left out {bill.ignored_readings.with_noun("reading", "readings")} from other months."
+    )
+  }
+
+  section("Notes", lines)
+}
+
+// A section with no lines is left out.
+fn section<L: Shown>(title: Str, lines: [L]) -> Text {
+  if lines.is_empty() { return "" }
+
+  "{title}\n" + lines.map(line => "  {line}\n").join("")
+}

@@ -1,0 +1,112 @@
+import ./demand { PastPeak }
+import ./meter { Reading }
+import ./samples { full_tariff, moment_of, month_of, period_of, steady }
+import ./tariff { Tariff }
+import ./energy
+
+fn february() -> period.Period { period_of("2026-02", "America/New_York") }
+
+fn itemized(readings: [Reading], history: [PastPeak], take tariff: Tariff = full_tariff()) -> Text {
+  itemize(bill.build(tariff, month_of("2026-02"), readings, history))
+}
+
+test "a bill has each charge, and names the interval that set the demand" {
+  var readings = steady(february(), 10, 1, 10)
+  readings[96 + 56].imported = 30
+  readings[96 + 57].imported = 30
+  history = [
+    PastPeak { month: month_of("2026-01"), kw: 100 },
+    PastPeak { month: month_of("2025-12"), kw: 90 },
+  ]
+
+  expect itemized(readings, history) == """
+    Business: bill for 2026-02, in USD
+
+    Item                Quantity         Rate    Amount
+    Fixed charge                                  50.00
+    Energy: Peak       9,160.000  kWh     0.2  1,832.00
+    Energy: Off-peak  17,760.000  kWh     0.1  1,776.00
+    Demand               120.000  kW       10  1,200.00
+    Reactive penalty   6,690.000  kvarh  0.02    133.80
+    Export credit      2,688.000  kWh    0.05   -134.40
+    Total                                      4,857.40
+
+    Demand was set by the measured peak
+      Measured peak     120.000 kW  2026-02-02 14:00 -05:00 to 2026-02-02 14:30 -05:00
+      Carried peak       80.000 kW  80% of 100.000 kW in 2026-01
+      Contract minimum   25.000 kW
+
+    Power factor was 0.707, below 0.800
+      26,880.000 kvarh with 26,920.000 kWh, where 20,190.000 kvarh are free
+
+    """
+}
+
+test "a bill explains a carried peak, unused credit and each gap" {
+  var readings = steady(february(), 1, 100, 0)
+  readings.remove_range(100, 104)
+  _ = readings.remove(0)
+  _ = readings.pop()
+  readings.push(Reading { start: moment_of("2026-03-01T05:00:00Z"), imported: 500 })
+  past = PastPeak { month: month_of("2026-01"), kw: 100, start: moment_of("2026-01-09T15:00:00Z") }
+
+  expect itemized(readings, [past]) == """
+    Business: bill for 2026-02, in USD
+    INCOMPLETE: no reading for 6 of 2,688 quarter hours. Nothing was estimated.
+
+    Item                  Quantity         Rate      Amount
+    Fixed charge                                      50.00
+    Energy: Peak           912.000  kWh     0.2      182.40
+    Energy: Off-peak     1,770.000  kWh     0.1      177.00
+    Demand                  80.000  kW       10      800.00
+    Reactive penalty         0.000  kvarh  0.02        0.00
+    Export credit      268,200.000  kWh    0.05  -13,410.00
+    Credit not usable                             13,050.60
+    Total                                            850.00
+
+    Demand was set by the carried peak
+      Measured peak      4.000 kW  2026-02-01 00:15 -05:00 to 2026-02-01 00:45 -05:00
+      Carried peak      80.000 kW  80% of 100.000 kW at 2026-01-09 10:00 -05:00
+      Contract minimum  25.000 kW
+
+    Power factor was 1.000, which meets 0.800
+      0.000 kvarh with 2,682.000 kWh
+
+    Only 359.40 of the export credit could be used
+      The tariff protects these charges: fixed, demand.
+
+    Missing readings
+      2026-02-01 00:00 -05:00 to 2026-02-01 00:15 -05:00 (1 quarter hour)
+      2026-02-02 01:00 -05:00 to 2026-02-02 02:00 -05:00 (4 quarter hours)
+      2026-02-28 23:45 -05:00 to 2026-03-01 00:00 -05:00 (1 quarter hour)
+
+    Notes
+      The carried peak may be too low, as no peak was given for 2025-12.
+      Left out 1 reading from other months.
+
+    """
+}
+
+test "what a tariff doesn't have is left off, and its names can't forge a line" {
+  tariff = Tariff {
+    name: "Flat\nTotal 0.00",
+    currency: "EUR",
+    time_zone: "America/New_York",
+    energy: [energy.Band { name: "All\n", rate: 0.123456 }],
+    demand: demand.Terms { rate: 1000, minimum_kw: 2 },
+  }
+
+  expect itemized(steady(february(), 0, 0, 1), [], tariff) == """
+    Flat\u{fffd}Total 0.00: bill for 2026-02, in EUR
+
+    Item          Quantity           Rate    Amount
+    Energy: All\u{fffd}     0.000  kWh  0.123456      0.00
+    Demand           2.000  kW      1,000  2,000.00
+    Total                                  2,000.00
+
+    Demand was set by the contract minimum
+      Measured peak     0.000 kW  nothing was imported
+      Contract minimum  2.000 kW
+
+    """
+}
