@@ -1,21 +1,21 @@
 import ./samples { full_tariff, moment_of, month_of }
 
-const tariff_json = """
-  \{
+const tariff_json = `
+  {
     "name": "Business", "currency": "USD", "time_zone": "America/New_York",
     "holidays": ["2026-02-16"],
     "fixed_charge": 50,
     "energy": [
-      \{"name": "Peak", "rate": 0.2,
-       "times": [\{"days": ["mon", "tue", "wed", "thu", "fri"], "from": "08:00", "to": "20:00"}]},
-      \{"name": "Off-peak", "rate": 0.1}
+      {"name": "Peak", "rate": 0.2,
+       "times": [{"days": ["mon", "tue", "wed", "thu", "fri"], "from": "08:00", "to": "20:00"}]},
+      {"name": "Off-peak", "rate": 0.1}
     ],
-    "demand": \{"rate": 10, "window": \{"minutes": 30}, "minimum_kw": 25,
-               "ratchet": \{"percent": 80, "months": 2}},
-    "power_factor": \{"threshold": 0.8, "rate": 0.02},
-    "export": \{"rate": 0.05, "protected": ["fixed", "demand"]}
+    "demand": {"rate": 10, "window": {"minutes": 30}, "minimum_kw": 25,
+               "ratchet": {"percent": 80, "months": 2}},
+    "power_factor": {"threshold": 0.8, "rate": 0.02},
+    "export": {"rate": 0.05, "protected": ["fixed", "demand"]}
   }
-  """
+  `
 
 test "a tariff is read" { expect read_tariff(tariff_json) == full_tariff() }
 

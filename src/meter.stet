@@ -22,8 +22,9 @@ pub type BadReading = off_the_quarter_hour(Moment) | repeated(Moment)
 pub BadReading is Shown {
   fn text(self) -> Text {
     match self {
-      :off_the_quarter_hour(start) => "the reading at {time.format(start)} is off the quarter hour"
-      :repeated(start) => "there's more than one reading at {time.format(start)}"
+      :off_the_quarter_hour(start) =>
+        "the reading at {time.Timestamp.of(start)} is off the quarter hour"
+      :repeated(start) => "there's more than one reading at {time.Timestamp.of(start)}"
     }
   }
 }
