@@ -1,0 +1,31 @@
+#!/bin/sh
+# Bills the longest month at the largest readings and rates, from a file that has ten years of them.
+set -eu
+
+python3 - > readings.csv <<'PYTHON'
+from datetime import datetime, timedelta
+
+print("start,import_kwh,export_kwh,reactive_kvarh")
+for index in range(3653 * 96):
+    start = datetime(2020, 1, 1) + timedelta(minutes=15 * index)
+    print(f"{start.isoformat()}Z,10000000,10000000,10000000")
+PYTHON
+
+printf 'month,peak_kw\n2026-09,40000000\n' > peaks.csv
+cat > tariff.json <<'JSON'
+{
+  "name": "Largest", "currency": "GBP", "time_zone": "Europe/London",
+  "fixed_charge": 1000000000000000,
+  "energy": [{"name": "All day", "rate": 1000000}],
+  "demand": {"rate": 1000000, "window": {"minutes": 60}, "minimum_kw": 40000000,
+             "ratchet": {"percent": 100, "months": 9223372036854775807}},
+  "power_factor": {"threshold": 1, "rate": 1000000},
+  "export": {"rate": 1000000, "protected": []}
+}
+JSON
+
+# October has 2,980 quarter hours, since the clocks go back. The credit equals the energy charge,
+# which leaves the fixed charge, the demand charge and the penalty.
+"$PROGRAM" 2026-10 --tariff tariff.json --readings readings.csv --peaks peaks.csv > bill
+grep -q '^Total  *30,840,000,000,000,000.00$' bill
+grep -qF 'Left out 347,708 readings from other months.' bill
