@@ -144,7 +144,10 @@ spec fn has_a_line_for_each_band(
 }
 
 spec fn Bill.accounts_for(self, readings: [Reading]) -> Bool {
-  meter.is_placed(@slots, @period, readings) and @usage == meter.totals(@slots)
+  meter.is_placed(@slots, @period, readings)
+    and @usage.imported == meter.imported_during(@period, readings)
+    and @usage.exported == meter.exported_during(@period, readings)
+    and @usage.reactive == meter.reactive_during(@period, readings)
 }
 
 spec fn Bill.reports_what_is_missing_from(self, readings: [Reading]) -> Bool {

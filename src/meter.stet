@@ -31,21 +31,27 @@ pub BadReading is Shown {
 
 // A missing reading is never estimated, so nothing is billed for it.
 pub fn imported_in(slot: Slot) -> IntervalKwh { slot?.imported else 0 }
+fn exported_in(slot: Slot) -> IntervalKwh { slot?.exported else 0 }
+fn reactive_in(slot: Slot) -> IntervalKvarh { slot?.reactive else 0 }
 
 // Returns a slot for each quarter hour of the month. The readings may come in any order, and those
 // of other months are left out.
 pub fn place(period: Period, readings: [Reading]) -> List<Slot> fails BadReading {
   claim if succeeds { is_placed(result, period, readings) }
 
-  // No watt-hour of the month is lost, or counted twice.
+  // No watt-hour or var-hour of the month is lost, or counted twice.
   claim if succeeds {
     result.sum(slot => imported_in(slot)) == imported_during(period, readings)
+      and result.sum(slot => exported_in(slot)) == exported_during(period, readings)
+      and result.sum(slot => reactive_in(slot)) == reactive_during(period, readings)
   }
 
   var slots = List<Slot>.filled(period.quarters, none)
   for at, reading in readings {
     invariant is_placed(slots, period, readings[..at])
     invariant slots.sum(slot => imported_in(slot)) == imported_during(period, readings[..at])
+    invariant slots.sum(slot => exported_in(slot)) == exported_during(period, readings[..at])
+    invariant slots.sum(slot => reactive_in(slot)) == reactive_during(period, readings[..at])
 
     if not period.contains(reading.start) { continue }
 
@@ -75,6 +81,14 @@ pub spec fn imported_during(period: Period, readings: [Reading]) -> Kwh {
   readings.sum(reading => if period.contains(reading.start) { reading.imported } else { 0 })
 }
 
+pub spec fn exported_during(period: Period, readings: [Reading]) -> Kwh {
+  readings.sum(reading => if period.contains(reading.start) { reading.exported } else { 0 })
+}
+
+pub spec fn reactive_during(period: Period, readings: [Reading]) -> Kvarh {
+  readings.sum(reading => if period.contains(reading.start) { reading.reactive } else { 0 })
+}
+
 // Returns the start of each quarter hour that has no reading, in order.
 pub fn missing(period: Period, slots: [Slot]) -> List<Moment> {
   require slots.size == period.quarters
@@ -94,7 +108,7 @@ pub data Totals { imported: Kwh, exported: Kwh, reactive: Kvarh }
 pub fn totals(slots: [Slot]) -> Totals {
   Totals {
     imported: slots.sum(slot => imported_in(slot)),
-    exported: slots.sum(slot => slot?.exported else 0),
-    reactive: slots.sum(slot => slot?.reactive else 0),
+    exported: slots.sum(slot => exported_in(slot)),
+    reactive: slots.sum(slot => reactive_in(slot)),
   }
 }
