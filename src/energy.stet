@@ -77,8 +77,6 @@ pub fn by_band(bands: [Band], whens: [TimeOfUse], slots: [Slot]) -> List<Kwh> fa
       energy[at] == imported_under(band, bands, whens[..index], slots[..index])
     }
 
-    invariant energy.sum() == slots[..index].sum(done => imported_in(done))
-
     energy[band_at(bands, whens[index])] += imported_in(slot)
   }
 

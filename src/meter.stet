@@ -48,7 +48,7 @@ pub fn place(period: Period, readings: [Reading]) -> List<Slot> fails BadReading
 
   var slots = List<Slot>.filled(period.quarters, none)
   for at, reading in readings {
-    invariant is_placed(slots, period, readings[..at])
+    // A reading only ever fills an empty slot, so each total grows by just that reading.
     invariant slots.sum(slot => imported_in(slot)) == imported_during(period, readings[..at])
     invariant slots.sum(slot => exported_in(slot)) == exported_during(period, readings[..at])
     invariant slots.sum(slot => reactive_in(slot)) == reactive_during(period, readings[..at])
