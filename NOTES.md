@@ -27,3 +27,29 @@ The spec is a brief, so each of these was decided here. The owner may want anoth
 6. I pay no reactive penalty if my power factor meets the tariff's threshold.
 7. I can reproduce my bill: each amount is its quantity times its rate, to the nearest cent, and
    the amounts add up to the total.
+
+## Other rules that a user would notice
+- A tariff is refused if any time of the year has no energy band, or has two. So is an unknown field.
+- A span includes its start and not its end, and can't cross midnight. Write a night as two spans.
+- A quarter hour is in the band that applies when it starts, by the local clock.
+- Two readings for one quarter hour of the month are refused, even if they agree. So is one that
+  starts between quarter hours.
+- Readings may come in any order. Those of other months are left out, and the bill counts them.
+- A row with all three values blank is a missing reading. A row with only some blank is refused.
+- Imports and exports are never netted, even within a quarter hour.
+- Reactive energy is lagging only. All of it counts, even what's drawn while the site exports.
+- A missing reading counts as no draw in a demand window, and no window reaches into another month.
+- Fixed demand windows lie end to end from the month's first midnight.
+- Of equal windows or equal past peaks, the earliest is named. If the sources of demand tie, the
+  measured peak is named before the carried one, and that before the minimum.
+- A month in the look-back that has no peak is named on the bill, and doesn't change the exit code.
+- Two peaks for one month are refused, and so is a peak whose start is in another month.
+- Each line is rounded once, and half a cent rounds up. The carried peak is rounded to the nearest
+  watt. The free reactive energy and the power factor that's shown are rounded down.
+- Quantities have up to 3 decimal places, rates 6, and money and percentages 2. More are refused,
+  and never rounded. Nothing may be negative.
+- To keep the sums in 64 bits, a reading is at most 10,000,000 kWh or kvarh, a peak 40,000,000 kW, a
+  rate 1,000,000 and the fixed charge 10^15.
+- A month is refused if it isn't a whole number of quarter hours, or is in the year 0 or 9999.
+- Time zones come from a copy of the tz database that's built in, so a new clock rule needs a new
+  build.
