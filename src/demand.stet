@@ -69,6 +69,7 @@ pub fn Ratchet.carry(self, month: time.YearMonth, history: [PastPeak]) -> Carrie
 }
 
 // The carried peak is the ratchet's share, to the nearest watt, of the highest peak in its reach.
+// No earlier month in its reach has a peak that's as high.
 pub spec fn Ratchet.is_carried(
   self,
   carried: Carried?,
@@ -83,7 +84,9 @@ pub spec fn Ratchet.is_carried(
     and percent == @percent
     and -5000 < kw.units * 10_000 - from.kw.units * percent.units <= 5000
     and every past in history {
-      if @reaches(month, past.month) { past.kw <= from.kw }
+      if @reaches(month, past.month) {
+        past.kw < from.kw or (past.kw == from.kw and past.month >= from.month)
+      }
     }
 }
 
@@ -110,7 +113,8 @@ pub fn decide(measured: Peak, carried: Carried?, minimum: Kw) -> Demand {
   Demand { billed, set_by, measured, carried, minimum }
 }
 
-// Billed demand is no less than any of the three, and equals the one that's named.
+// Billed demand is no less than any of the three, and equals the one that's named. That one is
+// above those that come before it.
 pub spec fn Demand.is_greatest(self) -> Bool {
   @billed >= @measured.kw
     and @billed >= @minimum
@@ -118,6 +122,8 @@ pub spec fn Demand.is_greatest(self) -> Bool {
     and match @set_by {
       :measured => @billed == @measured.kw
       :carried => @carried is some(held) and @billed == held.kw and @billed > @measured.kw
-      :minimum => @billed == @minimum and @billed > @measured.kw
+      :minimum => @billed == @minimum
+        and @billed > @measured.kw
+        and if @carried is some(held) { @billed > held.kw }
     }
 }
