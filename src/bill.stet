@@ -50,6 +50,10 @@ pub fn build(
 ) -> Bill
     fails UnknownTimeZone | demand.BadHistory | energy.BadBands | meter.BadReading | period.UnbillableMonth {
   claim if succeeds { result.tariff == old tariff and result.period.month == month }
+  claim if succeeds {
+    identical(tzdata.load(result.tariff.time_zone), some(result.period.clocks))
+  }
+
   claim if succeeds { result.accounts_for(readings) }
   claim if succeeds { result.reports_what_is_missing_from(readings) }
   claim if succeeds { result.prices_energy_once(readings) }
@@ -101,6 +105,29 @@ pub fn build(
     slots,
     period,
     tariff,
+  }
+}
+
+// Bills for two months in a row have each watt-hour of those months once, even if the rates change.
+pub proof fn bills_meet(
+  tariffs: (Tariff, Tariff),
+  months: (time.YearMonth, time.YearMonth),
+  readings: [Reading],
+  history: [PastPeak],
+) {
+  require tariffs.0.time_zone == tariffs.1.time_zone, months.0.months_until(months.1) == 1
+  claim if build(tariffs.0, months.0, readings, history) returns first {
+    if build(tariffs.1, months.1, readings, history) returns second {
+      (start, end) = (first.period.start, second.period.start_of(second.period.quarters))
+      first.energy.sum(line => line.kwh) + second.energy.sum(line => line.kwh)
+        == meter.imported_between(start, end, readings)
+    }
+  }
+
+  if build(tariffs.0, months.0, readings, history) returns first {
+    if build(tariffs.1, months.1, readings, history) returns second {
+      meter.months_share_out(first.period, second.period, readings)
+    }
   }
 }
 

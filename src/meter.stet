@@ -89,6 +89,18 @@ pub spec fn reactive_during(period: Period, readings: [Reading]) -> Kvarh {
   readings.sum(reading => if period.contains(reading.start) { reading.reactive } else { 0 })
 }
 
+// Two months in a row share out all that was imported from the start of one to the end of the
+// other.
+pub proof fn months_share_out(first: Period, second: Period, readings: [Reading]) {
+  require identical(first.clocks, second.clocks), first.month.months_until(second.month) == 1
+  claim imported_during(first, readings) + imported_during(second, readings)
+    == imported_between(first.start, second.start_of(second.quarters), readings)
+}
+
+pub spec fn imported_between(start: Moment, end: Moment, readings: [Reading]) -> Kwh {
+  readings.sum(reading => if start <= reading.start < end { reading.imported } else { 0 })
+}
+
 // Returns the start of each quarter hour that has no reading, in order.
 pub fn missing(period: Period, slots: [Slot]) -> List<Moment> {
   require slots.size == period.quarters

@@ -14,8 +14,20 @@ pub type Period {
   pub readonly month: time.YearMonth,
   pub readonly start: Moment,
   pub readonly quarters: QuarterCount,
-  clocks: zone.Zone,
+  pub readonly clocks: zone.Zone,
 } where time.min_millis <= start.ms() <= time.max_millis
+  claim 0 < @month.year < 9999
+  claim @start == midnight_before(@month, @clocks)
+  claim @start + 15m * @quarters == midnight_after(@month, @clocks)
+
+spec fn midnight_before(month: time.YearMonth, clocks: zone.Zone) -> Moment {
+  clocks.start_of_day(time.Date { year: month.year, month: month.month, day: 1 })
+}
+
+// The calendar's last month has no end, and gets its start.
+spec fn midnight_after(month: time.YearMonth, clocks: zone.Zone) -> Moment {
+  midnight_before(month.plus_months(1) else month, clocks)
+}
 
 pub data UnbillableMonth { month: time.YearMonth }
 
@@ -28,6 +40,10 @@ pub UnbillableMonth is Shown {
 // Fails for the calendar's first and last years, and for the few months of long ago in which a
 // zone's clocks moved by an odd number of minutes.
 pub fn Period.new(month: time.YearMonth, take clocks: zone.Zone) -> Period fails UnbillableMonth {
+  claim if succeeds {
+    result.month == month and identical(result.clocks, old clocks)
+  }
+
   if month.year is 0 | 9999 { fail UnbillableMonth { month } }
 
   next = month.plus_months(1) else panic("only the year 9999 has a last month")
@@ -40,9 +56,15 @@ pub fn Period.new(month: time.YearMonth, take clocks: zone.Zone) -> Period fails
 }
 
 // When the quarter hour with this index starts. For `@quarters`, that's the end of the month.
-pub fn Period.start_of(self, index: Int) -> Moment { @start + quarter_hour * index }
+pub fn Period.start_of(self, index: Int) -> Moment {
+  claim result == @start + 15m * index
+
+  @start + quarter_hour * index
+}
 
 pub fn Period.contains(self, moment: Moment) -> Bool {
+  claim result == (midnight_before(@month, @clocks) <= moment < midnight_after(@month, @clocks))
+
   @start <= moment and moment - @start < quarter_hour * @quarters
 }
 
@@ -55,3 +77,25 @@ pub fn Period.month_of(self, moment: Moment) -> time.YearMonth {
 
 // Writes a moment in local time. The offset tells apart the two hours on which clocks go back.
 pub fn Period.show(self, moment: Moment) -> Text { @clocks.format("%F %H:%M %:z", moment) }
+
+// A period starts at the first moment when its clocks show its month, or have skipped past it.
+pub proof fn starts_when_the_clocks_reach_its_month(period: Period, earlier: Moment) {
+  claim period.clocks.to_local(period.start).date.year_month() >= period.month
+  claim if earlier < period.start {
+    period.clocks.to_local(earlier).date.year_month() < period.month
+  }
+}
+
+// No moment is left out between one month and the next.
+pub proof fn months_meet(first: Period, second: Period, moment: Moment) {
+  require identical(first.clocks, second.clocks), first.month.months_until(second.month) == 1
+  claim first.start_of(first.quarters) == second.start
+  claim (first.contains(moment) or second.contains(moment))
+    == (first.start <= moment < second.start_of(second.quarters))
+}
+
+// No moment is in two months, however far apart they are.
+pub proof fn months_never_overlap(one: Period, other: Period, moment: Moment) {
+  require identical(one.clocks, other.clocks), one.month < other.month
+  claim not (one.contains(moment) and other.contains(moment))
+}

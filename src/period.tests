@@ -1,4 +1,5 @@
-import ./samples { moment_of, period_of }
+import tzdata
+import ./samples { moment_of, month_of, period_of }
 
 test "a month runs from one local midnight to another" {
   january = period_of("2026-01", "America/New_York")
@@ -28,4 +29,17 @@ test "a repeated hour is shown with two offsets" {
 test "a month that has no row of quarter hours is refused" {
   expect period_of("1883-11", "America/New_York") fails UnbillableMonth { .. }
   expect period_of(each("0000-01", "9999-12"), "Asia/Tokyo") fails UnbillableMonth { .. }
+}
+
+// The proofs take the tz database as it comes, so this shows that its months can all be billed.
+test "in every zone, each month from 1980 to 2040 runs between its own local midnights" {
+  for name in tzdata.names() {
+    clocks = tzdata.load(name) else panic("a listed zone")
+    for month in month_of("1980-01").through(month_of("2040-12")) {
+      period = Period(month, clocks)
+      expect period.local_time(0).date.year_month() == month
+      expect period.local_time(period.quarters - 1).date.year_month() == month
+      expect period.local_time(period.quarters).date.year_month() == month.plus_months(1)
+    }
+  }
 }
