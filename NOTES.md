@@ -43,6 +43,8 @@ The spec is a brief, so each of these was decided here. The owner may want anoth
 - Of equal windows or equal past peaks, the earliest is named. If the sources of demand tie, the
   measured peak is named before the carried one, and that before the minimum.
 - A month in the look-back that has no peak is named on the bill, and doesn't change the exit code.
+- A month starts when the clocks first reach it. If they then go back past that midnight, the time
+  that's repeated is in the new month, for readings and for past peaks.
 - Two peaks for one month are refused, and so is a peak whose start is in another month.
 - Each line is rounded once, and half a cent rounds up. The carried peak is rounded to the nearest
   watt. The free reactive energy and the power factor that's shown are rounded down.

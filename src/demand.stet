@@ -45,7 +45,7 @@ pub fn check_history(period: Period, history: [PastPeak]) fails BadHistory {
   for past in history {
     if seen.has(past.month) { fail BadHistory.repeated(past.month) }
     seen.add(past.month)
-    if past.start is some(start) and period.month_of(start) != past.month {
+    if past.start is some(start) and not period.falls_in(start, past.month) {
       fail BadHistory.starts_in_another_month(past.month)
     }
   }

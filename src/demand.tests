@@ -60,3 +60,16 @@ test "a history that contradicts itself is refused" {
     PastPeak { ..past("2026-02", 1), start: late_on_the_31st },
   ]) fails :starts_in_another_month(_)
 }
+
+// At 00:01 on 1 November 2009, Newfoundland's clocks went back to 23:01 on 31 October.
+test "a peak is in the month that billed it, even if the clocks had gone back to the one before" {
+  november = period_of("2009-11", "America/St_Johns")
+  start = november.start_of(1)
+  expect november.show(start) == "2009-10-31 23:15 -03:30"
+
+  december = period_of("2009-12", "America/St_Johns")
+  expect check_history(december, [PastPeak { ..past("2009-11", 1), start }]) succeeds
+  expect check_history(december, [
+    PastPeak { ..past("2009-10", 1), start },
+  ]) fails :starts_in_another_month(_)
+}

@@ -71,8 +71,19 @@ pub fn Period.contains(self, moment: Moment) -> Bool {
 // What the site's clocks and calendar show when a quarter hour starts.
 pub fn Period.local_time(self, index: Int) -> zone.LocalTime { @clocks.to_local(@start_of(index)) }
 
-pub fn Period.month_of(self, moment: Moment) -> time.YearMonth {
-  @clocks.to_local(moment).date.year_month()
+// Whether a moment belongs on the bill for `month`, by the same clocks. Its local date can't settle
+// that, since clocks may go back past the month's first midnight.
+pub fn Period.falls_in(self, moment: Moment, month: time.YearMonth) -> Bool {
+  claim every billed: Period {
+    if billed.month == month and identical(billed.clocks, @clocks) {
+      result == billed.contains(moment)
+    }
+  }
+
+  if moment < @clocks.start_of_day(month.first_day()) { return false }
+
+  next = month.plus_months(1) else return true
+  moment < @clocks.start_of_day(next.first_day())
 }
 
 // Writes a moment in local time. The offset tells apart the two hours on which clocks go back.
