@@ -160,7 +160,7 @@ spec fn has_a_line_for_each_band(
   period: Period,
   slots: [Slot],
 ) -> Bool {
-  whens = energy.times_of_use(period, tariff.holidays)
+  whens = energy.times_in(period, tariff.holidays)
   lines.size == tariff.energy.size and every at, band in tariff.energy {
     line = lines[at]
     line.band == band.name

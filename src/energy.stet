@@ -4,7 +4,7 @@ pub module
 import time
 import ./meter { Slot, imported_in }
 import ./period { Period }
-import ./times { Day, Span, TimeOfUse }
+import ./times { Day, Span, TimeOfUse, is_in_span, time_of_use_at }
 import ./units { Kwh, Rate }
 
 // A band with no times has all those that no other band names.
@@ -25,13 +25,25 @@ pub BadBands is Shown {
 fn Band.names(self, when: TimeOfUse) -> Bool { @times.any(span => span.covers(when)) }
 
 pub fn Band.applies(self, bands: [Band], when: TimeOfUse) -> Bool {
+  claim result == is_in_band(when, self, bands)
+
   if @times.is_empty() { not bands.any(band => band.names(when)) } else { @names(when) }
+}
+
+// A time is in a band if it's in one of the band's spans, or if the band has none and the time is
+// in nobody else's.
+pub spec fn is_in_band(when: TimeOfUse, band: Band, bands: [Band]) -> Bool {
+  (any span in band.times { is_in_span(when, span) })
+    or band.times.size == 0 and every other in bands {
+      every span in other.times { not is_in_span(when, span) }
+    }
 }
 
 // Returns the position of the one band that applies.
 fn band_at(bands: [Band], when: TimeOfUse) -> Size fails BadBands {
   claim if succeeds {
-    result < bands.size and every at, band in bands { band.applies(bands, when) == (at == result) }
+    result < bands.size
+      and every at, band in bands { is_in_band(when, band, bands) == (at == result) }
   }
 
   first = bands.find_where(band => band.applies(bands, when)) else fail BadBands.no_band(when)
@@ -56,7 +68,20 @@ pub fn check_bands(bands: [Band], holidays: [time.Date]) fails BadBands {
 
 // The time of use of each of the month's quarter hours.
 pub fn times_of_use(period: Period, holidays: [time.Date]) -> List<TimeOfUse> {
+  claim result == times_in(period, holidays)
+
+  prove every index in 0..period.quarters {
+    TimeOfUse.of(period.local_time(index), holidays) == times_in(period, holidays)[index]
+  } by {
+    times.agrees_with_the_offset(period.start_of(index), period.clocks, holidays)
+  }
+
   List.filled_by(period.quarters, index => TimeOfUse.of(period.local_time(index), holidays))
+}
+
+pub spec fn times_in(period: Period, holidays: [time.Date]) -> [TimeOfUse] {
+  range_list(0, period.quarters)
+    .map(index => time_of_use_at(period.start + 15m * index, period.clocks, holidays))
 }
 
 // Returns the energy that was imported in each band. `whens` has each slot's time of use.
@@ -86,5 +111,5 @@ pub fn by_band(bands: [Band], whens: [TimeOfUse], slots: [Slot]) -> List<Kwh> fa
 // What was imported at the times when a band applies.
 pub spec fn imported_under(band: Band, bands: [Band], whens: [TimeOfUse], slots: [Slot]) -> Kwh {
   range_list(0, min(whens.size, slots.size))
-    .sum(index => if band.applies(bands, whens[index]) { imported_in(slots[index]) } else { 0 })
+    .sum(index => if is_in_band(whens[index], band, bands) { imported_in(slots[index]) } else { 0 })
 }

@@ -16,7 +16,7 @@ pub type Period {
   pub readonly quarters: QuarterCount,
   pub readonly clocks: zone.Zone,
 } where time.min_millis <= start.ms() <= time.max_millis
-  claim 0 < @month.year < 9999
+  claim 0 < @month.year < 9999 and (@start + 15m * @quarters).ms() <= time.max_millis
   claim @start == midnight_before(@month, @clocks)
   claim @start + 15m * @quarters == midnight_after(@month, @clocks)
 

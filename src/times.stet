@@ -43,6 +43,36 @@ pub fn TimeOfUse.of(local: zone.LocalTime, holidays: [time.Date]) -> TimeOfUse {
   }
 }
 
+// A moment's time of use, worked out from the zone's offset and not by `TimeOfUse.of`.
+pub spec fn time_of_use_at(moment: Moment, clocks: zone.Zone, holidays: [time.Date]) -> TimeOfUse {
+  opaque
+
+  shown = moment + 1s * clocks.offset_at(moment).seconds
+  date = time.date(shown)
+
+  // 1 January 1970 was a Thursday.
+  weekday: Day = match time.epoch_day(date).floor_mod(7) {
+    0 => :thu
+    1 => :fri
+    2 => :sat
+    3 => :sun
+    4 => :mon
+    5 => :tue
+    else => :wed
+  }
+
+  TimeOfUse {
+    month: date.month,
+    day: if any holiday in holidays { holiday == date } { :holiday } else { weekday },
+    minute: time.time_of_day(shown).ms_since_midnight() / 60_000,
+  }
+}
+
+pub proof fn agrees_with_the_offset(moment: Moment, clocks: zone.Zone, holidays: [time.Date]) {
+  require time.min_millis <= moment.ms() <= time.max_millis
+  claim TimeOfUse.of(clocks.to_local(moment), holidays) == time_of_use_at(moment, clocks, holidays)
+}
+
 pub type Months = List<time.Month> where not it.is_empty(), "can't be empty"
 pub type Days = List<Day> where not it.is_empty(), "can't be empty"
 
@@ -56,5 +86,13 @@ pub data Span {
 
 // A span includes its start, and not its end.
 pub fn Span.covers(self, when: TimeOfUse) -> Bool {
+  claim result == is_in_span(when, self)
+
   @months.has(when.month) and @days.has(when.day) and @from.minute <= when.minute < @to.minute
+}
+
+pub spec fn is_in_span(when: TimeOfUse, span: Span) -> Bool {
+  (any month in span.months { month == when.month })
+    and (any day in span.days { day == when.day })
+    and not (when.minute < span.from.minute or when.minute >= span.to.minute)
 }
