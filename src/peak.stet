@@ -17,7 +17,22 @@ pub data Window { minutes: Minutes = 15, alignment: Alignment = :rolling }
 pub data Peak { kw: Kw, start: Moment, end: Moment }
 
 pub fn Window.can_start_at(self, index: Int) -> Bool {
+  claim result == is_a_start(index, self)
+
   @alignment == :rolling or index % (@minutes / 15) == 0
+}
+
+// By the minutes since the month began, a fixed window starts where a whole number of them end.
+pub spec fn is_a_start(index: Int, window: Window) -> Bool {
+  minutes = 15 * index
+  match window.alignment {
+    :rolling => true
+    :fixed => match window.minutes {
+      15 => true
+      30 => minutes % 30 == 0
+      else => minutes % 60 == 0
+    }
+  }
 }
 
 // What's missing from a window, or lies past the month's end, counts as no draw. So a gap never
@@ -28,8 +43,26 @@ pub fn Window.draw_from(self, slots: [Slot], first: Size) -> Kw {
   claim result.units * @minutes
     == 60 * slots[first..].first_items(@minutes / 15).sum(slot => imported_in(slot).units)
 
+  claim result.units == watts_from(first, self, slots)
+
   energy = slots[first..].first_items(@minutes / 15).sum(slot => imported_in(slot).units)
   Kw.units(energy * (60 / @minutes))
+}
+
+// A window's average draw, with each length of window written out.
+pub spec fn watts_from(first: Int, window: Window, slots: [Slot]) -> Int {
+  match window.minutes {
+    15 => 4 * wh_at(first, slots)
+    30 => 2 * (wh_at(first, slots) + wh_at(first + 1, slots))
+    else => wh_at(first, slots)
+      + wh_at(first + 1, slots)
+      + wh_at(first + 2, slots)
+      + wh_at(first + 3, slots)
+  }
+}
+
+pub spec fn wh_at(index: Int, slots: [Slot]) -> Int {
+  if 0 <= index < slots.size and slots[index] is some(reading) { reading.imported.units } else { 0 }
 }
 
 // Of windows that tie, the earliest sets the peak.
@@ -56,20 +89,35 @@ pub fn measure(window: Window, period: Period, slots: [Slot]) -> Peak {
 pub spec fn is_measured(peak: Peak, window: Window, period: Period, slots: [Slot]) -> Bool {
   any best in 0..slots.size {
     is_highest(best, slots.size, window, slots)
-      and peak.kw == window.draw_from(slots, best)
-      and peak.start == period.start_of(best)
-      and peak.end == period.start_of(min(best + window.minutes / 15, slots.size))
+      and peak.kw.units == watts_from(best, window, slots)
+      and peak.start == period.start + 15m * best
+      and peak.end == period.start + 1m * min(15 * best + window.minutes, 15 * slots.size)
   }
 }
 
 // Whether the window at `best` is the first of the highest, among those that start before `end`.
 pub spec fn is_highest(best: Int, end: Int, window: Window, slots: [Slot]) -> Bool {
-  0 <= best < end <= slots.size and window.can_start_at(best) and every other in 0..end {
-    if window.can_start_at(other) {
-      window.draw_from(slots, other) <= window.draw_from(slots, best)
+  0 <= best < end <= slots.size and is_a_start(best, window) and every other in 0..end {
+    if is_a_start(other, window) {
+      watts_from(other, window, slots) <= watts_from(best, window, slots)
         and if other < best {
-          window.draw_from(slots, other) != window.draw_from(slots, best)
+          watts_from(other, window, slots) != watts_from(best, window, slots)
         }
     }
+  }
+}
+
+// However the windows lie, no quarter hour escapes them all, and the peak is never above what the
+// site drew in its busiest one.
+pub proof fn is_within_the_readings(peak: Peak, window: Window, period: Period, slots: [Slot]) {
+  require is_measured(peak, window, period, slots)
+  claim every index in 0..slots.size { 60 * wh_at(index, slots) <= peak.kw.units * window.minutes }
+  claim any index in 0..slots.size { peak.kw.units <= 4 * wh_at(index, slots) }
+
+  prove every index in 0..slots.size {
+    60 * wh_at(index, slots) <= peak.kw.units * window.minutes
+  } by {
+    first = index - index % (window.minutes / 15)
+    prove is_a_start(first, window) and watts_from(first, window, slots) <= peak.kw.units
   }
 }
