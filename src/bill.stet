@@ -28,7 +28,7 @@ pub data Bill {
   charges: Charges,
   credit: Credit,
   total: Money,
-  missing: List<Moment>,                // The starts of the quarter hours that have no reading.
+  missing: List<Moment>,                // The quarter hours that have no reading, in order.
   unknown_peaks: List<time.YearMonth>,  // The months in the ratchet's reach that have no peak.
   ignored_readings: Size,               // How many were for other months.
 }
@@ -178,10 +178,15 @@ spec fn Bill.accounts_for(self, readings: [Reading]) -> Bool {
 }
 
 spec fn Bill.reports_what_is_missing_from(self, readings: [Reading]) -> Bool {
-  @missing.size == @slots.count(slot => slot is none) and every index in 0..@period.quarters {
-    @missing.has(@period.start_of(index))
-      == every reading in readings { reading.start != @period.start_of(index) }
-  }
+  @missing.size == @slots.count(slot => slot is none)
+    and meter.is_in_order(@missing)
+    and (every start in @missing {
+      any index in 0..@period.quarters { start == @period.start_of(index) }
+    })
+    and every index in 0..@period.quarters {
+      @missing.has(@period.start_of(index))
+        == every reading in readings { reading.start != @period.start_of(index) }
+    }
 }
 
 spec fn Bill.prices_energy_once(self, readings: [Reading]) -> Bool {

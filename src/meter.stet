@@ -106,13 +106,65 @@ pub fn missing(period: Period, slots: [Slot]) -> List<Moment> {
   require slots.size == period.quarters
   claim every index, slot in slots { result.has(period.start_of(index)) == (slot is none) }
   claim result.size == slots.count(slot => slot is none)
+  claim is_in_order(result)
+  claim every start in result {
+    any index in 0..slots.size { start == period.start_of(index) }
+  }
 
   var starts = List<Moment>()
   for index, slot in slots {
+    invariant is_in_order(starts)
+      and every start in starts { start + 15m <= period.start_of(index) }
+
     if slot is none { starts.push(period.start_of(index)) }
   }
 
   starts
+}
+
+// Each quarter hour has ended by the time that the next one starts.
+pub spec fn is_in_order(starts: [Moment]) -> Bool {
+  every at in 1..starts.size { starts[at - 1] + 15m <= starts[at] }
+}
+
+// Quarter hours that follow one another, and that all have no reading.
+pub data Gap { start: Moment, end: Moment, quarters: Size }
+
+// Joins missing quarter hours into gaps.
+pub fn gaps(missing_starts: [Moment]) -> List<Gap> {
+  claim are_gaps_of(result, missing_starts)
+
+  var found = List<Gap>()
+  for at, start in missing_starts {
+    invariant are_gaps_of(found, missing_starts[..at])
+    invariant if found.last() is some(gap) { at > 0 and gap.end == missing_starts[at - 1] + 15m }
+
+    end = start + quarter_hour
+    if edit found.last() is some(gap) and gap.end == start {
+      gap.end = end
+      gap.quarters += 1
+    } else {
+      found.push(Gap { start, end, quarters: 1 })
+    }
+  }
+
+  found
+}
+
+// The gaps cover just the missing quarter hours, and each has its true length. If those are in
+// order, so are the gaps, and no two touch.
+pub spec fn are_gaps_of(gaps: [Gap], starts: [Moment]) -> Bool {
+  gaps.sum(gap => gap.quarters) == starts.size
+    and (every gap in gaps {
+      gap.quarters > 0 and gap.end == gap.start + 15m * gap.quarters
+    })
+    and (every moment: Moment {
+      (any gap in gaps { gap.start <= moment < gap.end })
+        == any start in starts { start <= moment < start + 15m }
+    })
+    and if is_in_order(starts) {
+      every at in 1..gaps.size { gaps[at - 1].end < gaps[at].start }
+    }
 }
 
 pub data Totals { imported: Kwh, exported: Kwh, reactive: Kvarh }

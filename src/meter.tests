@@ -42,3 +42,13 @@ test "a reading between quarter hours is refused" {
   start = each("2026-02-03T10:05:00Z", "2026-02-03T10:00:00.001Z", "2026-02-28T23:59:59Z")
   expect place(period_of("2026-02"), [reading_at(start)]) fails :off_the_quarter_hour(_)
 }
+
+test "missing quarter hours that follow one another are one gap" {
+  february = period_of("2026-02")
+  at = List.filled_by(6, index => february.start_of(index))
+  expect gaps([]) == []
+  expect gaps([at[0], at[1], at[2], at[4]]) == [
+    Gap { start: at[0], end: at[3], quarters: 3 },
+    Gap { start: at[4], end: at[5], quarters: 1 },
+  ]
+}

@@ -6,7 +6,7 @@ import unicode
 import ./bill { Bill }
 import ./credit { Charge }
 import ./demand { Carried }
-import ./period { quarter_hour }
+import ./meter
 import ./units { Money, Rate }
 
 pub fn itemize(bill: Bill) -> Text {
@@ -139,17 +139,11 @@ fn credit_details(bill: Bill) -> Text {
   section("Only {figure(bill.credit.applied)} of the export credit could be used", [reason])
 }
 
-// Quarter hours that follow one another are shown as one gap.
 fn missing_readings(bill: Bill) -> Text {
-  var lines = List<Text>(), first = 0
-  for at, start in bill.missing {
-    end = start + quarter_hour
-    if bill.missing.get(at + 1) == end { continue }
-
-    length = (at + 1 - first).with_noun("quarter hour", "quarter hours")
-    lines.push("{bill.period.show(bill.missing[first])} to {bill.period.show(end)} ({length})")
-    first = at + 1
-  }
+  lines = meter.gaps(bill.missing).map(gap => {
+    length = gap.quarters.with_noun("quarter hour", "quarter hours")
+    "{bill.period.show(gap.start)} to {bill.period.show(gap.end)} ({length})"
+  })
 
   section("Missing readings", lines)
 }

@@ -1,5 +1,6 @@
 import ./demand { PastPeak }
 import ./meter { Reading }
+import ./period
 import ./samples { full_tariff, moment_of, month_of, period_of, steady }
 import ./tariff { Tariff }
 import ./energy
