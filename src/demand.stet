@@ -2,8 +2,9 @@
 pub module
 
 import time
+import zone
 import ./peak { Peak, Window }
-import ./period { Period }
+import ./period { Period, is_in_month }
 import ./units { Kw, PeakKw, Rate }
 
 pub type Hundredths = Decimal(2)
@@ -40,9 +41,37 @@ pub BadHistory is Shown {
   }
 }
 
+// No month has two peaks, and each peak starts in its own month.
+pub spec fn is_valid(history: [PastPeak], clocks: zone.Zone) -> Bool {
+  every at, past in history {
+    (every earlier in 0..at { history[earlier].month != past.month })
+      and if past.start is some(start) { is_in_month(start, past.month, clocks) }
+  }
+}
+
+pub spec fn BadHistory.is_true_of(self, history: [PastPeak], clocks: zone.Zone) -> Bool {
+  match self {
+    :repeated(month) => any at, past in history {
+      past.month == month and any earlier in 0..at { history[earlier].month == month }
+    }
+    :starts_in_another_month(month) => any past in history {
+      past.month == month and past.start is some(start) and not is_in_month(start, month, clocks)
+    }
+  }
+}
+
 pub fn check_history(period: Period, history: [PastPeak]) fails BadHistory {
+  claim succeeds == is_valid(history, period.clocks)
+  claim if fails refusal { refusal.is_true_of(history, period.clocks) }
+
   var seen = Set<time.YearMonth>()
-  for past in history {
+  for at, past in history {
+    invariant every month in seen {
+      any earlier in 0..at { history[earlier].month == month }
+    }
+
+    invariant every earlier in 0..at { seen.has(history[earlier].month) }
+
     if seen.has(past.month) { fail BadHistory.repeated(past.month) }
     seen.add(past.month)
     if past.start is some(start) and not period.falls_in(start, past.month) {

@@ -2,7 +2,8 @@
 pub module
 
 import time
-import ./period { Period, quarter_hour }
+import zone
+import ./period { Period, is_in_month, midnight_before, quarter_hour }
 import ./units { IntervalKvarh, IntervalKwh, Kvarh, Kwh }
 
 // What the meter recorded in the quarter hour from `start`.
@@ -29,6 +30,31 @@ pub BadReading is Shown {
   }
 }
 
+// The month's readings are all on its quarter hours, and no two are on the same one.
+pub spec fn are_valid(readings: [Reading], month: time.YearMonth, clocks: zone.Zone) -> Bool {
+  every at, reading in readings {
+    if is_in_month(reading.start, month, clocks) {
+      (reading.start - midnight_before(month, clocks)) % 15m == 0s
+        and every earlier in 0..at { readings[earlier].start != reading.start }
+    }
+  }
+}
+
+pub spec fn BadReading.is_true_of(
+  self,
+  readings: [Reading],
+  month: time.YearMonth,
+  clocks: zone.Zone,
+) -> Bool {
+  match self {
+    :off_the_quarter_hour(start) => is_in_month(start, month, clocks)
+      and (start - midnight_before(month, clocks)) % 15m != 0s
+      and any reading in readings { reading.start == start }
+    :repeated(start) =>
+      is_in_month(start, month, clocks) and readings.count(reading => reading.start == start) > 1
+  }
+}
+
 // A missing reading is never estimated, so nothing is billed for it.
 pub fn imported_in(slot: Slot) -> IntervalKwh { slot?.imported else 0 }
 fn exported_in(slot: Slot) -> IntervalKwh { slot?.exported else 0 }
@@ -37,6 +63,8 @@ fn reactive_in(slot: Slot) -> IntervalKvarh { slot?.reactive else 0 }
 // Returns a slot for each quarter hour of the month. The readings may come in any order, and those
 // of other months are left out.
 pub fn place(period: Period, readings: [Reading]) -> List<Slot> fails BadReading {
+  claim succeeds == are_valid(readings, period.month, period.clocks)
+  claim if fails refusal { refusal.is_true_of(readings, period.month, period.clocks) }
   claim if succeeds { is_placed(result, period, readings) }
 
   // No watt-hour or var-hour of the month is lost, or counted twice.
@@ -48,6 +76,9 @@ pub fn place(period: Period, readings: [Reading]) -> List<Slot> fails BadReading
 
   var slots = List<Slot>.filled(period.quarters, none)
   for at, reading in readings {
+    invariant is_placed(slots, period, readings[..at])
+    invariant are_valid(readings[..at], period.month, period.clocks)
+
     // A reading only ever fills an empty slot, so each total grows by just that reading.
     invariant slots.sum(slot => imported_in(slot)) == imported_during(period, readings[..at])
     invariant slots.sum(slot => exported_in(slot)) == exported_during(period, readings[..at])

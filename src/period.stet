@@ -20,13 +20,23 @@ pub type Period {
   claim @start == midnight_before(@month, @clocks)
   claim @start + 15m * @quarters == midnight_after(@month, @clocks)
 
-spec fn midnight_before(month: time.YearMonth, clocks: zone.Zone) -> Moment {
+pub spec fn midnight_before(month: time.YearMonth, clocks: zone.Zone) -> Moment {
   clocks.start_of_day(time.Date { year: month.year, month: month.month, day: 1 })
 }
 
 // The calendar's last month has no end, and gets its start.
-spec fn midnight_after(month: time.YearMonth, clocks: zone.Zone) -> Moment {
+pub spec fn midnight_after(month: time.YearMonth, clocks: zone.Zone) -> Moment {
   midnight_before(month.plus_months(1) else month, clocks)
+}
+
+pub spec fn is_in_month(moment: Moment, month: time.YearMonth, clocks: zone.Zone) -> Bool {
+  midnight_before(month, clocks) <= moment
+    and (moment < midnight_after(month, clocks) or (month.year, month.month) == (9999, 12))
+}
+
+pub spec fn is_billable(month: time.YearMonth, clocks: zone.Zone) -> Bool {
+  length = midnight_after(month, clocks) - midnight_before(month, clocks)
+  0 < month.year < 9999 and length % 15m == 0s and 0s < length <= 32 * 24h
 }
 
 pub data UnbillableMonth { month: time.YearMonth }
@@ -43,6 +53,9 @@ pub fn Period.new(month: time.YearMonth, take clocks: zone.Zone) -> Period fails
   claim if succeeds {
     result.month == month and identical(result.clocks, old clocks)
   }
+
+  claim succeeds == is_billable(month, old clocks)
+  claim if fails refusal { refusal.month == month }
 
   if month.year is 0 | 9999 { fail UnbillableMonth { month } }
 
@@ -74,6 +87,7 @@ pub fn Period.local_time(self, index: Int) -> zone.LocalTime { @clocks.to_local(
 // Whether a moment belongs on the bill for `month`, by the same clocks. Its local date can't settle
 // that, since clocks may go back past the month's first midnight.
 pub fn Period.falls_in(self, moment: Moment, month: time.YearMonth) -> Bool {
+  claim result == is_in_month(moment, month, @clocks)
   claim every billed: Period {
     if billed.month == month and identical(billed.clocks, @clocks) {
       result == billed.contains(moment)
