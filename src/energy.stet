@@ -2,6 +2,7 @@
 pub module
 
 import time
+import zone
 import ./meter { Slot, imported_in }
 import ./period { Period }
 import ./times { Day, Span, TimeOfUse, is_in_span, time_of_use_at }
@@ -39,8 +40,50 @@ pub spec fn is_in_band(when: TimeOfUse, band: Band, bands: [Band]) -> Bool {
     }
 }
 
+pub spec fn has_one_band(when: TimeOfUse, bands: [Band]) -> Bool {
+  (any band in bands { is_in_band(when, band, bands) }) and every at, band in bands {
+    every earlier in 0..at {
+      not (is_in_band(when, bands[earlier], bands) and is_in_band(when, band, bands))
+    }
+  }
+}
+
+// A quarter hour of any kind of day in any month, but of a holiday only in a month that has one.
+pub spec fn is_in_the_year(when: TimeOfUse, holidays: [time.Date]) -> Bool {
+  0 <= when.minute < 24 * 60
+    and when.minute % 15 == 0
+    and if when.day == :holiday {
+      any date in holidays { date.month == when.month }
+    }
+}
+
+pub spec fn cover_the_year(bands: [Band], holidays: [time.Date]) -> Bool {
+  every when: TimeOfUse {
+    if is_in_the_year(when, holidays) { has_one_band(when, bands) }
+  }
+}
+
+pub spec fn BadBands.time(self) -> TimeOfUse {
+  match self {
+    :no_band(when) | :two_bands(when, _, _) => when
+  }
+}
+
+pub spec fn BadBands.is_true_of(self, bands: [Band]) -> Bool {
+  match self {
+    :no_band(when) => every band in bands { not is_in_band(when, band, bands) }
+    :two_bands(when, one, other) => any at, band in bands {
+      band.name == other and is_in_band(when, band, bands) and any earlier in 0..at {
+        bands[earlier].name == one and is_in_band(when, bands[earlier], bands)
+      }
+    }
+  }
+}
+
 // Returns the position of the one band that applies.
 fn band_at(bands: [Band], when: TimeOfUse) -> Size fails BadBands {
+  claim succeeds == has_one_band(when, bands)
+  claim if fails refusal { refusal.time() == when and refusal.is_true_of(bands) }
   claim if succeeds {
     result < bands.size
       and every at, band in bands { is_in_band(when, band, bands) == (at == result) }
@@ -58,11 +101,60 @@ fn band_at(bands: [Band], when: TimeOfUse) -> Size fails BadBands {
 
 // Tries every time of the year, so that a tariff's hole in July is found in January.
 pub fn check_bands(bands: [Band], holidays: [time.Date]) fails BadBands {
-  for month in 1..=12 {
-    for day in Day.all {
+  claim succeeds == cover_the_year(bands, holidays)
+  claim if fails refusal {
+    is_in_the_year(refusal.time(), holidays) and refusal.is_true_of(bands)
+  }
+
+  for month in 1..13 {
+    invariant are_covered_before(month, 0, 0, bands, holidays)
+
+    for at, day in Day.all {
+      invariant are_covered_before(month, at, 0, bands, holidays)
+
       if day == :holiday and not holidays.any(date => date.month == month) { continue }
-      for minute in 0..1440 by 15 { _ = band_at(bands, TimeOfUse { month, day, minute }) }
+      for quarter in 0..96 {
+        invariant are_covered_before(month, at, 15 * quarter, bands, holidays)
+
+        _ = band_at(bands, TimeOfUse { month, day, minute: 15 * quarter })
+      }
     }
+  }
+}
+
+spec fn are_covered_before(
+  month: Int,
+  day: Int,
+  minute: Int,
+  bands: [Band],
+  holidays: [time.Date],
+) -> Bool {
+  every when: TimeOfUse {
+    is_before = when.month < month
+      or when.month == month
+        and (Int(when.day) < day or Int(when.day) == day and when.minute < minute)
+    if is_before and is_in_the_year(when, holidays) { has_one_band(when, bands) }
+  }
+}
+
+// Bands that passed `check_bands` have one for any moment, even on clocks that are off the quarter
+// hour.
+pub proof fn cover_every_moment(
+  bands: [Band],
+  holidays: [time.Date],
+  moment: Moment,
+  clocks: zone.Zone,
+) {
+  require cover_the_year(bands, holidays)
+  claim has_one_band(time_of_use_at(moment, clocks, holidays), bands)
+
+  when = time_of_use_at(moment, clocks, holidays)
+  prove 0 <= when.minute < 24 * 60
+  quarter = TimeOfUse { ..when, minute: when.minute / 15 * 15 }
+  prove is_in_the_year(quarter, holidays)
+  prove every span: Span { is_in_span(when, span) == is_in_span(quarter, span) }
+  prove every band in bands {
+    is_in_band(when, band, bands) == is_in_band(quarter, band, bands)
   }
 }
 
@@ -87,6 +179,7 @@ pub spec fn times_in(period: Period, holidays: [time.Date]) -> [TimeOfUse] {
 // Returns the energy that was imported in each band. `whens` has each slot's time of use.
 pub fn by_band(bands: [Band], whens: [TimeOfUse], slots: [Slot]) -> List<Kwh> fails BadBands {
   require whens.size == slots.size
+  claim succeeds == every when in whens { has_one_band(when, bands) }
 
   // Each band gets what was imported while it applied, and together they get everything once.
   claim if succeeds {
