@@ -8,7 +8,7 @@ import ./demand { Demand, PastPeak }
 import ./energy
 import ./meter { Reading, Slot, Totals }
 import ./peak
-import ./period { Period }
+import ./period { Period, is_billable }
 import ./power_factor { Factor }
 import ./tariff { Tariff }
 import ./units { Kvarh, Kwh, Money, Rate, is_price, price }
@@ -49,6 +49,31 @@ pub fn build(
   history: [PastPeak],
 ) -> Bill
     fails UnknownTimeZone | demand.BadHistory | energy.BadBands | meter.BadReading | period.UnbillableMonth {
+  claim succeeds == is_valid(old tariff, month, readings, history)
+  claim if fails UnknownTimeZone { name } {
+    name == (old tariff).time_zone and tzdata.load(name) is none
+  }
+
+  claim if fails energy.BadBands(refusal) {
+    energy.is_in_the_year(refusal.time(), (old tariff).holidays)
+      and refusal.is_true_of((old tariff).energy)
+  }
+
+  claim if fails period.UnbillableMonth(refusal) {
+    tzdata.load((old tariff).time_zone) is some(clocks)
+      and refusal.month == month
+      and not is_billable(month, clocks)
+  }
+
+  claim if fails demand.BadHistory(refusal) {
+    tzdata.load((old tariff).time_zone) is some(clocks) and refusal.is_true_of(history, clocks)
+  }
+
+  claim if fails meter.BadReading(refusal) {
+    tzdata.load((old tariff).time_zone) is some(clocks)
+      and refusal.is_true_of(readings, month, clocks)
+  }
+
   claim if succeeds { result.tariff == old tariff and result.period.month == month }
   claim if succeeds {
     identical(tzdata.load(result.tariff.time_zone), some(result.period.clocks))
@@ -108,6 +133,20 @@ pub fn build(
   }
 }
 
+// All that the inputs have to meet. Missing readings and absent peaks are no reason to refuse them.
+pub spec fn is_valid(
+  tariff: Tariff,
+  month: time.YearMonth,
+  readings: [Reading],
+  history: [PastPeak],
+) -> Bool {
+  tzdata.load(tariff.time_zone) is some(clocks)
+    and is_billable(month, clocks)
+    and energy.cover_the_year(tariff.energy, tariff.holidays)
+    and demand.is_valid(history, clocks)
+    and meter.are_valid(readings, month, clocks)
+}
+
 // Bills for two months in a row have each watt-hour of those months once, even if the rates change.
 pub proof fn bills_meet(
   tariffs: (Tariff, Tariff),
@@ -133,11 +172,29 @@ pub proof fn bills_meet(
 
 fn energy_lines(tariff: Tariff, period: Period, slots: [Slot]) -> List<EnergyLine> {
   require slots.size == period.quarters
+  claim if energy.cover_the_year(tariff.energy, tariff.holidays) { succeeds }
   claim if succeeds {
     result.sum(line => line.kwh) == slots.sum(slot => meter.imported_in(slot))
   }
 
   claim if succeeds { has_a_line_for_each_band(result, tariff, period, slots) }
+
+  prove if energy.cover_the_year(tariff.energy, tariff.holidays) {
+    every index in 0..period.quarters {
+      energy.has_one_band(energy.times_in(period, tariff.holidays)[index], tariff.energy)
+    }
+  } by {
+    prove every index in 0..period.quarters {
+      energy.has_one_band(energy.times_in(period, tariff.holidays)[index], tariff.energy)
+    } by {
+      energy.cover_every_moment(
+        tariff.energy,
+        tariff.holidays,
+        period.start_of(index),
+        period.clocks,
+      )
+    }
+  }
 
   imported = energy.by_band(tariff.energy, energy.times_of_use(period, tariff.holidays), slots)
   var lines = List<EnergyLine>()
