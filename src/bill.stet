@@ -49,6 +49,8 @@ pub fn build(
   history: [PastPeak],
 ) -> Bill
     fails UnknownTimeZone | demand.BadHistory | energy.BadBands | meter.BadReading | period.UnbillableMonth {
+  claim never panics
+  claim terminates
   claim succeeds == is_valid(old tariff, month, readings, history)
   claim if fails UnknownTimeZone { name } {
     name == (old tariff).time_zone and tzdata.load(name) is none
@@ -105,6 +107,10 @@ pub fn build(
     ratchet?.carry(month, history),
     tariff.demand.minimum_kw,
   )
+  prove 0 <= billed_demand.measured.kw <= 40_000_000
+  prove 0 <= billed_demand.billed <= 40_000_000
+  prove lines.sum(line => line.kwh) == usage.imported
+  prove 0 <= lines.sum(line => line.amount) <= 30_720_000_000_000_000
   excess = power_factor.excess(tariff.power_factor.threshold, usage.imported, usage.reactive)
   charges = Charges {
     fixed: tariff.fixed_charge,
@@ -113,6 +119,7 @@ pub fn build(
     reactive: price(excess.units, tariff.power_factor.rate),
   }
 
+  prove charges.fixed + charges.energy + charges.demand + charges.reactive <= 70_000_000_000_000_000
   export_credit = credit.apply(tariff.export, usage.exported, charges)
 
   Bill {
@@ -175,6 +182,11 @@ fn energy_lines(tariff: Tariff, period: Period, slots: [Slot]) -> List<EnergyLin
   claim if energy.cover_the_year(tariff.energy, tariff.holidays) { succeeds }
   claim if succeeds {
     result.sum(line => line.kwh) == slots.sum(slot => meter.imported_in(slot))
+  }
+
+  claim if succeeds {
+    (every line in result { line.amount >= 0 })
+      and result.sum(line => line.amount.units) <= 100_000 * result.sum(line => line.kwh.units)
   }
 
   claim if succeeds { has_a_line_for_each_band(result, tariff, period, slots) }

@@ -40,6 +40,12 @@ pub fn apply(terms: Terms, exported: Kwh, charges: Charges) -> Credit {
   claim result.exported == exported and result.is_fair(terms, charges)
 
   earned = price(exported.units, terms.rate)
+  prove Charge.all.sum(charge => if terms.protected.has(charge) {
+    0
+  } else {
+    charges.amount(charge)
+  }) <= charges.fixed + charges.energy + charges.demand + charges.reactive
+
   room =
     Charge.all.sum(charge => if terms.protected.has(charge) { 0 } else { charges.amount(charge) })
   applied = min(earned, room)

@@ -56,7 +56,12 @@ pub spec fn BadReading.is_true_of(
 }
 
 // A missing reading is never estimated, so nothing is billed for it.
-pub fn imported_in(slot: Slot) -> IntervalKwh { slot?.imported else 0 }
+pub fn imported_in(slot: Slot) -> IntervalKwh {
+  claim if slot is some(reading) { result == reading.imported } else { result == 0 }
+
+  slot?.imported else 0
+}
+
 fn exported_in(slot: Slot) -> IntervalKwh { slot?.exported else 0 }
 fn reactive_in(slot: Slot) -> IntervalKvarh { slot?.reactive else 0 }
 
@@ -201,6 +206,10 @@ pub spec fn are_gaps_of(gaps: [Gap], starts: [Moment]) -> Bool {
 pub data Totals { imported: Kwh, exported: Kwh, reactive: Kvarh }
 
 pub fn totals(slots: [Slot]) -> Totals {
+  claim 0 <= result.imported.units <= 10_000_000_000 * slots.size
+  claim 0 <= result.exported.units <= 10_000_000_000 * slots.size
+  claim 0 <= result.reactive.units <= 10_000_000_000 * slots.size
+
   Totals {
     imported: slots.sum(slot => imported_in(slot)),
     exported: slots.sum(slot => exported_in(slot)),

@@ -26,6 +26,7 @@ pub fn price(thousandths: Int, rate: Rate) -> Money {
   require thousandths >= 0
   claim is_price(result, thousandths, rate)
   claim result >= 0
+  claim result.units <= 100_000 * thousandths
 
   cents = thousandths.mul_div(rate.units, 10_000_000, :half_up)
     else panic("the limits on readings and rates keep every price in range")
