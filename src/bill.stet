@@ -8,7 +8,7 @@ import ./demand { Demand, PastPeak }
 import ./energy
 import ./meter { Reading, Slot, Totals }
 import ./peak
-import ./period { Period, is_billable }
+import ./period { Period, is_billable, is_in_month }
 import ./power_factor { Factor }
 import ./tariff { Tariff }
 import ./units { Kvarh, Kwh, Money, Rate, is_price, price }
@@ -87,6 +87,7 @@ pub fn build(
   claim if succeeds { result.bills_the_greatest_demand(history) }
   claim if succeeds { result.penalizes_only_the_excess() }
   claim if succeeds { result.adds_up() }
+  claim if succeeds { result.has_true_notes(readings, history) }
 
   // However much is exported, the utility gets its protected charges, and never owes anything.
   claim if succeeds {
@@ -288,4 +289,15 @@ spec fn Bill.adds_up(self) -> Bool {
     and @credit.is_fair(@tariff.export, @charges)
     and @total
       == @charges.fixed + @charges.energy + @charges.demand + @charges.reactive - @credit.applied
+}
+
+// What a bill tells its reader without charging for it.
+spec fn Bill.has_true_notes(self, readings: [Reading], history: [PastPeak]) -> Bool {
+  power_factor.is_measured(@power_factor, @usage.imported, @usage.reactive)
+    and @ignored_readings
+      == readings.count(reading => not is_in_month(reading.start, @period.month, @period.clocks))
+    and match @tariff.demand.ratchet {
+      some(ratchet) => ratchet.lists_unknown(@unknown_peaks, @period.month, history)
+      none => @unknown_peaks.size == 0
+    }
 }

@@ -125,9 +125,37 @@ pub fn Ratchet.unknown_months(
   month: time.YearMonth,
   history: [PastPeak],
 ) -> List<time.YearMonth> {
+  claim @lists_unknown(result, month, history)
+
   known = Set.of(history.map(past => past.month))
   earliest = month.plus_months(-@months) else time.YearMonth { year: 0, month: 1 }
-  earliest.through(month).filter(past => @reaches(month, past) and not known.has(past))
+  prove every past in history { known.has(past.month) }
+  prove every other in known {
+    any past in history { past.month == other }
+  }
+
+  candidates = earliest.through(month)
+  prove candidates.size == earliest.months_until(month) + 1
+  prove every at, other in candidates { earliest.months_until(other) == at }
+  prove every other: time.YearMonth {
+    if @reaches(month, other) { candidates.has(other) }
+  } by {
+    prove 0 <= earliest.months_until(other) < candidates.size
+    prove candidates[earliest.months_until(other)] == other
+  }
+
+  candidates.filter(past => @reaches(month, past) and not known.has(past))
+}
+
+pub spec fn Ratchet.lists_unknown(
+  self,
+  unknown: [time.YearMonth],
+  month: time.YearMonth,
+  history: [PastPeak],
+) -> Bool {
+  every other: time.YearMonth {
+    unknown.has(other) == (@reaches(month, other) and every past in history { past.month != other })
+  }
 }
 
 // The contract or the past is blamed only if it raised the bill, so a tie goes to the measured

@@ -52,9 +52,20 @@ pub spec fn is_excess(excess: Kvarh, threshold: Factor, imported: Kwh, reactive:
 // Rounds down, so that a site that's penalized is never shown as having reached the threshold.
 // There's no power factor if nothing was drawn.
 pub fn measure(imported: Kwh, reactive: Kvarh) -> Factor? {
+  claim is_measured(result, imported, reactive)
+
   if imported == 0 and reactive == 0 { return none }
 
   Thousandths.units(last_passing(1000, n => reaches(Thousandths.units(n), imported, reactive)))
+}
+
+// The site reached this power factor, and not one that's a thousandth higher.
+pub spec fn is_measured(factor: Factor?, imported: Kwh, reactive: Kvarh) -> Bool {
+  some(shown) = factor else return imported == 0 and reactive == 0
+
+  (imported != 0 or reactive != 0)
+    and is_at_least(shown.units, imported.units, reactive.units)
+    and (shown == 1 or not is_at_least(shown.units + 1, imported.units, reactive.units))
 }
 
 // Searches 0 to `top` by halves. `passes` has to hold for 0, and up to some number but not past it.
