@@ -1,138 +1,190 @@
 // Compares whole bills with a slow model that's written from the spec's words, in watt-hours, watts
 // and cents. The model calls none of the library.
-import ./bill
+import time
+import ./bill { Bill }
 import ./credit { Charge }
-import ./demand { PastPeak, Ratchet }
-import ./meter { Reading }
-import ./peak { Alignment, Minutes, Window }
-import ./samples { full_tariff, moment_of, month_of }
-import ./tariff { Tariff }
-import ./units { Kvarh, Kw, Kwh }
+import ./demand { Source }
+import ./scenes { Scene, Site, band_rates, demand_rate, reactive_rate }
+import ./times { Day }
 
-const quarters = 28 * 96  // in February 2026, which starts on a Sunday
-
-// Readings cluster around the edges of the month and of the peak band, so that they often touch.
-table Edge    | index: Int {
-  month_start | 0
-  peak_start  | 96 + 8 * 4
-  peak_end    | 5 * 96 + 20 * 4
-  saturday    | 6 * 96 + 12 * 4
-  holiday     | 15 * 96 + 8 * 4
-  month_end   | quarters
+data Summary {
+  band_wh: List<Int>,
+  peak: (Int, Moment, Moment),  // in watts, with its start and end
+  carried: (Int, time.YearMonth)?,
+  billed_watts: Int,
+  set_by: Source,
+  excess_varh: Int,
+  cents: List<Int>,  // for each kind of charge
+  total: Int,
+  missing: List<Moment>,
+  unknown_peaks: List<time.YearMonth>,
+  ignored_readings: Int,
 }
 
-type Nearby = Int where -3 <= it <= 3
-type Age = Int where -1 <= it <= 4
-type WholePercent = Int where 0 <= it <= 100
-
-data Sample { edge: Edge, offset: Nearby, wh: u16, exported_wh: u16, varh: u16 }
-
-data Scene {
-  samples: List<Sample>,
-  past_watts: Map<Age, u16>,  // by the number of months before February
-  minutes: Minutes,
-  alignment: Alignment,
-  percent: WholePercent,
-  minimum_watts: u16,
-  protected: List<Charge>,
-}
-
-// A later sample replaces an earlier one for the same quarter hour.
-fn Scene.by_index(self) -> Map<Int, Sample> {
-  Map.of(@samples, sample => (sample.edge.index + sample.offset, sample))
-}
-
-fn start_of(index: Int) -> Moment { moment_of("2026-02-01T00:00:00-05:00") + 15m * index }
-
-fn real_bill(scene: Scene) -> bill.Bill {
-  var tariff: Tariff = full_tariff()
-  tariff.demand.window = Window { minutes: scene.minutes, alignment: scene.alignment }
-  tariff.demand.ratchet = Ratchet { percent: demand.Hundredths(scene.percent), months: 3 }
-  tariff.demand.minimum_kw = Kw.units(scene.minimum_watts)
-  tariff.export = credit.Terms { rate: 9, protected: scene.protected }
-
-  readings = scene.by_index().map((index, sample) => Reading {
-    start: start_of(index),
-    imported: Kwh.units(sample.wh),
-    exported: Kwh.units(sample.exported_wh),
-    reactive: Kvarh.units(sample.varh),
-  })
-
-  history = scene.past_watts.map((age, watts) => PastPeak {
-    month: month_of(["2026-03", "2026-02", "2026-01", "2025-12", "2025-11", "2025-10"][age + 1]),
-    kw: Kw.units(watts),
-  })
-
-  bill.build(tariff, month_of("2026-02"), readings, history)
-}
-
-data Summary { cents: List<Int>, total: Int, billed_watts: Int, peak_start: Moment, missing: Int }
-
-fn rounded(amount: Int, divisor: Int) -> Int { (amount + divisor / 2) / divisor }
-
-fn model(scene: Scene) -> Summary {
-  samples = scene.by_index()
-  var wh = List.filled(quarters, 0), peak_wh = 0, exported_wh = 0, varh = 0, missing = 0
-  for index in 0..quarters {
-    sample = samples.get(index) else {
-      missing += 1
-      continue
-    }
-
-    (day, hour) = (index / 96, index % 96 / 4)
-    if 1 <= day % 7 <= 5 and day != 15 and 8 <= hour < 20 { peak_wh += sample.wh }
-    wh[index] = sample.wh
-    exported_wh += sample.exported_wh
-    varh += sample.varh
-  }
-
-  length = scene.minutes / 15
-  var measured = 0, peak_index = 0
-  for first in 0..=quarters - length {
-    if scene.alignment == :fixed and first % length != 0 { continue }
-    watts = wh[first..first + length].sum() * 60 / scene.minutes
-    if watts > measured { (measured, peak_index) = (watts, first) }
-  }
-
-  var billed_watts = max(measured, Int(scene.minimum_watts))
-  for age, watts in scene.past_watts {
-    if 1 <= age <= 3 {
-      billed_watts = max(billed_watts, rounded(scene.percent * watts, 100))
-    }
-  }
-
-  // A power factor of 0.8 is a 3-4-5 triangle.
-  excess_varh = max(varh - wh.sum() * 3 / 4, 0)
-  cents: List<Int> = [
-    5000,
-    rounded(peak_wh * 20, 1000) + rounded((wh.sum() - peak_wh) * 10, 1000),
-    billed_watts,
-    rounded(excess_varh * 2, 1000),
-  ]
-  var protected = 0
-  for at, charge in [Charge.fixed, Charge.energy, Charge.demand, Charge.reactive] {
-    if scene.protected.has(charge) { protected += cents[at] }
-  }
-
-  total = max(cents.sum() - rounded(exported_wh * 900, 1000), protected)
-  Summary { cents, total, billed_watts, peak_start: start_of(peak_index), missing }
-}
-
-test "a bill matches the model" (scene: Scene) {
-  real = real_bill(scene)
-  charges = real.charges
-  summary = Summary {
+fn summary_of(bill: Bill) -> Summary {
+  (demand, charges) = (bill.demand, bill.charges)
+  Summary {
+    band_wh: bill.energy.map(line => line.kwh.units),
+    peak: (demand.measured.kw.units, demand.measured.start, demand.measured.end),
+    carried: demand.carried.map(carried => (carried.kw.units, carried.from.month)),
+    billed_watts: demand.billed.units,
+    set_by: demand.set_by,
+    excess_varh: bill.excess_reactive.units,
     cents: [
       charges.fixed.units,
       charges.energy.units,
       charges.demand.units,
       charges.reactive.units,
     ],
-    total: real.total.units,
-    billed_watts: real.demand.billed.units,
-    peak_start: real.demand.measured.start,
-    missing: real.missing.size,
+    total: bill.total.units,
+    missing: bill.missing,
+    unknown_peaks: bill.unknown_peaks,
+    ignored_readings: bill.ignored_readings,
+  }
+}
+
+fn rounded(amount: Int, divisor: Int) -> Int { (amount + divisor / 2) / divisor }
+
+fn cents_for(thousandths: Int, millionths: Int) -> Int {
+  rounded(thousandths * millionths, 10_000_000)
+}
+
+// `day` is -1 if the clocks have gone back into the month before.
+fn band_of(scene: Scene, month: time.Month, index: Int) -> Int {
+  (site, bands) = (scene.site, scene.bands)
+  on_the_clock = index + if index >= site.change { site.shift / 15 } else { 0 }
+  (day, quarter) = (on_the_clock.floor_div(96), on_the_clock.floor_mod(96))
+  kind = if day == scene.holiday {
+    Day.holiday
+  } else {
+    Day.all[(Int(site.first_day) + day).floor_mod(7)]
   }
 
-  expect summary == model(scene)
+  bands.owner(
+    bands.season.has(if day < 0 { month - 1 } else { month }),
+    bands.working_days.has(kind),
+    [bands.morning, bands.evening].count(cut => cut <= quarter),
+  )
+}
+
+// Returns the watts of the first of the highest windows, with its start and end.
+fn highest_window(scene: Scene, wh: [Int]) -> (Int, Moment, Moment) {
+  length = scene.minutes / 15
+  var highest = 0, best = 0
+  for first in 0..wh.size {
+    if scene.alignment == :fixed and first % length != 0 { continue }
+    watts = wh[first..min(first + length, wh.size)].sum() * 60 / scene.minutes
+    if watts > highest { (highest, best) = (watts, first) }
+  }
+
+  start = scene.site.start()
+  (highest, start + 15m * best, start + 15m * min(best + length, wh.size))
+}
+
+// Returns what's carried, and the months that have no peak.
+fn look_back(scene: Scene) -> ((Int, time.YearMonth)?, List<time.YearMonth>) {
+  (share, months) = scene.ratchet else return (none, [])
+  var highest = -1, carried: (Int, time.YearMonth)? = none, unknown = List<time.YearMonth>()
+  for age in reverse 1..=months {
+    month = scene.site.months_ago(age)
+    watts = scene.past_watts.get(age) else {
+      unknown.push(month)
+      continue
+    }
+
+    if watts > highest {
+      (highest, carried) = (Int(watts), (rounded(share * watts, 10_000), month))
+    }
+  }
+
+  (carried, unknown)
+}
+
+// By Pythagoras, a power factor of t allows sqrt(1 - t²) / t var-hours for each watt-hour.
+fn excess_of(threshold: Int, wh: Int, varh: Int) -> Int {
+  if threshold == 0 { return 0 }
+
+  free_squared = i128(wh) * wh * (1_000_000 - threshold * threshold) / (threshold * threshold)
+  varh - Int(min(free_squared, i128(varh) * varh)).isqrt()
+}
+
+fn model(scene: Scene) -> Summary {
+  (uses, start, month) = (scene.uses(), scene.site.start(), scene.site.month().month)
+  var wh = List.filled(scene.site.quarters(), 0), band_wh = List.filled(scene.bands.count, 0)
+  var exported_wh = 0, varh = 0, missing = List<Moment>()
+  for index in 0..scene.site.quarters() {
+    use = uses.get(index) else {
+      missing.push(start + 15m * index)
+      continue
+    }
+
+    wh[index] = use.wh
+    band_wh[band_of(scene, month, index)] += use.wh
+    exported_wh += use.exported_wh
+    varh += use.varh
+  }
+
+  peak = highest_window(scene, wh)
+  (carried, unknown_peaks) = look_back(scene)
+  sources = [peak.0, carried.map(held => held.0) else 0, Int(scene.minimum_watts)]
+  billed_watts = max(sources[0], max(sources[1], sources[2]))
+  set_by = [Source.measured, :carried, :minimum][sources.find(billed_watts) else never]
+
+  excess_varh = excess_of(scene.threshold, wh.sum(), varh)
+  cents: List<Int> = [
+    scene.fixed_cents,
+    List.filled_by(band_wh.size, at => cents_for(band_wh[at], band_rates[at])).sum(),
+    cents_for(billed_watts, demand_rate),
+    cents_for(excess_varh, reactive_rate),
+  ]
+  var protected = 0
+  for at, charge in [Charge.fixed, Charge.energy, Charge.demand, Charge.reactive] {
+    if scene.protected.has(charge) { protected += cents[at] }
+  }
+
+  Summary {
+    total: max(cents.sum() - cents_for(exported_wh, scene.export_rate), protected),
+    ignored_readings: uses.count((index, _) => index < 0 or index >= wh.size),
+    band_wh,
+    peak,
+    carried,
+    billed_watts,
+    set_by,
+    excess_varh,
+    cents,
+    missing,
+    unknown_peaks,
+  }
+}
+
+test "a bill matches the model" (scene: Scene) { expect summary_of(scene.bill()) == model(scene) }
+
+// A generated scene may be sparse or have one band, so this puts every quarter hour to the test.
+test "at each site, a full month in four bands matches the model" {
+  scene = Scene {
+    site: each(Site.all),
+    bands: scenes.Bands {
+      count: 4,
+      last_has_no_times: each(false, true),
+      season: Set.of([time.Month(3), 4, 10]),
+      working_days: Set.of([Day.mon, :tue, :wed, :thu, :fri]),
+      morning: 6,
+      evening: 80,
+      offsets: [0; 12],
+    },
+    holiday: 15,
+    background: :uneven,
+    samples: [],
+    past_watts: Map.of_pairs([(scenes.Age(1), u16(9000)), (12, 9000), (13, 20_000)]),
+    minutes: 60,
+    alignment: each(:rolling, :fixed),
+    ratchet: (8000, 12),
+    minimum_watts: 1000,
+    threshold: 950,
+    fixed_cents: 5000,
+    export_rate: 45_000,
+    protected: [:fixed],
+  }
+
+  expect summary_of(scene.bill()) == model(scene)
 }

@@ -1,0 +1,212 @@
+// Generated inputs for whole bills. A scene is plain numbers, which a model can read without
+// calling the library.
+import time
+import ./bill { Bill }
+import ./credit { Charge }
+import ./demand { PastPeak, Ratchet }
+import ./energy { Band }
+import ./meter { Reading }
+import ./peak { Alignment, Minutes, Window }
+import ./power_factor { Thousandths }
+import ./samples { moment_of, month_of }
+import ./tariff { Tariff }
+import ./times { ClockTime, Day, Span }
+import ./units { Kvarh, Kw, Kwh, Money, PerUnit }
+
+// Each month is written out by hand, so that the model needs no tz database. From the quarter hour
+// `change` on, the clocks are `shift` minutes ahead. `midnight` is by the clocks before that.
+pub table Site | time_zone: Str | midnight: Str | first_day: Day | days: Int | change: Int
+    | shift: Int {
+  plain          | "America/New_York"    | "2026-02-01T00:00:00-05:00" | :sun | 28 | 0           | 0
+  clocks_forward | "America/New_York"    | "2026-03-01T00:00:00-05:00" | :sun | 31 | 7 * 96 + 8  | 60
+  clocks_back    | "Europe/London"       | "2026-10-01T00:00:00+01:00" | :thu | 31 | 24 * 96 + 8 | -60
+  half_hour_back | "Australia/Lord_Howe" | "2026-04-01T00:00:00+11:00" | :wed | 30 | 4 * 96 + 8  | -30
+  leap_day       | "Asia/Kathmandu"      | "2028-02-01T00:00:00+05:45" | :tue | 29 | 0           | 0
+  new_year       | "Pacific/Auckland"    | "2027-01-01T00:00:00+13:00" | :fri | 31 | 0           | 0
+  no_midnight    | "America/Asuncion"    | "2023-10-01T00:00:00-04:00" | :sun | 31 | 0           | 60
+  back_a_month   | "America/St_Johns"    | "2009-11-01T00:00:00-02:30" | :sun | 30 | 1           | -60
+  day_skipped    | "Pacific/Apia"        | "2011-12-01T00:00:00-10:00" | :thu | 31 | 29 * 96     | 1440
+}
+
+pub fn Site.month(self) -> time.YearMonth { month_of(@midnight[..7]) }
+pub fn Site.quarters(self) -> Int { @days * 96 - @shift / 15 }
+pub fn Site.start(self) -> Moment { moment_of(@midnight) }
+
+pub fn Site.months_ago(self, age: Int) -> time.YearMonth {
+  @month().plus_months(-age) else panic("a month near the site's")
+}
+
+// The year is cut into 12 cells, by season, kind of day and part of the day, and each cell is given
+// to one band. So these bands never overlap or leave a hole.
+pub data Bands {
+  count: BandCount,
+  last_has_no_times: Bool,
+  season: Set<time.Month>,
+  working_days: Set<Day>,
+  morning: QuarterOfDay,
+  evening: QuarterOfDay,
+  offsets: [u8; 12],  // These vary which band gets each cell.
+}
+
+pub type BandCount = Int where 1 <= it <= 4
+pub type QuarterOfDay = Int where 0 <= it <= 96
+
+// The quarter hours at which the day's three parts start and end. A part may be empty.
+pub fn Bands.cuts(self) -> [Int; 4] { [0, min(@morning, @evening), max(@morning, @evening), 96] }
+
+pub fn Bands.owner(self, is_in_season: Bool, is_working_day: Bool, part: Int) -> Int {
+  cell = (if is_in_season { 6 } else { 0 }) + (if is_working_day { 3 } else { 0 }) + part
+  (cell + cell / 3 + cell / 6 + Int(@offsets[cell])) % @count
+}
+
+// Rates are in millionths.
+pub const band_rates = [214_000, 67_500, 1_118_237, 5000]
+pub const demand_rate = 14_750_000
+pub const reactive_rate = 120_001
+pub type ExportRate = Int where it == 0 or it == 45_000 or it == 9_000_000 or it == 1_000_000_000
+
+// A band that got no cell is given a time that never comes, since no times would mean all the rest.
+fn Bands.written(self, holiday_month: time.Month) -> List<Band> {
+  var times = List.filled(@count, List<Span>())
+  for is_in_season in [false, true] {
+    months = List
+      .filled_by(12, at => time.Month(at + 1))
+      .filter(month => @season.has(month) == is_in_season)
+    for is_working_day in [false, true] {
+      days = Day.all.filter(day => @working_days.has(day) == is_working_day)
+      for part in 0..3 {
+        (from, to) = (@cuts()[part] * 15, @cuts()[part + 1] * 15)
+        if months.is_empty() or days.is_empty() or from == to { continue }
+
+        times[@owner(is_in_season, is_working_day, part)].push(Span {
+          months: copy months,
+          days: copy days,
+          from: ClockTime { minute: from },
+          to: ClockTime { minute: to },
+        })
+      }
+    }
+  }
+
+  never_comes = Span { months: [holiday_month % 12 + 1], days: [:holiday] }
+  for edit spans in times {
+    if spans.is_empty() { spans.push(never_comes) }
+  }
+
+  if @last_has_no_times { times[@count - 1].clear() }
+  List.filled_by(@count, at => Band {
+    name: "Band {at}",
+    rate: PerUnit.units(band_rates[at]),
+    times: times[at],
+  })
+}
+
+pub data Use { wh: u16, exported_wh: u16, varh: u16 }
+
+// What the quarter hours have, apart from those that a scene sets by itself.
+pub type Background = no_readings | steady(Use) | uneven
+
+// Readings cluster around these places, so that they often touch.
+pub type Edge =
+  | month_start
+  | month_end
+  | clock_change
+  | morning(DayIndex)
+  | evening(DayIndex)
+  | holiday
+
+pub type DayIndex = Int where 0 <= it < 28
+pub type Nearby = Int where -5 <= it <= 5
+
+// With no `use`, the quarter hour has no reading.
+pub data Sample { edge: Edge, offset: Nearby, use: Use? }
+
+pub type Age = Int where -1 <= it <= 14
+pub type LookBack = Int where 1 <= it <= 13
+pub type Share = Int where 0 <= it <= 10_000  // in hundredths of a percent
+pub type Threshold = Int where 0 <= it <= 1000
+
+pub data Scene {
+  site: Site,
+  bands: Bands,
+  holiday: DayIndex,
+  background: Background,
+  samples: List<Sample>,
+  past_watts: Map<Age, u16>,  // by the number of months before the site's
+  minutes: Minutes,
+  alignment: Alignment,
+  ratchet: (Share, LookBack)?,
+  minimum_watts: u16,
+  threshold: Threshold,
+  fixed_cents: u16,
+  export_rate: ExportRate,
+  protected: List<Charge>,
+}
+
+// The readings, by their quarter hours' indexes. Some are outside the month, and they're in no
+// order.
+pub fn Scene.uses(self) -> Map<Int, Use> {
+  var uses = Map<Int, Use>()
+  for index in reverse 0..@site.quarters() {
+    match @background {
+      :no_readings => {}
+      :steady(use) => uses[index] = use
+      :uneven => uses[index] = Use { wh: u16(index * index % 1009), exported_wh: 7, varh: 300 }
+    }
+  }
+
+  for sample in @samples {
+    index = sample.offset + match sample.edge {
+      :month_start => 0
+      :month_end => @site.quarters()
+      :clock_change => @site.change
+      :morning(day) => day * 96 + @bands.morning
+      :evening(day) => day * 96 + @bands.evening
+      :holiday => @holiday * 96
+    }
+
+    if sample.use is some(use) { uses[index] = use } else { _ = uses.swap_remove(index) }
+  }
+
+  uses
+}
+
+fn Scene.tariff(self) -> Tariff {
+  month = @site.month()
+  Tariff {
+    name: "Generated",
+    currency: "USD",
+    time_zone: @site.time_zone,
+    holidays: [month.first_day().with_day(@holiday + 1)],
+    fixed_charge: Money.units(@fixed_cents),
+    energy: @bands.written(month.month),
+    demand: demand.Terms {
+      rate: PerUnit.units(demand_rate),
+      window: Window { minutes: @minutes, alignment: @alignment },
+      ratchet: @ratchet.map(((share, months)) => Ratchet {
+        percent: demand.Hundredths.units(share),
+        months,
+      }),
+      minimum_kw: Kw.units(@minimum_watts),
+    },
+    power_factor: power_factor.Terms {
+      threshold: Thousandths.units(@threshold),
+      rate: PerUnit.units(reactive_rate),
+    },
+    export: credit.Terms { rate: PerUnit.units(@export_rate), protected: @protected },
+  }
+}
+
+pub fn Scene.bill(self) -> Bill {
+  start = @site.start()
+  readings = @uses().map((index, use) => Reading {
+    start: start + 15m * index,
+    imported: Kwh.units(use.wh),
+    exported: Kwh.units(use.exported_wh),
+    reactive: Kvarh.units(use.varh),
+  })
+
+  history =
+    @past_watts.map((age, watts) => PastPeak { month: @site.months_ago(age), kw: Kw.units(watts) })
+  bill.build(@tariff(), @site.month(), readings, history)
+}
