@@ -1,0 +1,144 @@
+// Reads generated bills back from their printed text, and checks them as a user would.
+import zone
+import ./report
+import ./scenes { Scene }
+import ./samples
+
+// A printed figure in units of its last place, as 1,234.5 is 123,450 to two places.
+fn units_of(figure: Str, places: Int) -> Int {
+  (whole, fraction) = figure.replace(",", "").cut('.')
+  digits = fraction else ""
+  expect digits.size <= places
+  "{whole}{digits.pad_end(places, '0')}".to_int() else panic("a figure")
+}
+
+// The lines of the section whose title starts so, with each split into its columns.
+fn section(printed: Str, title: Str) -> List<List<Text>> {
+  found = printed.split_text("\n\n").first_where(text => text.starts_with(title)) else return []
+  found.lines().map(line => {
+    line.split_text("  ").filter(cell => not cell.is_blank()).map(cell => Text(cell.trim()))
+  })
+}
+
+// A time is printed with its offset, so it can be read without knowing the zone.
+fn moment_of(printed: Str) -> Moment {
+  zone.parse("%F %H:%M %:z", printed)?.moment() else panic("a time")
+}
+
+fn interval_of(printed: Str) -> (Moment, Moment) {
+  (start, some(end)) = printed.cut_text(" to ") else panic("an interval")
+  (moment_of(start), moment_of(end))
+}
+
+test "each printed amount is its quantity times its rate, and they add up to the total" (
+  scene: Scene,
+) {
+  bill = scene.bill()
+  rows = section(report.itemize(bill), "Item")
+  var sum = 0, quantities = Map<Text, Int>()
+  for row in rows[1..rows.size - 1] {
+    amount = units_of(row[row.size - 1], 2)
+    sum += amount
+    [item, quantity, unit, rate, _] = row else {
+      expect row.size == 2 and row[0] is "Fixed charge" | "Credit not usable"
+      continue
+    }
+
+    exact = units_of(quantity, 3) * units_of(rate, 6)
+    expect amount == (exact + 5_000_000) / 10_000_000 * if item == "Export credit" { -1 } else { 1 }
+    quantities["{item}, {unit}"] = units_of(quantity, 3)
+  }
+
+  expect rows.last()?.first() == "Total"
+  expect units_of(rows[rows.size - 1][1], 2) == sum and sum == bill.total.units
+
+  // A line may be left off only if there's none of it.
+  for line in bill.energy {
+    expect quantities.get("Energy: {line.band}, kWh") == line.kwh.units
+  }
+
+  expect quantities.get("Demand, kW") == bill.demand.billed.units
+  expect (quantities.get("Reactive penalty, kvarh") else 0) == bill.excess_reactive.units
+  expect (quantities.get("Export credit, kWh") else 0) == bill.usage.exported.units
+}
+
+test "the printed demand is the greatest of those shown, and its source is named" (scene: Scene) {
+  bill = scene.bill()
+  printed = report.itemize(bill)
+  lines = section(printed, "Demand was set")
+  sources = lines[1..]
+  greatest = sources.max_by(row => units_of(row[1].trim_suffix(" kW"), 3)) else panic("a source")
+  expect lines[0] == ["Demand was set by the {greatest[0].lower_ascii()}"]
+  expect units_of(greatest[1].trim_suffix(" kW"), 3) == bill.demand.billed.units
+
+  // The readings of the interval that's named give the measured peak.
+  watts = units_of(sources[0][1].trim_suffix(" kW"), 3)
+  expect sources[0][0] == "Measured peak" and watts == bill.demand.measured.kw.units
+  if watts == 0 {
+    expect sources[0][2] == "nothing was imported" and bill.usage.imported == 0
+  } else {
+    (start, end) = interval_of(sources[0][2])
+    (first, last) = ((start - scene.site.start()) / 15m, (end - scene.site.start()) / 15m)
+    expect last == min(first + scene.minutes / 15, scene.site.quarters())
+    uses = scene.uses()
+    expect List.filled_by(last - first, at => Int(uses.get(first + at)?.wh else 0)).sum() * 60
+      == watts * scene.minutes
+  }
+
+  // The carried peak is the share that's shown of that month's peak.
+  carried = sources.first_where(row => row[0] == "Carried peak")
+  expect (carried is none) == (bill.demand.carried is none)
+  if carried is some(row) {
+    [percent, "of", kw, "kW", "in", month] = row[2].words().list() else panic("a share of a peak")
+    age = samples.month_of(month).months_until(scene.site.month())
+    expect scene.past_watts.any((other, past) => other == age and past == units_of(kw, 3))
+    exact = units_of(percent.trim_suffix("%"), 2) * units_of(kw, 3)
+    expect units_of(row[1].trim_suffix(" kW"), 3) == (exact + 5000) / 10_000
+  }
+}
+
+test "the printed gaps cover just the quarter hours that have no reading" (scene: Scene) {
+  printed = report.itemize(scene.bill())
+  var covered = List<Int>()
+  for at, row in section(printed, "Missing readings") {
+    if at == 0 { continue }
+
+    (interval, some(length)) = row[0].cut_text(" (") else panic("a gap and its length")
+    (start, end) = interval_of(interval)
+    (first, last) = ((start - scene.site.start()) / 15m, (end - scene.site.start()) / 15m)
+    expect start == scene.site.start() + 15m * first and end == start + 15m * (last - first)
+    expect first < last and units_of(length.cut(' ').0, 0) == last - first
+    expect covered.last() != first - 1  // or else one gap was printed as two
+    for index in first..last { covered.push(index) }
+  }
+
+  (uses, quarters) = (scene.uses(), scene.site.quarters())
+  missing = List.filled_by(quarters, index => index).filter(index => not uses.has(index))
+  expect covered == missing
+
+  warning = "INCOMPLETE: no reading for {missing.size.with_commas()} of {quarters.with_commas()} "
+  expect if missing.is_empty() {
+    not printed.contains("INCOMPLETE")
+  } else {
+    printed.lines()[1].starts_with(warning)
+  }
+}
+
+test "the printed power factor is below the threshold just when there's a penalty" (scene: Scene) {
+  bill = scene.bill()
+  lines = section(report.itemize(bill), "Power factor")
+  expect lines.is_empty()
+    == (scene.threshold == 0 or bill.usage.imported == 0 and bill.usage.reactive == 0)
+  [[title], [details]] = lines else return
+
+  (verdict, figures) = (title.words().list(), details.words().list())
+  (factor, threshold) =
+    (units_of(verdict[3].trim_suffix(","), 3), units_of(verdict[verdict.size - 1], 3))
+  expect threshold == scene.threshold and factor == bill.power_factor?.units
+  expect (verdict[4] == "below") == (factor < threshold)
+  expect units_of(figures[0], 3) == bill.usage.reactive.units
+  expect units_of(figures[3], 3) == bill.usage.imported.units
+
+  free = units_of(figures[if factor < threshold { 6 } else { 0 }], 3)
+  expect units_of(figures[0], 3) - free == bill.excess_reactive.units
+}
