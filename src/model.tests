@@ -143,7 +143,7 @@ fn model(scene: Scene) -> Summary {
   }
 
   Summary {
-    total: max(cents.sum() - cents_for(exported_wh, scene.export_rate), protected),
+    total: max(cents.sum() - cents_for(exported_wh, scene.export_rate.millionths), protected),
     ignored_readings: uses.count((index, _) => index < 0 or index >= wh.size),
     band_wh,
     peak,
@@ -182,7 +182,7 @@ test "at each site, a full month in four bands matches the model" {
     minimum_watts: 1000,
     threshold: 950,
     fixed_cents: 5000,
-    export_rate: 45_000,
+    export_rate: :usual,
     protected: [:fixed],
   }
 

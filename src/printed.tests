@@ -142,3 +142,32 @@ test "the printed power factor is below the threshold just when there's a penalt
   free = units_of(figures[if factor < threshold { 6 } else { 0 }], 3)
   expect units_of(figures[0], 3) - free == bill.excess_reactive.units
 }
+
+test "credit that can't be used is explained, with the charges that are protected" (scene: Scene) {
+  bill = scene.bill()
+  lines = section(report.itemize(bill), "Only")
+  expect lines.is_empty() == (bill.credit.unused == 0)
+  [[title], [reason]] = lines else return
+
+  expect units_of(title.words().list()[1], 2) == bill.credit.applied.units
+  expect (reason == "Credit can't take a bill below zero.") == scene.protected.is_empty()
+  for word in ["fixed", "energy", "demand", "reactive"] {
+    expect reason.contains(word) == scene.protected.any(charge => charge.name == word)
+  }
+}
+
+test "the notes name each month that has no peak, and count other months' readings" (scene: Scene) {
+  notes = section(report.itemize(scene.bill()), "Notes").map(row => row[0]).join("\n")
+  months = scene.ratchet.map(ratchet => ratchet.1) else 0
+  for age in -1..=14 {
+    is_absent = 1 <= age <= months and not scene.past_watts.has(age)
+    expect notes.contains("{scene.site.months_ago(age)}") == is_absent
+  }
+
+  others = scene.uses().count((index, _) => index < 0 or index >= scene.site.quarters())
+  expect if others == 0 {
+    not notes.contains("Left out")
+  } else {
+    notes.contains("Left out {others} reading")
+  }
+}

@@ -63,7 +63,14 @@ pub fn Bands.owner(self, is_in_season: Bool, is_working_day: Bool, part: Int) ->
 pub const band_rates = [214_000, 67_500, 1_118_237, 5000]
 pub const demand_rate = 14_750_000
 pub const reactive_rate = 120_001
-pub type ExportRate = Int where it == 0 or it == 45_000 or it == 9_000_000 or it == 1_000_000_000
+
+// The higher rates earn more credit than a bill has room for.
+pub table ExportRate | millionths: Int {
+  unpaid             | 0
+  usual              | 45_000
+  high               | 9_000_000
+  huge               | 1_000_000_000
+}
 
 // A band that got no cell is given a time that never comes, since no times would mean all the rest.
 fn Bands.written(self, holiday_month: time.Month) -> List<Band> {
@@ -193,7 +200,7 @@ fn Scene.tariff(self) -> Tariff {
       threshold: Thousandths.units(@threshold),
       rate: PerUnit.units(reactive_rate),
     },
-    export: credit.Terms { rate: PerUnit.units(@export_rate), protected: @protected },
+    export: credit.Terms { rate: PerUnit.units(@export_rate.millionths), protected: @protected },
   }
 }
 
