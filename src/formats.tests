@@ -1,3 +1,4 @@
+import zone
 import ./samples { full_tariff, moment_of, month_of }
 
 const tariff_json = `
@@ -49,6 +50,27 @@ test "readings are read by their columns' names, and a blank row is left out" {
     == [Reading { start: moment_of("2026-02-01T05:00:00Z"), imported: 1.234, reactive: 0.5 }]
 }
 
+type Offset = Int where -48 <= it <= 56  // in quarter hours
+
+// The proofs start from a Reading, so they can't see a value that changes on its way there.
+test "any readings are read as they were written, at any offset" (
+  rows: List<(u32, Offset, (IntervalKwh, IntervalKwh, IntervalKvarh)?)>,
+) {
+  var text: Text = heading, expected = List<Reading>()
+  for (seconds, offset, values) in rows {
+    start = Moment.from_seconds(seconds)
+    text += zone.Offset { seconds: offset * 15 * 60, name: "" }.format("%FT%T%:z", start)
+    if values is some((imported, exported, reactive)) {
+      text += ",{imported},{exported},{reactive}\n"
+      expected.push(Reading { start, imported, exported, reactive })
+    } else {
+      text += ",,,\n"
+    }
+  }
+
+  expect read_readings(text) == expected
+}
+
 fn readings_error(text: Str) -> Text {
   _ = read_readings(text) catch e { return "{e}" }
   "it was accepted"
@@ -86,4 +108,15 @@ test "past peaks are read, with or without their starts" {
       .map(past => past.start)
     == [moment_of("2026-01-05T09:00:00Z"), none]
   expect read_peaks("month,peak_kw\n2026-13,1\n") fails csv.RecordError { line: 2, .. }
+}
+
+test "any past peaks are read as they were written" (rows: List<(time.YearMonth, PeakKw, u32?)>) {
+  peaks = rows.map(((month, kw, seconds)) => PastPeak {
+    month,
+    kw,
+    start: seconds.map(n => Moment.from_seconds(n)),
+  })
+
+  lines = peaks.map(past => "{past.month},{past.kw},{past.start.map(start => "{start}") else ""}\n")
+  expect read_peaks("month,peak_kw,start\n" + lines.join("")) == peaks
 }

@@ -79,6 +79,21 @@ test "a refusal names the input that's at fault, and prints no bill" with scenar
       "tariff: no energy band covers mon 00:00 in January",
     ),
     (
+      "tariff.json",
+      tariff_json.replace("0.25}", `0.25}, {"name": "Also", "rate": 1}`),
+      `tariff: the energy bands "All day" and "Also" both cover mon 00:00 in January`,
+    ),
+    (
+      "tariff.json",
+      tariff_json.replace("50", "101"),
+      `tariff: "demand.ratchet.percent": must be 0 to 100`,
+    ),
+    (
+      "readings.csv",
+      heading + one_reading.replace("09:00", "09:05"),
+      "readings: the reading at 2026-02-10T09:05:00Z is off the quarter hour",
+    ),
+    (
       "readings.csv",
       heading + one_reading + one_reading,
       "readings: there's more than one reading at 2026-02-10T09:00:00Z",
@@ -89,6 +104,11 @@ test "a refusal names the input that's at fault, and prints no bill" with scenar
       "readings: reactive_kvarh: must be a number with at most 3 decimal places, on line 2",
     ),
     ("peaks.csv", peaks_csv + "2026-01,4,\n", "peaks: there's more than one peak for 2026-01"),
+    (
+      "peaks.csv",
+      peaks_csv.replace("01-20", "02-01"),
+      "peaks: the peak for 2026-01 starts in another month",
+    ),
   )
 
   with_tool(() => {
