@@ -49,6 +49,7 @@ pub fn build(
   history: [PastPeak],
 ) -> Bill
     fails UnknownTimeZone | demand.BadHistory | energy.BadBands | meter.BadReading | period.UnbillableMonth {
+  // Valid input always gets a bill, and the reason that's given for a refusal is true.
   claim never panics
   claim terminates
   claim succeeds == is_valid(old tariff, month, readings, history)
@@ -108,10 +109,13 @@ pub fn build(
     ratchet?.carry(month, history),
     tariff.demand.minimum_kw,
   )
+
+  // The limits in units.stet bound each charge, so no price or sum below can overflow.
   prove 0 <= billed_demand.measured.kw <= 40_000_000
   prove 0 <= billed_demand.billed <= 40_000_000
   prove lines.sum(line => line.kwh) == usage.imported
   prove 0 <= lines.sum(line => line.amount) <= 30_720_000_000_000_000
+
   excess = power_factor.excess(tariff.power_factor.threshold, usage.imported, usage.reactive)
   charges = Charges {
     fixed: tariff.fixed_charge,
@@ -192,23 +196,7 @@ fn energy_lines(tariff: Tariff, period: Period, slots: [Slot]) -> List<EnergyLin
 
   claim if succeeds { has_a_line_for_each_band(result, tariff, period, slots) }
 
-  prove if energy.cover_the_year(tariff.energy, tariff.holidays) {
-    every index in 0..period.quarters {
-      energy.has_one_band(energy.times_in(period, tariff.holidays)[index], tariff.energy)
-    }
-  } by {
-    prove every index in 0..period.quarters {
-      energy.has_one_band(energy.times_in(period, tariff.holidays)[index], tariff.energy)
-    } by {
-      energy.cover_every_moment(
-        tariff.energy,
-        tariff.holidays,
-        period.start_of(index),
-        period.clocks,
-      )
-    }
-  }
-
+  proof energy.cover_every_month(tariff.energy, tariff.holidays, period)
   imported = energy.by_band(tariff.energy, energy.times_of_use(period, tariff.holidays), slots)
   var lines = List<EnergyLine>()
   for at, band in tariff.energy {

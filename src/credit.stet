@@ -40,6 +40,8 @@ pub fn apply(terms: Terms, exported: Kwh, charges: Charges) -> Credit {
   claim result.exported == exported and result.is_fair(terms, charges)
 
   earned = price(exported.units, terms.rate)
+
+  // The room is at most the total, so it fits wherever that does.
   prove Charge.all.sum(charge => if terms.protected.has(charge) {
     0
   } else {

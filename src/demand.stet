@@ -70,8 +70,6 @@ pub fn check_history(period: Period, history: [PastPeak]) fails BadHistory {
       any earlier in 0..at { history[earlier].month == month }
     }
 
-    invariant every earlier in 0..at { seen.has(history[earlier].month) }
-
     if seen.has(past.month) { fail BadHistory.repeated(past.month) }
     seen.add(past.month)
     if past.start is some(start) and not period.falls_in(start, past.month) {

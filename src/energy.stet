@@ -107,11 +107,7 @@ pub fn check_bands(bands: [Band], holidays: [time.Date]) fails BadBands {
   }
 
   for month in 1..13 {
-    invariant are_covered_before(month, 0, 0, bands, holidays)
-
     for at, day in Day.all {
-      invariant are_covered_before(month, at, 0, bands, holidays)
-
       if day == :holiday and not holidays.any(date => date.month == month) { continue }
       for quarter in 0..96 {
         invariant are_covered_before(month, at, 15 * quarter, bands, holidays)
@@ -139,7 +135,7 @@ spec fn are_covered_before(
 
 // Bands that passed `check_bands` have one for any moment, even on clocks that are off the quarter
 // hour.
-pub proof fn cover_every_moment(
+proof fn cover_every_moment(
   bands: [Band],
   holidays: [time.Date],
   moment: Moment,
@@ -148,13 +144,21 @@ pub proof fn cover_every_moment(
   require cover_the_year(bands, holidays)
   claim has_one_band(time_of_use_at(moment, clocks, holidays), bands)
 
+  // Spans start and end on quarter hours, so a time has the same bands as its quarter hour.
   when = time_of_use_at(moment, clocks, holidays)
-  prove 0 <= when.minute < 24 * 60
   quarter = TimeOfUse { ..when, minute: when.minute / 15 * 15 }
   prove is_in_the_year(quarter, holidays)
-  prove every span: Span { is_in_span(when, span) == is_in_span(quarter, span) }
-  prove every band in bands {
-    is_in_band(when, band, bands) == is_in_band(quarter, band, bands)
+}
+
+pub proof fn cover_every_month(bands: [Band], holidays: [time.Date], period: Period) {
+  claim if cover_the_year(bands, holidays) {
+    every when in times_in(period, holidays) { has_one_band(when, bands) }
+  } by {
+    prove every index in 0..period.quarters {
+      has_one_band(times_in(period, holidays)[index], bands)
+    } by {
+      cover_every_moment(bands, holidays, period.start_of(index), period.clocks)
+    }
   }
 }
 

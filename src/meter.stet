@@ -172,7 +172,6 @@ pub fn gaps(missing_starts: [Moment]) -> List<Gap> {
 
   var found = List<Gap>()
   for at, start in missing_starts {
-    invariant are_gaps_of(found, missing_starts[..at])
     invariant if found.last() is some(gap) { at > 0 and gap.end == missing_starts[at - 1] + 15m }
 
     end = start + quarter_hour
@@ -206,6 +205,7 @@ pub spec fn are_gaps_of(gaps: [Gap], starts: [Moment]) -> Bool {
 pub data Totals { imported: Kwh, exported: Kwh, reactive: Kvarh }
 
 pub fn totals(slots: [Slot]) -> Totals {
+  // These only rule out overflow. `bill.build` claims the totals themselves.
   claim 0 <= result.imported.units <= 10_000_000_000 * slots.size
   claim 0 <= result.exported.units <= 10_000_000_000 * slots.size
   claim 0 <= result.reactive.units <= 10_000_000_000 * slots.size

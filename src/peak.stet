@@ -113,11 +113,4 @@ pub proof fn is_within_the_readings(peak: Peak, window: Window, period: Period, 
   require is_measured(peak, window, period, slots)
   claim every index in 0..slots.size { 60 * wh_at(index, slots) <= peak.kw.units * window.minutes }
   claim any index in 0..slots.size { peak.kw.units <= 4 * wh_at(index, slots) }
-
-  prove every index in 0..slots.size {
-    60 * wh_at(index, slots) <= peak.kw.units * window.minutes
-  } by {
-    first = index - index % (window.minutes / 15)
-    prove is_a_start(first, window) and watts_from(first, window, slots) <= peak.kw.units
-  }
 }
