@@ -17,7 +17,8 @@ The spec is a brief, so each of these was decided here. The owner may want anoth
 - **What is a month?** A calendar month on the clocks of the tariff's time zone.
 
 ## Rules that must always hold
-1. Every watt-hour that I import in the month is priced once, in exactly one energy band.
+1. Every watt-hour that I import is in exactly one month, and is priced once there, in exactly one
+   energy band.
 2. My billed demand is the greatest of my measured peak, the carried peak and my contract minimum,
    and the bill names what set it.
 3. A peak that's older than the tariff's look-back, or isn't in the past, never raises my bill.
@@ -27,6 +28,7 @@ The spec is a brief, so each of these was decided here. The owner may want anoth
 6. I pay no reactive penalty if my power factor meets the tariff's threshold.
 7. I can reproduce my bill: each amount is its quantity times its rate, to the nearest cent, and
    the amounts add up to the total.
+8. Valid input always gets me a bill, and the reason that I'm given for a refusal is true.
 
 ## Other rules that a user would notice
 - A tariff is refused if any time of the year has no energy band, or has two. So is an unknown field.
@@ -35,7 +37,9 @@ The spec is a brief, so each of these was decided here. The owner may want anoth
 - Two readings for one quarter hour of the month are refused, even if they agree. So is one that
   starts between quarter hours.
 - Readings may come in any order. Those of other months are left out, and the bill counts them.
-- A row with all three values blank is a missing reading. A row with only some blank is refused.
+- A row with all three values blank is a missing reading, unless another row gives that quarter
+  hour's values. A row with only some blank is refused.
+- Times are read to the microsecond, and further digits are dropped.
 - Imports and exports are never netted, even within a quarter hour.
 - Reactive energy is lagging only. All of it counts, even what's drawn while the site exports.
 - A missing reading counts as no draw in a demand window, and no window reaches into another month.

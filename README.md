@@ -88,27 +88,58 @@ fn summary(month: time.YearMonth, tariff: Str, readings: Str, peaks: Str) -> Tex
 
 ## What's proved, and what's tested
 
-These are proved of every `Bill` that `bill.build` returns.
+These are proved of `bill.build`, for any input.
 
+- It always ends, and never overflows or panics.
+- It returns a bill if all of these hold, and only then: the time zone is known; the month is in the
+  years 1 to 9998 and is a whole number of quarter hours, up to 32 days; each time of the year has
+  one band; the month's readings are on different quarter hours; and each past peak is the only one
+  for its month, and starts in it.
+- The reason that it gives for a refusal is true of the input.
+
+These are proved of every `Bill` that it returns.
+
+- The month starts when the clocks of the tariff's time zone first reach it, and ends where the next
+  one starts. In one time zone, no moment is in two months, and the bills for two months in a row
+  have each of their watt-hours once.
 - The energy lines add up to exactly the watt-hours that were imported in the month. Each line has
-  just what was imported while its band applied.
-- Billed demand is the greatest of the measured peak, the carried peak and the contract minimum, and
-  equals the one that the bill names.
-- The measured peak is the earliest of the highest windows, and has that window's times.
-- The carried peak is the tariff's percentage of the highest peak in the look-back, and never comes
-  from an older month, the billed month or a later one.
+  just the quarter hours that start in its band, by the local month, day, holidays and clock.
+- Billed demand is the greatest of the measured peak, the carried peak and the contract minimum. The
+  bill names the first of those three that's as high.
+- The measured peak is the earliest of the highest windows, and has that window's times. Fixed
+  windows lie end to end from the month's start, and leave out no quarter hour.
+- The carried peak is the tariff's percentage of the earliest of the highest peaks in the look-back,
+  and never comes from an older month, the billed month or a later one.
 - The total is never below the protected charges, or below zero. Credit goes unused only when
   nothing but protected charges is left.
-- A quarter hour of the month is listed as missing if it has no reading, and only then.
-- Reactive energy is penalized only below the threshold, and only as much as had to be avoided.
+- The missing readings are just the month's quarter hours that have none, in order. The gaps that
+  `meter.gaps` joins them into cover just those, and no two gaps touch.
+- Reactive energy is penalized only below the threshold, and only as much as had to be avoided. The
+  bill's power factor is the true one, rounded down.
 - Each priced amount is its quantity times its rate, to the nearest cent, and the total is the
   charges less the credit that was applied.
+- It lists just the months of the look-back that have no peak, and counts just the readings of other
+  months.
 
-The rest is only tested:
+**Where the proofs stop.** They begin with the records that `bill.build` is given, and end with the
+`Bill`. They rely on Stet's calendar and time zone libraries, and take each zone's offsets from the
+built-in tz database, right or wrong. They don't cover running out of memory, or a `Bill` that you
+make or change yourself.
 
-- where a month starts and ends, which band applies at a given time, and where fixed windows start
-- which inputs are refused, and that the largest ones don't overflow
-- the power factor that's shown, and the notes on absent peaks and other months' readings
-- reading the files, printing the bill and the exit codes
+**Checked at run time.** The limits on readings, rates and other fields are checked as each value is
+read or made. The functions below `bill.build` check their `require` lines, and can panic if you
+call them yourself with values that it would never pass.
 
-The tests also compare whole bills with a separate model, on generated readings.
+**Only tested:**
+
+- Reading the files. Generated readings and peaks are written as CSV and read back. The tariff's
+  JSON has examples, and all three are tried with damage.
+- The printed bill. Generated bills are read back from their text, to check that each amount is its
+  quantity times its rate, that the amounts add up to the total, that the gaps cover just the
+  missing quarter hours, and that the demand, power factor, credit and notes are the bill's.
+- The wording of refusals, and the exit codes.
+- That every month from 1980 to 2040 can be billed, in every zone of the database.
+
+The tests also compare whole bills with a separate model, on generated readings, bands, thresholds
+and past peaks. It has nine months in eight time zones, with their clock changes written out by
+hand.
