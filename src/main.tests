@@ -128,6 +128,17 @@ test "a wrong command line is refused" with scenarios {
   })
 }
 
+test "a second file for one input is refused, and never replaces the first" with scenarios {
+  (option, contents) =
+    each(("peaks", "month,peak_kw\n2025-12,5\n"), ("readings", heading), ("tariff", tariff_json))
+  with_tool(() => {
+    write_file("readings.csv", whole_month())
+    write_file("other", contents)
+    expect run_command("{arguments} --{option} other")
+      == refusal("--{option} was given twice (see --help)")
+  })
+}
+
 test "a bill that can't be written exits with 3" with scenarios {
   with_tool(() => {
     process = start_command(arguments)
