@@ -31,6 +31,7 @@ The spec is a brief, so each of these was decided here. The owner may want anoth
 8. Valid input always gets me a bill, and the reason that I'm given for a refusal is true.
 
 ## Other rules that a user would notice
+- The command takes one file for each input, and refuses an option that's given twice.
 - A tariff is refused if any time of the year has no energy band, or has two. So is an unknown field.
 - A span includes its start and not its end, and can't cross midnight. Write a night as two spans.
 - A quarter hour is in the band that applies when it starts, by the local clock.

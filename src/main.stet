@@ -58,7 +58,8 @@ fn build_bill(options: Options) -> Bill {
 }
 
 fn main() -> u8 {
-  options = cli.read<Options>("power-bill") catch e { return cli.report(e) }
+  // Using only the last of two files would leave the other's peaks or readings off the bill.
+  options = cli.read<Options>("power-bill", reject_repeats: true) catch e { return cli.report(e) }
   built = build_bill(options) catch e {
     return io.report(2, "power-bill: {e.input}: {system.unquoted_line(e.reason)}")
   }
