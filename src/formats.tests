@@ -40,6 +40,11 @@ test "a slip in a tariff is refused, and its place is named" {
   expect tariff_error(`, "protected": ["fixed", "demand"]`, "") == `"export.protected": is needed`
 }
 
+test "a band whose list of times is empty is refused, and doesn't get all the others" {
+  expect tariff_error(`"rate": 0.1}`, `"rate": 0.1, "times": []}`)
+    == `"energy[1].times": can't be empty`
+}
+
 const heading = "start,import_kwh,export_kwh,reactive_kvarh\n"
 
 test "readings are read by their columns' names, and a blank row is left out" {
