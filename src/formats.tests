@@ -1,5 +1,6 @@
 import zone
 import ./samples { full_tariff, moment_of, month_of }
+import ./times { Day, TimeOfUse }
 
 const tariff_json = `
   {
@@ -43,6 +44,41 @@ test "a slip in a tariff is refused, and its place is named" {
 test "a band whose list of times is empty is refused, and doesn't get all the others" {
   expect tariff_error(`"rate": 0.1}`, `"rate": 0.1, "times": []}`)
     == `"energy[1].times": can't be empty`
+}
+
+type Hour = Int where 0 <= it < 24
+
+data WrittenSpan { months: List<time.Month>, days: List<Day>, first_hour: Hour, last_hour: Hour }
+  where first_hour <= last_hour
+
+fn WrittenSpan.json(self) -> Text {
+  (months, days) = (json.encode(@months), json.encode(@days.map(day => Text(day.name))))
+  clock =
+    "\"from\": \"{@first_hour.zero_pad(2)}:00\", \"to\": \"{(@last_hour + 1).zero_pad(2)}:00\""
+  "\{\"months\": {months}, \"days\": {days}, {clock}}"
+}
+
+// The proofs start from a Band, so they can't see times that a band gains on its way there.
+test "a band that lists its times applies at just those" (spans: List<WrittenSpan>) {
+  listed = spans.map(span => span.json()).join(", ")
+  text = tariff_json.replace(`"rate": 0.1`, "\"rate\": 0.1, \"times\": [{listed}]")
+  tariff = read_tariff(text) catch _ {
+    expect spans.is_empty() or spans.any(span => span.months.is_empty() or span.days.is_empty())
+    return
+  }
+
+  for month in 1..=12 {
+    for day in Day.all {
+      for hour in 0..24 {
+        when = TimeOfUse { month, day, minute: 60 * hour }
+        expect tariff.energy[1].applies(tariff.energy, when) == spans.any(span => {
+          span.months.has(month)
+            and span.days.has(day)
+            and span.first_hour <= hour <= span.last_hour
+        })
+      }
+    }
+  }
 }
 
 const heading = "start,import_kwh,export_kwh,reactive_kvarh\n"
