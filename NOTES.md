@@ -33,6 +33,7 @@ The spec is a brief, so each of these was decided here. The owner may want anoth
 ## Other rules that a user would notice
 - The command takes one file for each input, and refuses an option that's given twice.
 - A tariff is refused if any time of the year has no energy band, or has two. So is an unknown field.
+- A band's `times`, and a span's `months` and `days`, may be left out, but an empty list is refused.
 - A span includes its start and not its end, and can't cross midnight. Write a night as two spans.
 - A quarter hour is in the band that applies when it starts, by the local clock.
 - Two readings for one quarter hour of the month are refused, even if they agree. So is one that

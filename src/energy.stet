@@ -1,6 +1,7 @@
 // Sorts imported energy into the tariff's bands.
 pub module
 
+import json { Json }
 import time
 import zone
 import ./meter { Slot, imported_in }
@@ -8,8 +9,13 @@ import ./period { Period }
 import ./times { Day, Span, TimeOfUse, is_in_span, time_of_use_at }
 import ./units { Kwh, Rate }
 
-// A band with no times has all those that no other band names.
-pub data Band { name: Text, rate: Rate, times: List<Span> = [] }
+// An empty list could mean no times, or all that are left over.
+pub type Spans = List<Span> where not it.is_empty(), "can't be empty"
+
+// A band whose times are left out has all those that no other band names.
+pub data Band { name: Text, rate: Rate, times: Spans? = none }
+
+pub Band is Json { null_is_none = false }
 
 // The order of the bands never settles an overlap, since that would hide a slip in the tariff.
 pub type BadBands = no_band(TimeOfUse) | two_bands(TimeOfUse, Text, Text)
@@ -23,21 +29,27 @@ pub BadBands is Shown {
   }
 }
 
-fn Band.names(self, when: TimeOfUse) -> Bool { @times.any(span => span.covers(when)) }
+fn Band.names(self, when: TimeOfUse) -> Bool {
+  @times is some(spans) and spans.any(span => span.covers(when))
+}
 
 pub fn Band.applies(self, bands: [Band], when: TimeOfUse) -> Bool {
   claim result == is_in_band(when, self, bands)
 
-  if @times.is_empty() { not bands.any(band => band.names(when)) } else { @names(when) }
+  if @times is none { not bands.any(band => band.names(when)) } else { @names(when) }
 }
 
-// A time is in a band if it's in one of the band's spans, or if the band has none and the time is
-// in nobody else's.
+// A time is in a band if it's in one of the band's spans, or if the band's times are left out and
+// the time is in nobody else's.
 pub spec fn is_in_band(when: TimeOfUse, band: Band, bands: [Band]) -> Bool {
-  (any span in band.times { is_in_span(when, span) })
-    or band.times.size == 0 and every other in bands {
-      every span in other.times { not is_in_span(when, span) }
+  match band.times {
+    some(spans) => any span in spans { is_in_span(when, span) }
+    none => every other in bands {
+      if other.times is some(spans) {
+        every span in spans { not is_in_span(when, span) }
+      }
     }
+  }
 }
 
 pub spec fn has_one_band(when: TimeOfUse, bands: [Band]) -> Bool {

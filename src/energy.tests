@@ -10,7 +10,7 @@ fn weekdays(from_hour: Int, to_hour: Int) -> Span {
   }
 }
 
-fn band(name: Str, take times: List<Span> = []) -> Band { Band { name, rate: 0.1, times } }
+fn band(name: Str, take times: Spans? = none) -> Band { Band { name, rate: 0.1, times } }
 
 const christmas = time.Date { year: 2026, month: 12, day: 25 }
 

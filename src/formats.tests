@@ -44,6 +44,7 @@ test "a slip in a tariff is refused, and its place is named" {
 test "a band whose list of times is empty is refused, and doesn't get all the others" {
   expect tariff_error(`"rate": 0.1}`, `"rate": 0.1, "times": []}`)
     == `"energy[1].times": can't be empty`
+  expect tariff_error(`"rate": 0.1}`, `"rate": 0.1, "times": null}`) == `"energy[1].times": is null`
 }
 
 type Hour = Int where 0 <= it < 24

@@ -72,7 +72,7 @@ pub table ExportRate | millionths: Int {
   huge               | 1_000_000_000
 }
 
-// A band that got no cell is given a time that never comes, since no times would mean all the rest.
+// A band that got no cell is given a time that never comes, since its times can't be empty.
 fn Bands.written(self, holiday_month: time.Month) -> List<Band> {
   var times = List.filled(@count, List<Span>())
   for is_in_season in [false, true] {
@@ -100,11 +100,10 @@ fn Bands.written(self, holiday_month: time.Month) -> List<Band> {
     if spans.is_empty() { spans.push(never_comes) }
   }
 
-  if @last_has_no_times { times[@count - 1].clear() }
   List.filled_by(@count, at => Band {
     name: "Band {at}",
     rate: PerUnit.units(band_rates[at]),
-    times: times[at],
+    times: if @last_has_no_times and at == @count - 1 { none } else { times[at] },
   })
 }
 
