@@ -121,8 +121,14 @@ test "a wrong command line is refused" with scenarios {
   with_tool(() => {
     expect run_command(arguments.replace("peaks.csv", "x"))
       == refusal(`peaks: "x": no such file or folder`)
-    expect run_command(arguments.replace("2026-02", "9999-12"))
-      == refusal("month: 9999-12 can't be divided into quarter hours in the tariff's time zone")
+    for month in ["0000-06", "9999-01", "9999-12"] {
+      expect run_command(arguments.replace("2026-02", month))
+        == refusal("month: {month} isn't in the years 1 to 9998")
+    }
+
+    // London's clocks moved by 75 seconds.
+    expect run_command(arguments.replace("2026-02", "1847-12"))
+      == refusal("month: 1847-12 can't be divided into quarter hours in the tariff's time zone")
     expect run_command(arguments.replace("2026-02", "February")).exit_code == 2
     expect run_command("--help").stdout.contains("usage")
   })
