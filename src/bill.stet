@@ -63,9 +63,7 @@ pub fn build(
   }
 
   claim if fails period.UnbillableMonth(refusal) {
-    tzdata.load((old tariff).time_zone) is some(clocks)
-      and refusal.month == month
-      and not is_billable(month, clocks)
+    tzdata.load((old tariff).time_zone) is some(clocks) and refusal.is_true_of(month, clocks)
   }
 
   claim if fails demand.BadHistory(refusal) {

@@ -47,6 +47,11 @@ pub UnbillableMonth is Shown {
   }
 }
 
+pub spec fn UnbillableMonth.is_true_of(self, month: time.YearMonth, clocks: zone.Zone) -> Bool {
+  length = midnight_after(month, clocks) - midnight_before(month, clocks)
+  @month == month and length % 15m != 0s
+}
+
 // Fails for the calendar's first and last years, and for the few months of long ago in which a
 // zone's clocks moved by an odd number of minutes.
 pub fn Period.new(month: time.YearMonth, take clocks: zone.Zone) -> Period fails UnbillableMonth {
@@ -55,7 +60,7 @@ pub fn Period.new(month: time.YearMonth, take clocks: zone.Zone) -> Period fails
   }
 
   claim succeeds == is_billable(month, old clocks)
-  claim if fails refusal { refusal.month == month }
+  claim if fails refusal { refusal.is_true_of(month, old clocks) }
 
   if month.year is 0 | 9999 { fail UnbillableMonth { month } }
 
