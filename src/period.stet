@@ -39,17 +39,25 @@ pub spec fn is_billable(month: time.YearMonth, clocks: zone.Zone) -> Bool {
   0 < month.year < 9999 and length % 15m == 0s and 0s < length <= 32 * 24h
 }
 
-pub data UnbillableMonth { month: time.YearMonth }
+pub table MonthProblem | message: Str {
+  year                 | "isn't in the years 1 to 9998"
+  uneven               | "can't be divided into quarter hours in the tariff's time zone"
+  length               | "is empty or longer than 32 days in the tariff's time zone"
+}
+
+pub data UnbillableMonth { month: time.YearMonth, problem: MonthProblem }
 
 pub UnbillableMonth is Shown {
-  fn text(self) -> Text {
-    "{@month} can't be divided into quarter hours in the tariff's time zone"
-  }
+  fn text(self) -> Text { "{@month} {@problem.message}" }
 }
 
 pub spec fn UnbillableMonth.is_true_of(self, month: time.YearMonth, clocks: zone.Zone) -> Bool {
   length = midnight_after(month, clocks) - midnight_before(month, clocks)
-  @month == month and length % 15m != 0s
+  @month == month and match @problem {
+    :year => not (1 <= month.year <= 9998)
+    :uneven => length % 15m != 0s
+    :length => length <= 0s or length > 32 * 24h
+  }
 }
 
 // Fails for the calendar's first and last years, and for the few months of long ago in which a
@@ -62,14 +70,15 @@ pub fn Period.new(month: time.YearMonth, take clocks: zone.Zone) -> Period fails
   claim succeeds == is_billable(month, old clocks)
   claim if fails refusal { refusal.is_true_of(month, old clocks) }
 
-  if month.year is 0 | 9999 { fail UnbillableMonth { month } }
+  if month.year is 0 | 9999 { fail UnbillableMonth { month, problem: :year } }
 
   next = month.plus_months(1) else panic("only the year 9999 has a last month")
   start = clocks.start_of_day(month.first_day())
   length = clocks.start_of_day(next.first_day()) - start
-  if length % quarter_hour != 0s { fail UnbillableMonth { month } }
+  if length % quarter_hour != 0s { fail UnbillableMonth { month, problem: :uneven } }
 
-  quarters = QuarterCount.of(length / quarter_hour) else fail UnbillableMonth { month }
+  quarters = QuarterCount.of(length / quarter_hour)
+    else fail UnbillableMonth { month, problem: :length }
   Period { month, start, quarters, clocks }
 }
 

@@ -27,8 +27,11 @@ test "a repeated hour is shown with two offsets" {
 }
 
 test "a month that has no row of quarter hours is refused" {
-  expect period_of("1883-11", "America/New_York") fails UnbillableMonth { .. }
-  expect period_of(each("0000-01", "9999-12"), "Asia/Tokyo") fails UnbillableMonth { .. }
+  expect period_of("1883-11", "America/New_York") fails UnbillableMonth { problem: :uneven, .. }
+  expect period_of(each("0000-01", "9999-12"), "Asia/Tokyo") fails UnbillableMonth {
+    problem: :year,
+    ..,
+  }
 }
 
 // The proofs take the tz database as it comes, so this shows that its months can all be billed.
