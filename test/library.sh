@@ -11,8 +11,18 @@ stet add "$library" power/bill
 cat > src/caller.stet <<'STET'
 import time
 import power/bill
+import power/bill/credit
+import power/bill/demand
+import power/bill/energy
 import power/bill/formats
+import power/bill/meter
+import power/bill/peak
+import power/bill/period
+import power/bill/power_factor
 import power/bill/report
+import power/bill/tariff { Tariff }
+import power/bill/times
+import power/bill/units
 
 const february = time.YearMonth { year: 2026, month: 2 }
 
@@ -28,6 +38,58 @@ test "a bill is built from text" {
   built = bill.build(tariff, february, readings, formats.read_peaks("month,peak_kw\n"))
   expect built.total == 40.25
   expect report.itemize(built).starts_with("Flat: bill for 2026-02, in GBP\n")
+}
+
+// This sets every field of every input, so none of them can become private unnoticed.
+fn full_tariff() -> Tariff {
+  mornings = times.Span {
+    months: [2],
+    days: [:tue],
+    from: times.ClockTime { minute: 360 },
+    to: times.ClockTime { minute: 720 },
+  }
+
+  Tariff {
+    name: "Full",
+    currency: "GBP",
+    time_zone: "UTC",
+    holidays: [time.Date { year: 2026, month: 12, day: 25 }],
+    fixed_charge: 5,
+    energy: [
+      energy.Band { name: "Morning", rate: 2, times: [mornings] },
+      energy.Band { name: "Other", rate: 1 },
+    ],
+    demand: demand.Terms {
+      rate: 10,
+      window: peak.Window { minutes: 30, alignment: :fixed },
+      ratchet: demand.Ratchet { percent: 50, months: 1 },
+      minimum_kw: 1,
+    },
+    power_factor: power_factor.Terms { threshold: 0.8, rate: 1 },
+    export: credit.Terms { rate: 3, protected: [:fixed] },
+  }
+}
+
+test "a bill is built from records, and each refusal can be told from the others" {
+  tariff = full_tariff()
+  start = time.parse("2026-02-10T09:00:00Z") else panic("a timestamp")
+  reading = meter.Reading { start, imported: 4, exported: 1, reactive: 5 }
+  january = time.YearMonth { year: 2026, month: 1 }
+  past = demand.PastPeak { month: january, kw: 20, start: start - 20 * 24h }
+
+  built = bill.build(tariff, february, [reading], [past])
+  expect built.charges == credit.Charges { fixed: 5, energy: 8, demand: 100, reactive: 2 }
+  expect built.total == units.Money.units(11_200) and built.demand.set_by == :carried
+  expect meter.gaps(built.missing).map(gap => gap.quarters) == [900, 1787]
+
+  expect bill.build(Tariff { ..tariff, time_zone: "" }, february, [], [])
+    fails bill.UnknownTimeZone { .. }
+  expect bill.build(Tariff { ..tariff, energy: [] }, february, [], [])
+    fails energy.BadBands(:no_band(_))
+  expect bill.build(tariff, time.YearMonth { year: 0, month: 1 }, [], [])
+    fails period.UnbillableMonth { problem: :year, .. }
+  expect bill.build(tariff, february, [reading, reading], []) fails meter.BadReading(:repeated(_))
+  expect bill.build(tariff, february, [], [past, past]) fails demand.BadHistory(:repeated(_))
 }
 STET
 stet test src/caller.stet
