@@ -6,9 +6,10 @@ figure that you need to check the result. A small command, `power-bill`, drives 
 
 ## Try it
 
-    stet build
+    stet build src/power-bill/main.stet -o tmp/power-bill
     python3 example/readings.py > tmp/readings.csv
-    tmp/main 2026-07 --tariff example/tariff.json --readings tmp/readings.csv --peaks example/peaks.csv
+    tmp/power-bill 2026-07 --tariff example/tariff.json --readings tmp/readings.csv \
+      --peaks example/peaks.csv
 
 ```text
 General Service Time of Use: bill for 2026-07, in USD
@@ -67,12 +68,13 @@ carried peak came from.
 
 `bill.build` takes plain records and returns a `Bill`, with each quantity and amount as an exact
 decimal. It reads no file and no clock. `formats` reads the three inputs from text, and
-`report.itemize` writes a bill as above. From a module in src/:
+`report.itemize` writes a bill as above. Add this folder to your project with
+`stet add FOLDER power/bill`, and then:
 
 ```stet
 import time
-import ./bill
-import ./formats
+import power/bill
+import power/bill/formats
 
 fn summary(month: time.YearMonth, tariff: Str, readings: Str, peaks: Str) -> Text {
   built = bill.build(

@@ -1,6 +1,9 @@
 #!/bin/sh
 # Bills the longest month at the largest readings and rates, from a file that has ten years of them.
 set -eu
+work=$(mktemp -d)
+trap 'rm -rf "$work"' EXIT
+cd "$work"
 
 python3 - > readings.csv <<'PYTHON'
 from datetime import datetime, timedelta

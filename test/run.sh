@@ -1,7 +1,10 @@
 #!/bin/sh
-# Bills the README's example with the built program, $PROGRAM. It runs in an empty folder.
+# Bills the README's example with the built program, $PROGRAM.
 set -eu
-example=$(dirname "$0")/../example
+example=$(cd "$(dirname "$0")/../example" && pwd)
+work=$(mktemp -d)
+trap 'rm -rf "$work"' EXIT
+cd "$work"
 
 # Bills July from these readings into the file bill, and checks the exit code.
 expect_exit() {

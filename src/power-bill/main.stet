@@ -1,17 +1,17 @@
 // power-bill MONTH --tariff FILE --readings FILE [--peaks FILE]
 //
 // Reads the three files, passes them to the library, and prints the bill.
+import bill { Bill }
 import cli
 import io
 import system
 import time
-import ./bill { Bill }
-import ./demand { PastPeak }
-import ./energy
-import ./formats
-import ./meter
-import ./period
-import ./report
+import bill/demand { PastPeak }
+import bill/energy
+import bill/formats
+import bill/meter
+import bill/period
+import bill/report
 
 // Prints the itemized electricity bill for MONTH, such as 2026-07. Exits with 1 if the bill was
 // printed but readings are missing, and with 2 if the input was refused.

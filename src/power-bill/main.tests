@@ -1,6 +1,6 @@
 // These tests run the real main on a simulated machine.
 import server/scenarios { CommandResult, run_command, start_command, write_file }
-import ./samples { period_of }
+import /samples { period_of }
 
 const tariff_json = `
   {"name": "Flat", "currency": "GBP", "time_zone": "Europe/London",
