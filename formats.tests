@@ -21,6 +21,25 @@ const tariff_json = `
 
 test "a tariff is read" { expect read_tariff(tariff_json) == full_tariff() }
 
+test "what a tariff leaves out has the value that README.md gives" {
+  shortest = `
+    {"name": "T", "currency": "USD", "time_zone": "UTC",
+     "energy": [{"name": "All", "rate": 1, "times": [{}]}], "demand": {"rate": 1}}
+    `
+  written_out = `
+    {"name": "T", "currency": "USD", "time_zone": "UTC", "holidays": [], "fixed_charge": 0,
+     "energy": [{"name": "All", "rate": 1, "times": [{
+       "months": [1, 2, 3, 4, 5, 6, 7, 8, 9, 10, 11, 12],
+       "days": ["mon", "tue", "wed", "thu", "fri", "sat", "sun", "holiday"],
+       "from": "00:00", "to": "24:00"}]}],
+     "demand": {"rate": 1, "window": {"minutes": 15, "alignment": "rolling"}, "ratchet": null,
+                "minimum_kw": 0},
+     "power_factor": {"threshold": 0, "rate": 0},
+     "export": {"rate": 0, "protected": []}}
+    `
+  expect read_tariff(shortest) == read_tariff(written_out)
+}
+
 fn tariff_error(good: Str, bad: Str) -> Text {
   _ = read_tariff(tariff_json.replace(good, bad)) catch e { return "{e}" }
   "it was accepted"

@@ -66,6 +66,16 @@ test "a bill with missing readings is printed, and exits with 1" with scenarios 
   })
 }
 
+test "one missing reading is enough to exit with 1" with scenarios {
+  with_tool(() => {
+    row = "{period_of("2026-02").start_of(2687)},1,0,0\n"
+    write_file("readings.csv", whole_month().replace(row, each("", row.replace("1,0,0", ",,"))))
+    result = run_command(arguments)
+    expect result.exit_code == 1
+    expect result.stdout.contains("INCOMPLETE: no reading for 1 of 2,688 quarter hours")
+  })
+}
+
 test "a refusal names the input that's at fault, and prints no bill" with scenarios {
   (file, contents, message) = each(
     (
