@@ -109,7 +109,8 @@ These are proved of every `Bill` that it returns.
 - Billed demand is the greatest of the measured peak, the carried peak and the contract minimum. The
   bill names the first of those three that's as high.
 - The measured peak is the earliest of the highest windows, and has that window's times. Fixed
-  windows lie end to end from the month's start, and leave out no quarter hour.
+  windows lie end to end from the month's start, and leave out no quarter hour. Any part of a window
+  that has no reading, or is past the month's end, counts as no draw.
 - The carried peak is the tariff's percentage of the earliest of the highest peaks in the look-back,
   and never comes from an older month, the billed month or a later one.
 - The total is never below the protected charges, or below zero. Credit goes unused only when
@@ -117,7 +118,8 @@ These are proved of every `Bill` that it returns.
 - The missing readings are just the month's quarter hours that have none, in order. The gaps that
   `meter.gaps` joins them into cover just those, and no two gaps touch.
 - Reactive energy is penalized only below the threshold, and only as much as had to be avoided. The
-  bill's power factor is the true one, rounded down.
+  bill's power factor is that of the month's readings, rounded down. If some are missing, it may
+  not be the site's.
 - Each priced amount is its quantity times its rate, to the nearest cent, and the total is the
   charges less the credit that was applied.
 - It lists just the months of the look-back that have no peak, and counts just the readings of other
@@ -135,11 +137,13 @@ call them yourself with values that it would never pass.
 **Only tested:**
 
 - Reading the files. Generated readings and peaks are written as CSV and read back. The tariff's
-  JSON has examples, and all three are tried with damage.
+  JSON has generated times, and examples for its other fields and their defaults. All three are
+  tried with damage.
 - The printed bill. Generated bills are read back from their text, to check that each amount is its
   quantity times its rate, that the amounts add up to the total, that the gaps cover just the
   missing quarter hours, and that the demand, power factor, credit and notes are the bill's.
 - The wording of refusals, and the exit codes.
+- That another project can add the library and call it.
 - That every month from 1980 to 2040 can be billed, in every zone of the database.
 
 The tests also compare whole bills with a separate model, on generated readings, bands, thresholds

@@ -13,7 +13,8 @@ pub type Alignment = rolling | fixed
 // How long a draw has to last to count in full.
 pub data Window { minutes: Minutes = 15, alignment: Alignment = :rolling }
 
-// The average draw from `start` until `end`.
+// The average draw in the window from `start`. It lasts until `end`, unless the month's end cut it
+// short, and then the rest counts as no draw.
 pub data Peak { kw: Kw, start: Moment, end: Moment }
 
 pub fn Window.can_start_at(self, index: Int) -> Bool {
