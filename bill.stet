@@ -23,6 +23,8 @@ pub data Bill {
   usage: Totals,
   energy: List<EnergyLine>,  // One for each of the tariff's bands, in its order.
   demand: Demand,
+  // What the tariff leaves out of `usage.reactive`, as drawn while exporting.
+  ignored_reactive: Kvarh,
   power_factor: Factor?,
   excess_reactive: Kvarh,
   charges: Charges,
@@ -32,6 +34,9 @@ pub data Bill {
   unknown_peaks: List<time.YearMonth>,  // The months in the ratchet's reach that have no peak.
   ignored_readings: Size,               // How many were for other months.
 }
+
+// The reactive energy that the power factor and the penalty are worked out from.
+pub fn Bill.counted_reactive(self) -> Kvarh { @usage.reactive - @ignored_reactive }
 
 pub data UnknownTimeZone { name: Text }
 
@@ -84,6 +89,7 @@ pub fn build(
   claim if succeeds { result.reports_what_is_missing_from(readings) }
   claim if succeeds { result.prices_energy_once(readings) }
   claim if succeeds { result.bills_the_greatest_demand(history) }
+  claim if succeeds { result.counts_reactive_as_the_tariff_says(readings) }
   claim if succeeds { result.penalizes_only_the_excess() }
   claim if succeeds { result.adds_up() }
   claim if succeeds { result.has_true_notes(readings, history) }
@@ -114,7 +120,13 @@ pub fn build(
   prove lines.sum(line => line.kwh) == usage.imported
   prove 0 <= lines.sum(line => line.amount) <= 30_720_000_000_000_000
 
-  excess = power_factor.excess(tariff.power_factor.threshold, usage.imported, usage.reactive)
+  ignored_reactive: Kvarh = match tariff.power_factor.while_exporting {
+    :counted => 0
+    :ignored => meter.exporting_reactive(slots)
+  }
+
+  counted_reactive = usage.reactive - ignored_reactive
+  excess = power_factor.excess(tariff.power_factor.threshold, usage.imported, counted_reactive)
   charges = Charges {
     fixed: tariff.fixed_charge,
     energy: lines.sum(line => line.amount),
@@ -128,7 +140,8 @@ pub fn build(
   Bill {
     energy: lines,
     demand: billed_demand,
-    power_factor: power_factor.measure(usage.imported, usage.reactive),
+    ignored_reactive,
+    power_factor: power_factor.measure(usage.imported, counted_reactive),
     excess_reactive: excess,
     total: charges.total() - export_credit.applied,
     charges,
@@ -262,9 +275,17 @@ spec fn Bill.bills_the_greatest_demand(self, history: [PastPeak]) -> Bool {
     }
 }
 
+spec fn Bill.counts_reactive_as_the_tariff_says(self, readings: [Reading]) -> Bool {
+  @counted_reactive() + @ignored_reactive == meter.reactive_during(@period, readings)
+    and match @tariff.power_factor.while_exporting {
+      :counted => @ignored_reactive == 0
+      :ignored => @ignored_reactive == meter.exporting_reactive_during(@period, readings)
+    }
+}
+
 spec fn Bill.penalizes_only_the_excess(self) -> Bool {
   terms = @tariff.power_factor
-  power_factor.is_excess(@excess_reactive, terms.threshold, @usage.imported, @usage.reactive)
+  power_factor.is_excess(@excess_reactive, terms.threshold, @usage.imported, @counted_reactive())
     and is_price(@charges.reactive, @excess_reactive.units, terms.rate)
 }
 
@@ -279,7 +300,7 @@ spec fn Bill.adds_up(self) -> Bool {
 
 // What a bill tells its reader without charging for it.
 spec fn Bill.has_true_notes(self, readings: [Reading], history: [PastPeak]) -> Bool {
-  power_factor.is_measured(@power_factor, @usage.imported, @usage.reactive)
+  power_factor.is_measured(@power_factor, @usage.imported, @counted_reactive())
     and @ignored_readings
       == readings.count(reading => not is_in_month(reading.start, @period.month, @period.clocks))
     and match @tariff.demand.ratchet {

@@ -1,4 +1,5 @@
 import zone
+import ./power_factor
 import ./samples { full_tariff, moment_of, month_of }
 import ./times { Day, TimeOfUse }
 
@@ -34,7 +35,7 @@ test "what a tariff leaves out has the value that README.md gives" {
        "from": "00:00", "to": "24:00"}]}],
      "demand": {"rate": 1, "window": {"minutes": 15, "alignment": "rolling"}, "ratchet": null,
                 "minimum_kw": 0},
-     "power_factor": {"threshold": 0, "rate": 0},
+     "power_factor": {"threshold": 0, "rate": 0, "while_exporting": "counted"},
      "export": {"rate": 0, "protected": []}}
     `
   expect read_tariff(shortest) == read_tariff(written_out)
@@ -64,6 +65,35 @@ test "a band whose list of times is empty is refused, and doesn't get all the ot
   expect tariff_error(`"rate": 0.1}`, `"rate": 0.1, "times": []}`)
     == `"energy[1].times": can't be empty`
   expect tariff_error(`"rate": 0.1}`, `"rate": 0.1, "times": null}`) == `"energy[1].times": is null`
+}
+
+test "reactive energy is counted while exporting, unless the tariff says that it's ignored" {
+  (field, expected) = each(
+    ("", power_factor.WhileExporting.counted),
+    (`, "while_exporting": "counted"`, :counted),
+    (`, "while_exporting": "ignored"`, :ignored),
+  )
+
+  expect read_tariff(tariff_json.replace("0.02", "0.02{field}")).power_factor.while_exporting
+    == expected
+}
+
+test "any other value of while_exporting is refused" {
+  value = each(
+    `"no"`,
+    `"Ignored"`,
+    `""`,
+    "null",
+    "true",
+    "1",
+    `["ignored"]`,
+    `{"ignored": []}`,
+    `{"ignored": null}`,
+    `{"ignored": {}}`,
+  )
+  expect read_tariff(
+    tariff_json.replace("0.02", "0.02, \"while_exporting\": {value}")
+  ) fails json.Error { path: "power_factor.while_exporting", .. }
 }
 
 type Hour = Int where 0 <= it < 24

@@ -14,6 +14,8 @@ pub data Reading {
   reactive: IntervalKvarh = 0,  // Lagging only.
 }
 
+pub spec fn Reading.is_exporting(self) -> Bool { @exported > @imported }
+
 // A quarter hour's reading, or none if it's missing.
 pub type Slot = Reading?
 
@@ -65,6 +67,10 @@ pub fn imported_in(slot: Slot) -> IntervalKwh {
 fn exported_in(slot: Slot) -> IntervalKwh { slot?.exported else 0 }
 fn reactive_in(slot: Slot) -> IntervalKvarh { slot?.reactive else 0 }
 
+fn exporting_reactive_in(slot: Slot) -> IntervalKvarh {
+  if exported_in(slot) > imported_in(slot) { reactive_in(slot) } else { 0 }
+}
+
 // Returns a slot for each quarter hour of the month. The readings may come in any order, and those
 // of other months are left out.
 pub fn place(period: Period, readings: [Reading]) -> List<Slot> fails BadReading {
@@ -77,6 +83,8 @@ pub fn place(period: Period, readings: [Reading]) -> List<Slot> fails BadReading
     result.sum(slot => imported_in(slot)) == imported_during(period, readings)
       and result.sum(slot => exported_in(slot)) == exported_during(period, readings)
       and result.sum(slot => reactive_in(slot)) == reactive_during(period, readings)
+      and result.sum(slot => exporting_reactive_in(slot))
+        == exporting_reactive_during(period, readings)
   }
 
   var slots = List<Slot>.filled(period.quarters, none)
@@ -88,6 +96,8 @@ pub fn place(period: Period, readings: [Reading]) -> List<Slot> fails BadReading
     invariant slots.sum(slot => imported_in(slot)) == imported_during(period, readings[..at])
     invariant slots.sum(slot => exported_in(slot)) == exported_during(period, readings[..at])
     invariant slots.sum(slot => reactive_in(slot)) == reactive_during(period, readings[..at])
+    invariant slots.sum(slot => exporting_reactive_in(slot))
+      == exporting_reactive_during(period, readings[..at])
 
     if not period.contains(reading.start) { continue }
 
@@ -123,6 +133,14 @@ pub spec fn exported_during(period: Period, readings: [Reading]) -> Kwh {
 
 pub spec fn reactive_during(period: Period, readings: [Reading]) -> Kvarh {
   readings.sum(reading => if period.contains(reading.start) { reading.reactive } else { 0 })
+}
+
+pub spec fn exporting_reactive_during(period: Period, readings: [Reading]) -> Kvarh {
+  readings.sum(reading => if period.contains(reading.start) and reading.is_exporting() {
+    reading.reactive
+  } else {
+    0
+  })
 }
 
 // Two months in a row share out all that was imported from the start of one to the end of the
@@ -215,4 +233,11 @@ pub fn totals(slots: [Slot]) -> Totals {
     exported: slots.sum(slot => exported_in(slot)),
     reactive: slots.sum(slot => reactive_in(slot)),
   }
+}
+
+// The reactive energy of the quarter hours that export more than they import.
+pub fn exporting_reactive(slots: [Slot]) -> Kvarh {
+  claim 0 <= result <= slots.sum(slot => reactive_in(slot))
+
+  slots.sum(slot => exporting_reactive_in(slot))
 }

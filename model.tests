@@ -13,6 +13,8 @@ data Summary {
   carried: (Int, time.YearMonth)?,
   billed_watts: Int,
   set_by: Source,
+  whole_varh: Int,
+  ignored_varh: Int,
   excess_varh: Int,
   cents: List<Int>,  // for each kind of charge
   total: Int,
@@ -29,6 +31,8 @@ fn summary_of(bill: Bill) -> Summary {
     carried: demand.carried.map(carried => (carried.kw.units, carried.from.month)),
     billed_watts: demand.billed.units,
     set_by: demand.set_by,
+    whole_varh: bill.usage.reactive.units,
+    ignored_varh: bill.ignored_reactive.units,
     excess_varh: bill.excess_reactive.units,
     cents: [
       charges.fixed.units,
@@ -111,7 +115,7 @@ fn excess_of(threshold: Int, wh: Int, varh: Int) -> Int {
 fn model(scene: Scene) -> Summary {
   (uses, start, month) = (scene.uses(), scene.site.start(), scene.site.month().month)
   var wh = List.filled(scene.site.quarters(), 0), band_wh = List.filled(scene.bands.count, 0)
-  var exported_wh = 0, varh = 0, missing = List<Moment>()
+  var exported_wh = 0, varh = 0, ignored_varh = 0, missing = List<Moment>()
   for index in 0..scene.site.quarters() {
     use = uses.get(index) else {
       missing.push(start + 15m * index)
@@ -121,7 +125,11 @@ fn model(scene: Scene) -> Summary {
     wh[index] = use.wh
     band_wh[band_of(scene, month, index)] += use.wh
     exported_wh += use.exported_wh
-    varh += use.varh
+    if scene.while_exporting == :ignored and use.exported_wh > use.wh {
+      ignored_varh += use.varh
+    } else {
+      varh += use.varh
+    }
   }
 
   peak = highest_window(scene, wh)
@@ -145,11 +153,13 @@ fn model(scene: Scene) -> Summary {
   Summary {
     total: max(cents.sum() - cents_for(exported_wh, scene.export_rate.millionths), protected),
     ignored_readings: uses.count((index, _) => index < 0 or index >= wh.size),
+    whole_varh: varh + ignored_varh,
     band_wh,
     peak,
     carried,
     billed_watts,
     set_by,
+    ignored_varh,
     excess_varh,
     cents,
     missing,
@@ -181,6 +191,7 @@ test "at each site, a full month in four bands matches the model" {
     ratchet: (8000, 12),
     minimum_watts: 1000,
     threshold: 950,
+    while_exporting: each(:counted, :ignored),
     fixed_cents: 5000,
     export_rate: :usual,
     protected: [:fixed],

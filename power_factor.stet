@@ -9,9 +9,13 @@ import ./units { Kvarh, Kwh, Rate }
 pub type Thousandths = Decimal(3)
 pub type Factor = Thousandths where 0 <= it <= 1
 
+// Whether reactive energy counts in a quarter hour that exports more than it imports.
+pub type WhileExporting = counted | ignored
+
 pub data Terms {
   threshold: Factor,  // The lowest power factor that has no penalty.
   rate: Rate,         // per kvarh of excess
+  while_exporting: WhileExporting = :counted,
 }
 
 fn reaches(factor: Factor, imported: Kwh, reactive: Kvarh) -> Bool {

@@ -128,7 +128,7 @@ test "the printed power factor is below the threshold just when there's a penalt
   bill = scene.bill()
   lines = section(report.itemize(bill), "Power factor")
   expect lines.is_empty()
-    == (scene.threshold == 0 or bill.usage.imported == 0 and bill.usage.reactive == 0)
+    == (scene.threshold == 0 or bill.usage.imported == 0 and bill.counted_reactive() == 0)
   [[title], [details]] = lines else return
 
   (verdict, figures) = (title.words().list(), details.words().list())
@@ -136,7 +136,7 @@ test "the printed power factor is below the threshold just when there's a penalt
     (units_of(verdict[3].trim_suffix(","), 3), units_of(verdict[verdict.size - 1], 3))
   expect threshold == scene.threshold and factor == bill.power_factor?.units
   expect (verdict[4] == "below") == (factor < threshold)
-  expect units_of(figures[0], 3) == bill.usage.reactive.units
+  expect units_of(figures[0], 3) == bill.counted_reactive().units
   expect units_of(figures[3], 3) == bill.usage.imported.units
 
   free = units_of(figures[if factor < threshold { 6 } else { 0 }], 3)

@@ -114,13 +114,13 @@ fn power_factor_details(bill: Bill) -> Text {
   factor = bill.power_factor else return ""
   if threshold == 0 { return "" }
 
-  usage = bill.usage
-  drawn = "{figure(usage.reactive)} kvarh with {figure(usage.imported)} kWh"
+  reactive = bill.counted_reactive()
+  drawn = "{figure(reactive)} kvarh with {figure(bill.usage.imported)} kWh"
   if bill.excess_reactive == 0 {
     return section("Power factor was {factor}, which meets {threshold}", [drawn])
   }
 
-  allowed = figure(usage.reactive - bill.excess_reactive)
+  allowed = figure(reactive - bill.excess_reactive)
   section("Power factor was {factor}, below {threshold}", [
     "{drawn}, where {allowed} kvarh are free",
   ])

@@ -7,7 +7,7 @@ import ./energy { Band }
 import ./meter { Reading }
 import ./peak { Window }
 import ./period { Period }
-import ./power_factor
+import ./power_factor { WhileExporting }
 import ./tariff { Tariff }
 import ./times { ClockTime, Span }
 import ./units { IntervalKvarh, IntervalKwh }
@@ -61,4 +61,28 @@ pub fn full_tariff() -> Tariff {
     power_factor: power_factor.Terms { threshold: 0.8, rate: 0.02 },
     export: credit.Terms { rate: 0.05, protected: [:fixed, :demand] },
   }
+}
+
+// One band in UTC, with a penalty and no credit.
+pub fn flat_tariff(while_exporting: WhileExporting) -> Tariff {
+  Tariff {
+    name: "Flat",
+    currency: "USD",
+    time_zone: "UTC",
+    energy: [Band { name: "All day", rate: 0.1 }],
+    demand: demand.Terms { rate: 10 },
+    power_factor: power_factor.Terms { threshold: 0.95, rate: 0.05, while_exporting },
+  }
+}
+
+// June 2026 at a site that exports from 08:00 to 16:00 UTC. Each quarter hour's power factor is
+// 0.995.
+pub fn solar_june() -> List<Reading> {
+  june = period_of("2026-06")
+  (day, night) = (steady(june, 0, 50, 5), steady(june, 5, 0, 0.5))
+  List.filled_by(june.quarters, index => if 32 <= index % 96 < 64 {
+    day[index]
+  } else {
+    night[index]
+  })
 }

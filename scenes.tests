@@ -7,7 +7,7 @@ import ./demand { PastPeak, Ratchet }
 import ./energy { Band }
 import ./meter { Reading }
 import ./peak { Alignment, Minutes, Window }
-import ./power_factor { Thousandths }
+import ./power_factor { Thousandths, WhileExporting }
 import ./samples { moment_of, month_of }
 import ./tariff { Tariff }
 import ./times { ClockTime, Day, Span }
@@ -144,6 +144,7 @@ pub data Scene {
   ratchet: (Share, LookBack)?,
   minimum_watts: u16,
   threshold: Threshold,
+  while_exporting: WhileExporting,
   fixed_cents: u16,
   export_rate: ExportRate,
   protected: List<Charge>,
@@ -198,6 +199,7 @@ fn Scene.tariff(self) -> Tariff {
     power_factor: power_factor.Terms {
       threshold: Thousandths.units(@threshold),
       rate: PerUnit.units(reactive_rate),
+      while_exporting: @while_exporting,
     },
     export: credit.Terms { rate: PerUnit.units(@export_rate.millionths), protected: @protected },
   }

@@ -65,7 +65,7 @@ fn full_tariff() -> Tariff {
       ratchet: demand.Ratchet { percent: 50, months: 1 },
       minimum_kw: 1,
     },
-    power_factor: power_factor.Terms { threshold: 0.8, rate: 1 },
+    power_factor: power_factor.Terms { threshold: 0.8, rate: 1, while_exporting: :ignored },
     export: credit.Terms { rate: 3, protected: [:fixed] },
   }
 }
@@ -90,6 +90,17 @@ test "a bill is built from records, and each refusal can be told from the others
     fails period.UnbillableMonth { problem: :year, .. }
   expect bill.build(tariff, february, [reading, reading], []) fails meter.BadReading(:repeated(_))
   expect bill.build(tariff, february, [], [past, past]) fails demand.BadHistory(:repeated(_))
+}
+
+test "a caller gets the reactive energy that was left out, and the whole" {
+  start = time.parse("2026-02-10T09:00:00Z") else panic("a timestamp")
+  readings = [
+    meter.Reading { start, imported: 1, exported: 4, reactive: 5 },
+    meter.Reading { start: start + 15m, imported: 4, reactive: 2 },
+  ]
+
+  built = bill.build(full_tariff(), february, readings, [])
+  expect built.ignored_reactive == 5 and built.counted_reactive() == 2 and built.usage.reactive == 7
 }
 STET
 stet test src/caller.stet
