@@ -166,8 +166,21 @@ test "the notes name each month that has no peak, and count other months' readin
 
   others = scene.uses().count((index, _) => index < 0 or index >= scene.site.quarters())
   expect if others == 0 {
-    not notes.contains("Left out")
+    notes.count("Left out") == notes.count("kvarh drawn while exporting")
   } else {
     notes.contains("Left out {others} reading")
   }
+}
+
+test "the kvarh under the power factor and in the notes add up to the month's" (scene: Scene) {
+  bill = scene.bill()
+  printed = report.itemize(bill)
+  noted = section(printed, "Notes")
+    .filter(row => row[0].ends_with(" kvarh drawn while exporting."))
+    .map(row => units_of(row[0].words().list()[2], 3))
+  expect noted.size == if scene.threshold > 0 and bill.ignored_reactive > 0 { 1 } else { 0 }
+  if scene.threshold == 0 { return }
+
+  shown = section(printed, "Power factor").last().map(row => units_of(row[0].cut(' ').0, 3)) else 0
+  expect shown + noted.sum() == bill.usage.reactive.units
 }

@@ -161,6 +161,10 @@ fn notes(bill: Bill) -> Text {
     )
   }
 
+  if bill.ignored_reactive > 0 and bill.tariff.power_factor.threshold > 0 {
+    lines.push("Left out {figure(bill.ignored_reactive)} kvarh drawn while exporting.")
+  }
+
   section("Notes", lines)
 }
 

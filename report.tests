@@ -1,7 +1,7 @@
 import ./demand { PastPeak }
 import ./meter { Reading }
 import ./period
-import ./samples { full_tariff, moment_of, month_of, period_of, steady }
+import ./samples { flat_tariff, full_tariff, moment_of, month_of, period_of, solar_june, steady }
 import ./tariff { Tariff }
 import ./energy
 
@@ -110,4 +110,44 @@ test "what a tariff doesn't have is left off, and its names can't forge a line" 
       Contract minimum  2.000 kW
 
     """
+}
+
+fn june() -> period.Period { period_of("2026-06") }
+
+fn itemized_june(take tariff: Tariff, readings: [Reading]) -> Text {
+  itemize(bill.build(tariff, month_of("2026-06"), readings, []))
+}
+
+test "ignored reactive energy is in the notes, and not under the power factor" {
+  expect itemized_june(flat_tariff(:ignored), solar_june()).ends_with("""
+    Power factor was 0.995, which meets 0.950
+      960.000 kvarh with 9,600.000 kWh
+
+    Notes
+      Left out 4,800.000 kvarh drawn while exporting.
+
+    """)
+}
+
+test "if all reactive energy is left out, the power factor is 1, or absent with no imports" {
+  note = "\nNotes\n  Left out 14,400.000 kvarh drawn while exporting.\n"
+  with_imports = itemized_june(flat_tariff(:ignored), steady(june(), 5, 5.001, 5))
+  expect with_imports.contains("Power factor was 1.000") and with_imports.ends_with(note)
+
+  without_imports = itemized_june(flat_tariff(:ignored), steady(june(), 0, 50, 5))
+  expect not without_imports.contains("Power factor") and without_imports.ends_with(note)
+}
+
+test "there's no note on reactive energy if none was left out, or the threshold is zero" {
+  var no_threshold = flat_tariff(:ignored)
+  no_threshold.power_factor.threshold = 0
+  (tariff, readings) = each(
+    (flat_tariff(:counted), solar_june()),
+    (flat_tariff(:ignored), steady(june(), 5, 5, 5)),
+    (flat_tariff(:ignored), steady(june(), 0, 0, 1)),
+    (flat_tariff(:ignored), steady(june(), 0, 50, 0)),
+    (no_threshold, solar_june()),
+  )
+
+  expect not itemized_june(tariff, readings).contains("Notes")
 }

@@ -27,3 +27,10 @@ grep -qF '2026-07-09 03:00 -04:00 to 2026-07-09 04:00 -04:00 (4 quarter hours)' 
 
 expect_exit 2 absent.csv
 grep -qF 'no such file or folder' err
+
+sed 's/"rate": 0.012/&, "while_exporting": "ignored"/' "$example/tariff.json" > ignored.json
+"$PROGRAM" 2026-07 --tariff ignored.json --readings readings.csv --peaks "$example/peaks.csv" > bill
+grep -q '^Reactive penalty  *5,359.355  kvarh  *0.012  *64.31$' bill
+grep -q '^Total  *11,731.24$' bill
+grep -qF 'Power factor was 0.920, below 0.950' bill
+grep -qF 'Left out 1,166.738 kvarh drawn while exporting.' bill

@@ -99,6 +99,11 @@ test "a refusal names the input that's at fault, and prints no bill" with scenar
       `tariff: "demand.ratchet.percent": must be 0 to 100`,
     ),
     (
+      "tariff.json",
+      tariff_json.replace("0.9,", `0.9, "while_exporting": "no",`),
+      `tariff: "power_factor.while_exporting": must be counted or ignored`,
+    ),
+    (
       "readings.csv",
       heading + one_reading.replace("09:00", "09:05"),
       "readings: the reading at 2026-02-10T09:05:00Z is off the quarter hour",
