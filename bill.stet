@@ -33,6 +33,7 @@ pub data Bill {
   missing: List<Moment>,                // The quarter hours that have no reading, in order.
   unknown_peaks: List<time.YearMonth>,  // The months in the ratchet's reach that have no peak.
   ignored_readings: Size,               // How many were for other months.
+  has_stale_holidays: Bool,             // The tariff lists some, but none in the month's year.
 }
 
 // The reactive energy that the power factor and the penalty are worked out from.
@@ -149,6 +150,8 @@ pub fn build(
     missing: meter.missing(period, slots),
     unknown_peaks: ratchet?.unknown_months(month, history) else [],
     ignored_readings: readings.count(reading => not period.contains(reading.start)),
+    has_stale_holidays: not tariff.holidays.is_empty()
+      and not tariff.holidays.any(date => date.year == month.year),
     usage,
     slots,
     period,
@@ -303,6 +306,9 @@ spec fn Bill.has_true_notes(self, readings: [Reading], history: [PastPeak]) -> B
   power_factor.is_measured(@power_factor, @usage.imported, @counted_reactive())
     and @ignored_readings
       == readings.count(reading => not is_in_month(reading.start, @period.month, @period.clocks))
+    and @has_stale_holidays
+      == (@tariff.holidays.size > 0
+        and every date in @tariff.holidays { date.year != @period.month.year })
     and match @tariff.demand.ratchet {
       some(ratchet) => ratchet.lists_unknown(@unknown_peaks, @period.month, history)
       none => @unknown_peaks.size == 0

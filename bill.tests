@@ -103,3 +103,28 @@ test "the imports of an exporting quarter hour still earn free kvarh" {
 
   expect bill.excess_reactive == 17.132 and bill.ignored_reactive == 7  // 32.868 are free.
 }
+
+test "holidays are stale if there are some, but none in the billed year, and that costs nothing" {
+  (years, is_stale): (List<Int>, Bool) = each(
+    ([], false),
+    ([2026], false),
+    ([2027, 2026, 2025], false),
+    ([2025], true),
+    ([9999], true),
+    ([2027, 2025], true),
+  )
+
+  (month, readings) = (month_of("2026-02"), steady(february(), 10, 1, 10))
+  holidays = years.map(year => time.Date { year, month: 12, day: 25 })
+  bill = build(Tariff { ..full_tariff(), holidays }, month, readings, [])
+  expect bill.has_stale_holidays == is_stale
+
+  without = build(Tariff { ..full_tariff(), holidays: [] }, month, readings, [])
+  expect bill.charges == without.charges and bill.total == without.total
+}
+
+test "the year of holidays is the billed month's, even where it starts in UTC's year before" {
+  tariff = Tariff { ..full_tariff(), time_zone: "Pacific/Auckland" }
+  expect not build(tariff, month_of("2026-01"), [], []).has_stale_holidays
+  expect build(tariff, month_of("2027-01"), [], []).has_stale_holidays
+}

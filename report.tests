@@ -151,3 +151,24 @@ test "there's no note on reactive energy if none was left out, or the threshold 
 
   expect not itemized_june(tariff, readings).contains("Notes")
 }
+
+test "the notes are on peaks, other months, reactive energy and holidays, in that order" {
+  var tariff = full_tariff()
+  tariff.power_factor.while_exporting = :ignored
+  var readings = steady(period_of("2027-02", "America/New_York"), 0, 1, 1)
+  readings.push(Reading {
+    start: moment_of("2027-03-01T05:00:00Z"),
+    imported: 0,
+    exported: 1,
+    reactive: 9,
+  })
+
+  expect itemize(bill.build(tariff, month_of("2027-02"), readings, [])).ends_with("""
+    Notes
+      The carried peak may be too low, as no peak was given for 2026-12, 2027-01.
+      Left out 1 reading from other months.
+      Left out 2,688.000 kvarh drawn while exporting.
+      The tariff lists no holidays in 2027, so it may be out of date.
+
+    """)
+}

@@ -102,5 +102,11 @@ test "a caller gets the reactive energy that was left out, and the whole" {
   built = bill.build(full_tariff(), february, readings, [])
   expect built.ignored_reactive == 5 and built.counted_reactive() == 2 and built.usage.reactive == 7
 }
+
+test "a caller can tell that the holidays have run out" {
+  next_year = time.YearMonth { year: 2027, month: 2 }
+  expect not bill.build(full_tariff(), february, [], []).has_stale_holidays
+  expect bill.build(full_tariff(), next_year, [], []).has_stale_holidays
+}
 STET
 stet test src/caller.stet

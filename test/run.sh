@@ -34,3 +34,33 @@ grep -q '^Reactive penalty  *5,359.355  kvarh  *0.012  *64.31$' bill
 grep -q '^Total  *11,731.24$' bill
 grep -qF 'Power factor was 0.920, below 0.950' bill
 grep -qF 'Left out 1,166.738 kvarh drawn while exporting.' bill
+
+# The example's tariff lists only 2026's holidays. The warning leaves the exit code at 0.
+sed 's/2026/2027/' "$example/readings.py" | python3 - > next-year.csv
+"$PROGRAM" 2027-07 --tariff "$example/tariff.json" --readings next-year.csv > bill
+grep -q '^Total  *11,412.39$' bill
+cat > notes <<'NOTES'
+Notes
+  The carried peak may be too low, as no peak was given for 2027-04, 2027-05, 2027-06.
+  The tariff lists no holidays in 2027, so it may be out of date.
+NOTES
+tail -n 3 bill | diff notes -
+
+# Checks a month's note on holidays. It has no readings, so the exit code is 1.
+expect_holiday_note() {
+  code=0
+  "$PROGRAM" "$1" --tariff "$2" --readings readings.csv > bill 2> err || code=$?
+  note=$(sed -n 's/^ *//; /holidays/p' bill)
+  if [ "$code" != 1 ] || [ "$note" != "$3" ]; then
+    echo "$1 by $2: got exit code $code and the note '$note'"
+    exit 1
+  fi
+}
+
+expect_holiday_note 2026-02 "$example/tariff.json" ''
+expect_holiday_note 2025-12 "$example/tariff.json" \
+  'The tariff lists no holidays in 2025, so it may be out of date.'
+sed '/"holidays"/d' "$example/tariff.json" > no-holidays.json
+expect_holiday_note 2025-12 no-holidays.json ''
+sed 's/"holidays": .*/"holidays": [],/' "$example/tariff.json" > empty-holidays.json
+expect_holiday_note 2025-12 empty-holidays.json ''
