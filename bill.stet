@@ -100,6 +100,9 @@ pub fn build(
     result.total >= credit.protected_part(result.charges, result.tariff.export.protected) >= 0
   }
 
+  // Whatever is left out, a site whose whole month meets the threshold pays no penalty.
+  claim if succeeds { result.spares_a_good_power_factor() }
+
   clocks = tzdata.load(tariff.time_zone) else fail UnknownTimeZone { name: tariff.time_zone }
   period = Period(month, clocks)
   energy.check_bands(tariff.energy, tariff.holidays)
@@ -121,13 +124,14 @@ pub fn build(
   prove lines.sum(line => line.kwh) == usage.imported
   prove 0 <= lines.sum(line => line.amount) <= 30_720_000_000_000_000
 
-  ignored_reactive: Kvarh = match tariff.power_factor.while_exporting {
-    :counted => 0
-    :ignored => meter.exporting_reactive(slots)
-  }
-
+  ignored_reactive = reactive_to_ignore(tariff.power_factor, slots)
   counted_reactive = usage.reactive - ignored_reactive
-  excess = power_factor.excess(tariff.power_factor.threshold, usage.imported, counted_reactive)
+  prove 0 <= ignored_reactive <= usage.reactive
+  prove 0 <= counted_reactive <= 30_720_000_000
+  prove 0 <= usage.imported <= 30_720_000_000
+  (factor, excess) =
+    factor_and_excess(tariff.power_factor.threshold, usage.imported, counted_reactive)
+  prove 0 <= excess <= 30_720_000_000
   charges = Charges {
     fixed: tariff.fixed_charge,
     energy: lines.sum(line => line.amount),
@@ -142,7 +146,7 @@ pub fn build(
     energy: lines,
     demand: billed_demand,
     ignored_reactive,
-    power_factor: power_factor.measure(usage.imported, counted_reactive),
+    power_factor: factor,
     excess_reactive: excess,
     total: charges.total() - export_credit.applied,
     charges,
@@ -242,6 +246,21 @@ spec fn has_a_line_for_each_band(
   }
 }
 
+fn reactive_to_ignore(terms: power_factor.Terms, slots: [Slot]) -> Kvarh {
+  match terms.while_exporting {
+    :counted => 0
+    :ignored => meter.exporting_reactive(slots)
+  }
+}
+
+fn factor_and_excess(threshold: Factor, imported: Kwh, reactive: Kvarh) -> (Factor?, Kvarh) {
+  // A month's totals are never so large that their squares overflow.
+  proved require 0 <= imported <= 30_720_000_000 and 0 <= reactive <= 30_720_000_000
+  claim never panics
+
+  (power_factor.measure(imported, reactive), power_factor.excess(threshold, imported, reactive))
+}
+
 spec fn Bill.accounts_for(self, readings: [Reading]) -> Bool {
   meter.is_placed(@slots, @period, readings)
     and @usage.imported == meter.imported_during(@period, readings)
@@ -290,6 +309,13 @@ spec fn Bill.penalizes_only_the_excess(self) -> Bool {
   terms = @tariff.power_factor
   power_factor.is_excess(@excess_reactive, terms.threshold, @usage.imported, @counted_reactive())
     and is_price(@charges.reactive, @excess_reactive.units, terms.rate)
+}
+
+spec fn Bill.spares_a_good_power_factor(self) -> Bool {
+  threshold = @tariff.power_factor.threshold
+  if power_factor.is_at_least(threshold.units, @usage.imported.units, @usage.reactive.units) {
+    @excess_reactive == 0 and @charges.reactive == 0
+  }
 }
 
 spec fn Bill.adds_up(self) -> Bool {

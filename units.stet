@@ -28,6 +28,7 @@ pub fn price(thousandths: Int, rate: Rate) -> Money {
   claim result >= 0
   claim result.units <= 100_000 * thousandths
 
+  prove 0 <= thousandths * rate.units <= thousandths * 1_000_000_000_000
   cents = thousandths.mul_div(rate.units, 10_000_000, :half_up)
     else panic("the limits on readings and rates keep every price in range")
   Money.units(cents)
