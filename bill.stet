@@ -200,6 +200,117 @@ pub proof fn bills_meet(
   }
 }
 
+// If two tariffs differ only in `while_exporting`, the penalty with `ignored` is never the greater.
+pub proof fn ignoring_never_costs_more(
+  tariff: Tariff,
+  month: time.YearMonth,
+  readings: [Reading],
+  history: [PastPeak],
+) {
+  require tariff.power_factor.while_exporting == :counted
+
+  spec ignoring = Tariff {
+    ..tariff,
+    power_factor: power_factor.Terms { ..tariff.power_factor, while_exporting: :ignored },
+  }
+
+  claim if build(ignoring, month, readings, history) returns ignored {
+    if build(tariff, month, readings, history) returns counted {
+      ignored.charges.reactive <= counted.charges.reactive
+    }
+  }
+
+  if build(ignoring, month, readings, history) returns ignored {
+    if build(tariff, month, readings, history) returns counted {
+      prove identical(ignored.period, counted.period)
+      prove ignored.usage == counted.usage
+      prove ignored.ignored_reactive >= 0
+      less_reactive_costs_no_more(ignored, counted)
+    }
+  }
+}
+
+// With `ignored`, no reactive energy that's drawn while exporting changes what's paid.
+pub proof fn ignored_reactive_is_free(
+  tariff: Tariff,
+  month: time.YearMonth,
+  readings: [Reading],
+  others: [Reading],
+  history: [PastPeak],
+) {
+  require tariff.power_factor.while_exporting == :ignored
+  require meter.differ_only_while_exporting(readings, others)
+  claim if build(tariff, month, readings, history) returns first {
+    if build(tariff, month, others, history) returns second {
+      first.charges == second.charges and first.total == second.total
+    }
+  }
+
+  if build(tariff, month, readings, history) returns first {
+    if build(tariff, month, others, history) returns second {
+      prove identical(first.period, second.period)
+      meter.have_the_same_totals(first.period, readings, others)
+      meter.have_the_same_imports(first.period, readings, others, first.slots, second.slots)
+      imports_set_the_energy_charge(first, second)
+      imports_set_the_demand_charge(first, second, history)
+      less_reactive_costs_no_more(first, second)
+      less_reactive_costs_no_more(second, first)
+      prove first.charges == second.charges
+    }
+  }
+}
+
+proof fn less_reactive_costs_no_more(less: Bill, more: Bill) {
+  require less.penalizes_only_the_excess(), more.penalizes_only_the_excess()
+  require less.tariff.power_factor.threshold == more.tariff.power_factor.threshold
+  require less.tariff.power_factor.rate == more.tariff.power_factor.rate
+  require less.usage.imported == more.usage.imported
+  require less.counted_reactive() <= more.counted_reactive()
+  claim less.charges.reactive <= more.charges.reactive
+
+  power_factor.less_is_no_worse(
+    more.tariff.power_factor.threshold,
+    more.usage.imported,
+    (less.counted_reactive(), more.counted_reactive()),
+    (less.excess_reactive, more.excess_reactive),
+  )
+}
+
+proof fn imports_set_the_energy_charge(first: Bill, second: Bill) {
+  require meter.import_the_same(first.slots, second.slots)
+  require has_a_line_for_each_band(first.energy, first.tariff, first.period, first.slots)
+  require has_a_line_for_each_band(second.energy, first.tariff, first.period, second.slots)
+  claim first.energy == second.energy
+
+  (bands, whens) = (first.tariff.energy, energy.times_in(first.period, first.tariff.holidays))
+  prove every band in bands {
+    energy.imported_under(band, bands, whens, first.slots)
+      == energy.imported_under(band, bands, whens, second.slots)
+  }
+
+  prove every at, line in first.energy { line == second.energy[at] }
+}
+
+proof fn imports_set_the_demand_charge(first: Bill, second: Bill, history: [PastPeak]) {
+  require meter.import_the_same(first.slots, second.slots)
+  require first.tariff.demand == second.tariff.demand, first.period.month == second.period.month
+  require first.bills_the_greatest_demand(history), second.bills_the_greatest_demand(history)
+  claim first.charges.demand == second.charges.demand
+
+  window = first.tariff.demand.window
+  prove every index: Int {
+    peak.wh_at(index, first.slots) == peak.wh_at(index, second.slots)
+  }
+
+  prove every index: Int {
+    peak.watts_from(index, window, first.slots) == peak.watts_from(index, window, second.slots)
+  }
+
+  prove first.demand.measured.kw == second.demand.measured.kw
+  prove first.demand.carried?.kw == second.demand.carried?.kw
+  prove first.demand.billed == second.demand.billed
+}
+
 fn energy_lines(tariff: Tariff, period: Period, slots: [Slot]) -> List<EnergyLine> {
   require slots.size == period.quarters
   claim if energy.cover_the_year(tariff.energy, tariff.holidays) { succeeds }

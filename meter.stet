@@ -143,6 +143,48 @@ pub spec fn exporting_reactive_during(period: Period, readings: [Reading]) -> Kv
   })
 }
 
+// The same readings, but for the reactive energy of those that are exporting.
+pub spec fn differ_only_while_exporting(readings: [Reading], others: [Reading]) -> Bool {
+  readings.size == others.size and every at, reading in readings {
+    other = others[at]
+    other.start == reading.start
+      and other.imported == reading.imported
+      and other.exported == reading.exported
+      and (other.reactive == reading.reactive or reading.is_exporting())
+  }
+}
+
+pub proof fn have_the_same_totals(period: Period, readings: [Reading], others: [Reading]) {
+  require differ_only_while_exporting(readings, others)
+  claim imported_during(period, readings) == imported_during(period, others)
+  claim exported_during(period, readings) == exported_during(period, others)
+  claim reactive_during(period, readings) - exporting_reactive_during(period, readings)
+    == reactive_during(period, others) - exporting_reactive_during(period, others)
+
+  last = readings.size - 1
+  if last >= 0 {
+    have_the_same_totals(period, readings[..last], others[..last])
+  }
+}
+
+pub proof fn have_the_same_imports(
+  period: Period,
+  readings: [Reading],
+  others: [Reading],
+  slots: [Slot],
+  other_slots: [Slot],
+) {
+  require differ_only_while_exporting(readings, others)
+  require are_valid(readings, period.month, period.clocks)
+  require is_placed(slots, period, readings), is_placed(other_slots, period, others)
+  claim import_the_same(slots, other_slots)
+}
+
+pub spec fn import_the_same(slots: [Slot], others: [Slot]) -> Bool {
+  slots.size == others.size
+    and every index, slot in slots { imported_in(slot) == imported_in(others[index]) }
+}
+
 // Two months in a row share out all that was imported from the start of one to the end of the
 // other.
 pub proof fn months_share_out(first: Period, second: Period, readings: [Reading]) {

@@ -55,6 +55,31 @@ pub spec fn is_excess(excess: Kvarh, threshold: Factor, imported: Kwh, reactive:
     and (excess == 0 or not is_at_least(threshold.units, imported.units, allowed + 1))
 }
 
+// Counting less reactive energy never makes more of it an excess.
+pub proof fn less_is_no_worse(
+  threshold: Factor,
+  imported: Kwh,
+  reactive: (Kvarh, Kvarh),
+  excesses: (Kvarh, Kvarh),
+) {
+  require reactive.0 <= reactive.1
+  require is_excess(excesses.0, threshold, imported, reactive.0)
+  require is_excess(excesses.1, threshold, imported, reactive.1)
+  claim excesses.0 <= excesses.1
+
+  allowed = (reactive.0.units - excesses.0.units, reactive.1.units - excesses.1.units)
+  holds_with_less(threshold.units, imported.units, allowed.0 + 1, allowed.1)
+}
+
+proof fn holds_with_less(thousandths: Int, wh: Int, less: Int, more: Int) {
+  claim if 0 <= less <= more and is_at_least(thousandths, wh, more) {
+    is_at_least(thousandths, wh, less)
+  } by {
+    prove less * less <= more * more
+    prove thousandths * thousandths >= 0
+  }
+}
+
 // Rounds down, so that a site that's penalized is never shown as having reached the threshold.
 // There's no power factor if nothing was drawn.
 pub fn measure(imported: Kwh, reactive: Kvarh) -> Factor? {
