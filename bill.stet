@@ -224,7 +224,6 @@ pub proof fn ignoring_never_costs_more(
     if build(tariff, month, readings, history) returns counted {
       prove identical(ignored.period, counted.period)
       prove ignored.usage == counted.usage
-      prove ignored.ignored_reactive >= 0
       less_reactive_costs_no_more(ignored, counted)
     }
   }
@@ -248,6 +247,8 @@ pub proof fn ignored_reactive_is_free(
 
   if build(tariff, month, readings, history) returns first {
     if build(tariff, month, others, history) returns second {
+      // Both bills have the same imports, exports and counted reactive energy, and those fix every
+      // amount.
       prove identical(first.period, second.period)
       meter.have_the_same_totals(first.period, readings, others)
       meter.have_the_same_imports(first.period, readings, others, first.slots, second.slots)
@@ -281,14 +282,6 @@ proof fn imports_set_the_energy_charge(first: Bill, second: Bill) {
   require has_a_line_for_each_band(first.energy, first.tariff, first.period, first.slots)
   require has_a_line_for_each_band(second.energy, first.tariff, first.period, second.slots)
   claim first.energy == second.energy
-
-  (bands, whens) = (first.tariff.energy, energy.times_in(first.period, first.tariff.holidays))
-  prove every band in bands {
-    energy.imported_under(band, bands, whens, first.slots)
-      == energy.imported_under(band, bands, whens, second.slots)
-  }
-
-  prove every at, line in first.energy { line == second.energy[at] }
 }
 
 proof fn imports_set_the_demand_charge(first: Bill, second: Bill, history: [PastPeak]) {
@@ -297,18 +290,9 @@ proof fn imports_set_the_demand_charge(first: Bill, second: Bill, history: [Past
   require first.bills_the_greatest_demand(history), second.bills_the_greatest_demand(history)
   claim first.charges.demand == second.charges.demand
 
-  window = first.tariff.demand.window
   prove every index: Int {
     peak.wh_at(index, first.slots) == peak.wh_at(index, second.slots)
   }
-
-  prove every index: Int {
-    peak.watts_from(index, window, first.slots) == peak.watts_from(index, window, second.slots)
-  }
-
-  prove first.demand.measured.kw == second.demand.measured.kw
-  prove first.demand.carried?.kw == second.demand.carried?.kw
-  prove first.demand.billed == second.demand.billed
 }
 
 fn energy_lines(tariff: Tariff, period: Period, slots: [Slot]) -> List<EnergyLine> {

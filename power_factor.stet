@@ -74,9 +74,6 @@ pub proof fn less_is_no_worse(
 proof fn holds_with_less(thousandths: Int, wh: Int, less: Int, more: Int) {
   claim if 0 <= less <= more and is_at_least(thousandths, wh, more) {
     is_at_least(thousandths, wh, less)
-  } by {
-    prove less * less <= more * more
-    prove thousandths * thousandths >= 0
   }
 }
 
