@@ -40,10 +40,15 @@ input that was refused, and 3 if the bill couldn't be written.
 
 **Readings** are CSV, with the columns `start`, `import_kwh`, `export_kwh` and `reactive_kvarh`.
 `start` is when the quarter hour begins, with its offset, as in `2026-07-01T00:15:00-04:00`.
+Readings must be for quarter hours. Half-hourly ones are taken for quarter hours with gaps between
+them, and overstate demand: with 15-minute windows, they double it.
 
 **Peaks** are CSV, with the columns `month` and `peak_kw`, and optionally `start`. Give what was
 measured in each month, and not what was billed. With `start`, the bill can name the interval that a
 carried peak came from.
+
+In both CSV files, write numbers in plain digits, such as `1000` or `342.25`, as `1e3` is refused. A
+file that's cut off inside its last number can't be noticed, so 342.25 could be read as 34.
 
 **The tariff** is JSON, like [example/tariff.json](example/tariff.json).
 
@@ -51,7 +56,7 @@ carried peak came from.
 |-|-|-|
 | `name`, `currency` | Shown on the bill | required |
 | `time_zone` | An IANA name, for the month and the bands | required |
-| `holidays` | Dates that count as `holiday`, and not as their weekday | none |
+| `holidays` | Dates that count as `holiday`, and not as their weekday. They don't repeat, so a note warns if there are some, but none in the billed year | none |
 | `fixed_charge` | An amount for each month | 0 |
 | `energy` | Bands, each with a `name`, a `rate` per kWh and `times` | required |
 | `energy[].times` | Spans, each with any of `months` (1 to 12), `days` (`mon` to `sun`, `holiday`), `from` and `to` (`00:00` to `24:00`) | all the times that no other band names |
@@ -60,9 +65,10 @@ carried peak came from.
 | `demand.ratchet` | The `percent` that's carried of the highest peak in the previous `months` | nothing is carried |
 | `demand.minimum_kw` | The contract minimum | 0 |
 | `power_factor` | A `threshold`, and a `rate` per kvarh beyond what it allows | no penalty |
+| `power_factor.while_exporting` | Whether the reactive energy of a quarter hour that exports more than it imports is `counted` or `ignored` | `counted` |
 | `export` | A `rate` per kWh, and the charges that are `protected` from it: any of `fixed`, `energy`, `demand` and `reactive` | no credit |
 
-[NOTES.md](NOTES.md) has the finer rules, and the questions that the spec leaves open.
+[NOTES.md](NOTES.md) has the finer rules.
 
 ## The library
 
@@ -87,6 +93,11 @@ fn summary(month: time.YearMonth, tariff: Str, readings: Str, peaks: Str) -> Tex
   "{built.total} for {built.demand.billed} kW, with {built.missing.size} readings missing"
 }
 ```
+
+To ignore reactive energy while exporting, set `while_exporting: :ignored` in the tariff's
+`power_factor.Terms`. A bill's `usage.reactive` is always the month's whole reactive energy.
+`ignored_reactive` is the part that was left out, and `counted_reactive()` is the rest.
+`has_stale_holidays` is true if the tariff lists holidays, but none in the billed month's year.
 
 ## What's proved, and what's tested
 
@@ -117,13 +128,18 @@ These are proved of every `Bill` that it returns.
   nothing but protected charges is left.
 - The missing readings are just the month's quarter hours that have none, in order. The gaps that
   `meter.gaps` joins them into cover just those, and no two gaps touch.
-- Reactive energy is penalized only below the threshold, and only as much as had to be avoided. The
-  bill's power factor is that of the month's readings, rounded down. If some are missing, it may
-  not be the site's.
+- With `counted`, all the month's reactive energy is counted. With `ignored`, just that of the
+  quarter hours that export more than they import is left out.
+- The bill's power factor is that of all the month's imports and the counted reactive energy,
+  rounded down. If readings are missing, it may not be the site's. The counted reactive energy is
+  penalized only below the threshold, and only as much as had to be avoided. There's no penalty if
+  the month's readings meet the threshold with nothing left out.
+- With `ignored`, changing the reactive energy of exporting quarter hours changes no charge and not
+  the total, and the penalty is never more than with `counted`.
 - Each priced amount is its quantity times its rate, to the nearest cent, and the total is the
   charges less the credit that was applied.
 - It lists just the months of the look-back that have no peak, and counts just the readings of other
-  months.
+  months. It marks the holidays as stale just when there are some, but none in the month's year.
 
 **Where the proofs stop.** They begin with the records that `bill.build` is given, and end with the
 `Bill`. They rely on Stet's calendar and time zone libraries, and take each zone's offsets from the
@@ -147,5 +163,5 @@ call them yourself with values that it would never pass.
 - That every month from 1980 to 2040 can be billed, in every zone of the database.
 
 The tests also compare whole bills with a separate model, on generated readings, bands, thresholds
-and past peaks. It has nine months in eight time zones, with their clock changes written out by
-hand.
+and past peaks, with both values of `while_exporting`. It has nine months in eight time zones, with
+their clock changes written out by hand.
