@@ -157,7 +157,8 @@ call them yourself with values that it would never pass.
   tried with damage.
 - The printed bill. Generated bills are read back from their text, to check that each amount is its
   quantity times its rate, that the amounts add up to the total, that the gaps cover just the
-  missing quarter hours, and that the demand, power factor, credit and notes are the bill's.
+  missing quarter hours, and that the demand, power factor, credit and notes are the bill's. The
+  note on holidays is tested by examples.
 - The wording of refusals, and the exit codes.
 - That another project can add the library and call it.
 - That every month from 1980 to 2040 can be billed, in every zone of the database.
