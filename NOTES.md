@@ -82,7 +82,7 @@
   price it.
 - A change that repeats the price in force splits nothing. A price that goes back to what it was
   starts a new part.
-- The fixed charge has no quantity. Its line is left off only if its price is 0 for the whole period.
+- The fixed charge has no quantity. Its line is left off only if its price is 0 on every day.
 - A part of a split line always shows its fraction, even if that's 30/30 in a prorated period.
 - Credit that can't be used is shown, and lapses. It isn't paid out or carried to the next month.
 - A bill's notes come in this order: absent peaks, readings outside the period, reactive energy that

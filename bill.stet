@@ -1,4 +1,4 @@
-// The library's entry point, which builds a month's bill. It reads no file and no clock.
+// The library's entry point, which builds a bill. It reads no file and no clock.
 pub module
 
 import time
@@ -8,7 +8,7 @@ import ./demand { Demand, PastPeak }
 import ./energy
 import ./meter { Reading, Slot, Totals }
 import ./peak
-import ./period { Period, is_billable, is_in_month }
+import ./period { Dates, Period, dates_of, is_billable, is_during }
 import ./power_factor { Factor }
 import ./tariff { Tariff }
 import ./units { Kvarh, Kwh, Money, Rate, is_price, price }
@@ -32,7 +32,7 @@ pub data Bill {
   total: Money,
   missing: List<Moment>,                // The quarter hours that have no reading, in order.
   unknown_peaks: List<time.YearMonth>,  // The months in the ratchet's reach that have no peak.
-  ignored_readings: Size,               // How many were for other months.
+  ignored_readings: Size,               // How many were outside the period.
   has_stale_holidays: Bool,             // The tariff lists some, but none in the month's year.
 }
 
@@ -47,18 +47,21 @@ pub UnknownTimeZone is Shown {
   }
 }
 
+// Bills the calendar month, or if there are `dates`, the period between them.
+//
 // Missing readings don't stop a bill, so look at `missing` before you rely on its total.
 pub fn build(
   take tariff: Tariff,
   month: time.YearMonth,
   readings: [Reading],
   history: [PastPeak],
+  dates: Dates? = none,
 ) -> Bill
     fails UnknownTimeZone | demand.BadHistory | energy.BadBands | meter.BadReading | period.UnbillableMonth {
   // Valid input always gets a bill, and the reason that's given for a refusal is true.
   claim never panics
   claim terminates
-  claim succeeds == is_valid(old tariff, month, readings, history)
+  claim succeeds == is_valid(old tariff, month, readings, history, dates)
   claim if fails UnknownTimeZone { name } {
     name == (old tariff).time_zone and tzdata.load(name) is none
   }
@@ -69,7 +72,7 @@ pub fn build(
   }
 
   claim if fails period.UnbillableMonth(refusal) {
-    tzdata.load((old tariff).time_zone) is some(clocks) and refusal.is_true_of(month, clocks)
+    tzdata.load((old tariff).time_zone) is some(clocks) and refusal.is_true_of(month, dates, clocks)
   }
 
   claim if fails demand.BadHistory(refusal) {
@@ -78,10 +81,15 @@ pub fn build(
 
   claim if fails meter.BadReading(refusal) {
     tzdata.load((old tariff).time_zone) is some(clocks)
-      and refusal.is_true_of(readings, month, clocks)
+      and refusal.is_true_of(readings, dates_of(month, dates), clocks)
   }
 
   claim if succeeds { result.tariff == old tariff and result.period.month == month }
+  claim if succeeds {
+    result.period.dates == dates_of(month, dates)
+      and result.period.has_given_dates == (dates is not none)
+  }
+
   claim if succeeds {
     identical(tzdata.load(result.tariff.time_zone), some(result.period.clocks))
   }
@@ -100,11 +108,11 @@ pub fn build(
     result.total >= credit.protected_part(result.charges, result.tariff.export.protected) >= 0
   }
 
-  // Whatever is left out, a site whose whole month meets the threshold pays no penalty.
+  // Whatever is left out, a site whose whole period meets the threshold pays no penalty.
   claim if succeeds { result.spares_a_good_power_factor() }
 
   clocks = tzdata.load(tariff.time_zone) else fail UnknownTimeZone { name: tariff.time_zone }
-  period = Period(month, clocks)
+  period = Period(month, clocks, dates)
   energy.check_bands(tariff.energy, tariff.holidays)
   demand.check_history(period, history)
   slots = meter.place(period, readings)
@@ -122,16 +130,16 @@ pub fn build(
   prove 0 <= billed_demand.measured.kw <= 40_000_000
   prove 0 <= billed_demand.billed <= 40_000_000
   prove lines.sum(line => line.kwh) == usage.imported
-  prove 0 <= lines.sum(line => line.amount) <= 30_720_000_000_000_000
+  prove 0 <= lines.sum(line => line.amount) <= 44_160_000_000_000_000
 
   ignored_reactive = reactive_to_ignore(tariff.power_factor, slots)
   counted_reactive = usage.reactive - ignored_reactive
   prove 0 <= ignored_reactive <= usage.reactive
-  prove 0 <= counted_reactive <= 30_720_000_000
-  prove 0 <= usage.imported <= 30_720_000_000
+  prove 0 <= counted_reactive <= 44_160_000_000
+  prove 0 <= usage.imported <= 44_160_000_000
   (factor, excess) =
     factor_and_excess(tariff.power_factor.threshold, usage.imported, counted_reactive)
-  prove 0 <= excess <= 30_720_000_000
+  prove 0 <= excess <= 44_160_000_000
   charges = Charges {
     fixed: tariff.fixed_charge,
     energy: lines.sum(line => line.amount),
@@ -139,7 +147,7 @@ pub fn build(
     reactive: price(excess.units, tariff.power_factor.rate),
   }
 
-  prove charges.fixed + charges.energy + charges.demand + charges.reactive <= 70_000_000_000_000_000
+  prove charges.fixed + charges.energy + charges.demand + charges.reactive <= 90_000_000_000_000_000
   export_credit = credit.apply(tariff.export, usage.exported, charges)
 
   Bill {
@@ -169,12 +177,13 @@ pub spec fn is_valid(
   month: time.YearMonth,
   readings: [Reading],
   history: [PastPeak],
+  dates: Dates?,
 ) -> Bool {
   tzdata.load(tariff.time_zone) is some(clocks)
-    and is_billable(month, clocks)
+    and is_billable(month, dates_of(month, dates), clocks)
     and energy.cover_the_year(tariff.energy, tariff.holidays)
     and demand.is_valid(history, clocks)
-    and meter.are_valid(readings, month, clocks)
+    and meter.are_valid(readings, dates_of(month, dates), clocks)
 }
 
 // Bills for two months in a row have each watt-hour of those months once, even if the rates change.
@@ -195,7 +204,7 @@ pub proof fn bills_meet(
 
   if build(tariffs.0, months.0, readings, history) returns first {
     if build(tariffs.1, months.1, readings, history) returns second {
-      meter.months_share_out(first.period, second.period, readings)
+      meter.periods_share_out(first.period, second.period, readings)
     }
   }
 }
@@ -309,7 +318,7 @@ fn energy_lines(tariff: Tariff, period: Period, slots: [Slot]) -> List<EnergyLin
 
   claim if succeeds { has_a_line_for_each_band(result, tariff, period, slots) }
 
-  proof energy.cover_every_month(tariff.energy, tariff.holidays, period)
+  proof energy.cover_every_period(tariff.energy, tariff.holidays, period)
   imported = energy.by_band(tariff.energy, energy.times_of_use(period, tariff.holidays), slots)
   var lines = List<EnergyLine>()
   for at, band in tariff.energy {
@@ -349,8 +358,8 @@ fn reactive_to_ignore(terms: power_factor.Terms, slots: [Slot]) -> Kvarh {
 }
 
 fn factor_and_excess(threshold: Factor, imported: Kwh, reactive: Kvarh) -> (Factor?, Kvarh) {
-  // A month's totals are never so large that their squares overflow.
-  proved require 0 <= imported <= 30_720_000_000 and 0 <= reactive <= 30_720_000_000
+  // A period's totals are never so large that their squares overflow.
+  proved require 0 <= imported <= 44_160_000_000 and 0 <= reactive <= 44_160_000_000
   claim never panics
 
   (power_factor.measure(imported, reactive), power_factor.excess(threshold, imported, reactive))
@@ -426,7 +435,7 @@ spec fn Bill.adds_up(self) -> Bool {
 spec fn Bill.has_true_notes(self, readings: [Reading], history: [PastPeak]) -> Bool {
   power_factor.is_measured(@power_factor, @usage.imported, @counted_reactive())
     and @ignored_readings
-      == readings.count(reading => not is_in_month(reading.start, @period.month, @period.clocks))
+      == readings.count(reading => not is_during(reading.start, @period.dates, @period.clocks))
     and @has_stale_holidays
       == (@tariff.holidays.size > 0
         and every date in @tariff.holidays { date.year != @period.month.year })

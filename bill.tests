@@ -1,4 +1,5 @@
 import ./samples { flat_tariff, full_tariff, moment_of, month_of, period_of, solar_june, steady }
+import ./samples { between, plain_tariff, steady_bill, summer_reads }
 
 fn february() -> Period { period_of("2026-02", "America/New_York") }
 
@@ -127,4 +128,17 @@ test "the year of holidays is the billed month's, even where it starts in UTC's 
   tariff = Tariff { ..full_tariff(), time_zone: "Pacific/Auckland" }
   expect not build(tariff, month_of("2026-01"), [], []).has_stale_holidays
   expect build(tariff, month_of("2027-01"), [], []).has_stale_holidays
+}
+
+test "any period pays one whole fixed charge and demand charge" {
+  (to, total): (Str, Money) = each(("2026-08-01", 1076), ("2026-08-14", 1700), ("2026-08-18", 1892))
+  bill = steady_bill(plain_tariff(), between("2026-07-15", to))
+  expect bill.charges.fixed == 60 and bill.charges.demand == 200 and bill.total == total
+}
+
+test "only the period's readings are billed, or can be missing or refused" {
+  july = steady(period_of("2026-07"), 5, 0, 0)
+  bill = build(plain_tariff(), month_of("2026-08"), july + [july[0]], [], summer_reads())
+  expect bill.usage.imported == 8160 and bill.ignored_readings == 14 * 96 + 1
+  expect bill.missing.size == 13 * 96 and bill.missing[0] == moment_of("2026-08-01T00:00:00Z")
 }

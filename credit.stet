@@ -10,7 +10,7 @@ pub data Terms {
   protected: List<Charge>,  // This has no default, since forgetting it would change the bill.
 }
 
-// What a month is charged, before any credit.
+// What a period is charged, before any credit.
 pub data Charges { fixed: Money, energy: Money, demand: Money, reactive: Money }
   where fixed >= 0 and energy >= 0 and demand >= 0 and reactive >= 0
 

@@ -162,7 +162,7 @@ proof fn cover_every_moment(
   prove is_in_the_year(quarter, holidays)
 }
 
-pub proof fn cover_every_month(bands: [Band], holidays: [time.Date], period: Period) {
+pub proof fn cover_every_period(bands: [Band], holidays: [time.Date], period: Period) {
   claim if cover_the_year(bands, holidays) {
     every when in times_in(period, holidays) { has_one_band(when, bands) }
   } by {
@@ -174,7 +174,7 @@ pub proof fn cover_every_month(bands: [Band], holidays: [time.Date], period: Per
   }
 }
 
-// The time of use of each of the month's quarter hours.
+// The time of use of each of the period's quarter hours.
 pub fn times_of_use(period: Period, holidays: [time.Date]) -> List<TimeOfUse> {
   claim result == times_in(period, holidays)
 

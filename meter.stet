@@ -1,9 +1,9 @@
-// Sets a meter's readings against the quarter hours of a month, and finds those that are missing.
+// Sets a meter's readings against the quarter hours of a period, and finds those that are missing.
 pub module
 
 import time
 import zone
-import ./period { Period, is_in_month, midnight_before, quarter_hour }
+import ./period { Dates, Period, is_during, quarter_hour }
 import ./units { IntervalKvarh, IntervalKwh, Kvarh, Kwh }
 
 // What the meter recorded in the quarter hour from `start`.
@@ -32,11 +32,11 @@ pub BadReading is Shown {
   }
 }
 
-// The month's readings are all on its quarter hours, and no two are on the same one.
-pub spec fn are_valid(readings: [Reading], month: time.YearMonth, clocks: zone.Zone) -> Bool {
+// The period's readings are all on its quarter hours, and no two are on the same one.
+pub spec fn are_valid(readings: [Reading], dates: Dates, clocks: zone.Zone) -> Bool {
   every at, reading in readings {
-    if is_in_month(reading.start, month, clocks) {
-      (reading.start - midnight_before(month, clocks)) % 15m == 0s
+    if is_during(reading.start, dates, clocks) {
+      (reading.start - clocks.start_of_day(dates.from)) % 15m == 0s
         and every earlier in 0..at { readings[earlier].start != reading.start }
     }
   }
@@ -45,15 +45,15 @@ pub spec fn are_valid(readings: [Reading], month: time.YearMonth, clocks: zone.Z
 pub spec fn BadReading.is_true_of(
   self,
   readings: [Reading],
-  month: time.YearMonth,
+  dates: Dates,
   clocks: zone.Zone,
 ) -> Bool {
   match self {
-    :off_the_quarter_hour(start) => is_in_month(start, month, clocks)
-      and (start - midnight_before(month, clocks)) % 15m != 0s
+    :off_the_quarter_hour(start) => is_during(start, dates, clocks)
+      and (start - clocks.start_of_day(dates.from)) % 15m != 0s
       and any reading in readings { reading.start == start }
     :repeated(start) =>
-      is_in_month(start, month, clocks) and readings.count(reading => reading.start == start) > 1
+      is_during(start, dates, clocks) and readings.count(reading => reading.start == start) > 1
   }
 }
 
@@ -71,14 +71,14 @@ fn exporting_reactive_in(slot: Slot) -> IntervalKvarh {
   if exported_in(slot) > imported_in(slot) { reactive_in(slot) } else { 0 }
 }
 
-// Returns a slot for each quarter hour of the month. The readings may come in any order, and those
-// of other months are left out.
+// Returns a slot for each quarter hour of the period. The readings may come in any order, and those
+// outside it are left out.
 pub fn place(period: Period, readings: [Reading]) -> List<Slot> fails BadReading {
-  claim succeeds == are_valid(readings, period.month, period.clocks)
-  claim if fails refusal { refusal.is_true_of(readings, period.month, period.clocks) }
+  claim succeeds == are_valid(readings, period.dates, period.clocks)
+  claim if fails refusal { refusal.is_true_of(readings, period.dates, period.clocks) }
   claim if succeeds { is_placed(result, period, readings) }
 
-  // No watt-hour or var-hour of the month is lost, or counted twice.
+  // No watt-hour or var-hour of the period is lost, or counted twice.
   claim if succeeds {
     result.sum(slot => imported_in(slot)) == imported_during(period, readings)
       and result.sum(slot => exported_in(slot)) == exported_during(period, readings)
@@ -90,7 +90,7 @@ pub fn place(period: Period, readings: [Reading]) -> List<Slot> fails BadReading
   var slots = List<Slot>.filled(period.quarters, none)
   for at, reading in readings {
     invariant is_placed(slots, period, readings[..at])
-    invariant are_valid(readings[..at], period.month, period.clocks)
+    invariant are_valid(readings[..at], period.dates, period.clocks)
 
     // A reading only ever fills an empty slot, so each total grows by just that reading.
     invariant slots.sum(slot => imported_in(slot)) == imported_during(period, readings[..at])
@@ -175,7 +175,7 @@ pub proof fn have_the_same_imports(
   other_slots: [Slot],
 ) {
   require differ_only_while_exporting(readings, others)
-  require are_valid(readings, period.month, period.clocks)
+  require are_valid(readings, period.dates, period.clocks)
   require is_placed(slots, period, readings), is_placed(other_slots, period, others)
   claim import_the_same(slots, other_slots)
 }
@@ -185,10 +185,10 @@ pub spec fn import_the_same(slots: [Slot], others: [Slot]) -> Bool {
     and every index, slot in slots { imported_in(slot) == imported_in(others[index]) }
 }
 
-// Two months in a row share out all that was imported from the start of one to the end of the
-// other.
-pub proof fn months_share_out(first: Period, second: Period, readings: [Reading]) {
-  require identical(first.clocks, second.clocks), first.month.months_until(second.month) == 1
+// Two periods whose dates meet share out all that was imported from the start of one to the end of
+// the other.
+pub proof fn periods_share_out(first: Period, second: Period, readings: [Reading]) {
+  require identical(first.clocks, second.clocks), first.dates.to == second.dates.from
   claim imported_during(first, readings) + imported_during(second, readings)
     == imported_between(first.start, second.start_of(second.quarters), readings)
 }

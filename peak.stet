@@ -1,4 +1,4 @@
-// Finds the month's highest sustained draw.
+// Finds the period's highest sustained draw.
 pub module
 
 import ./meter { Slot, imported_in }
@@ -7,13 +7,13 @@ import ./units { Kw }
 
 pub type Minutes = Int where it == 15 or it == 30 or it == 60, "must be 15, 30 or 60"
 
-// Rolling windows start at every quarter hour. Fixed ones lie end to end from the month's start.
+// Rolling windows start at every quarter hour. Fixed ones lie end to end from the period's start.
 pub type Alignment = rolling | fixed
 
 // How long a draw has to last to count in full.
 pub data Window { minutes: Minutes = 15, alignment: Alignment = :rolling }
 
-// The average draw in the window from `start`. It lasts until `end`, unless the month's end cut it
+// The average draw in the window from `start`. It lasts until `end`, unless the period's end cut it
 // short, and then the rest counts as no draw.
 pub data Peak { kw: Kw, start: Moment, end: Moment }
 
@@ -23,7 +23,7 @@ pub fn Window.can_start_at(self, index: Int) -> Bool {
   @alignment == :rolling or index % (@minutes / 15) == 0
 }
 
-// By the minutes since the month began, a fixed window starts where a whole number of them end.
+// By the minutes since the period began, a fixed window starts where a whole number of them end.
 pub spec fn is_a_start(index: Int, window: Window) -> Bool {
   minutes = 15 * index
   match window.alignment {
@@ -36,7 +36,7 @@ pub spec fn is_a_start(index: Int, window: Window) -> Bool {
   }
 }
 
-// What's missing from a window, or lies past the month's end, counts as no draw. So a gap never
+// What's missing from a window, or lies past the period's end, counts as no draw. So a gap never
 // makes a short burst look sustained.
 pub fn Window.draw_from(self, slots: [Slot], first: Size) -> Kw {
   require first < slots.size
@@ -86,7 +86,7 @@ pub fn measure(window: Window, period: Period, slots: [Slot]) -> Peak {
   }
 }
 
-// The peak names a window of the month that drew just that much, and is the first of the highest.
+// The peak names a window of the period that drew just that much, and is the first of the highest.
 pub spec fn is_measured(peak: Peak, window: Window, period: Period, slots: [Slot]) -> Bool {
   any best in 0..slots.size {
     is_highest(best, slots.size, window, slots)

@@ -1,4 +1,4 @@
-// A billing month, as a row of quarter hours. Each is known by its index in that row, so an hour
+// A billing period, as a row of quarter hours. Each is known by its index in that row, so an hour
 // that the clocks repeat is still two different hours.
 pub module
 
@@ -7,82 +7,147 @@ import zone
 
 pub const quarter_hour = 15m
 
-// No calendar month is longer, whatever its clocks do.
-pub type QuarterCount = Int where 1 <= it <= 32 * 96
+// The days from `from` up to `to`, which isn't one of them.
+pub data Dates { from: time.Date, to: time.Date }
+
+pub fn Dates.days(self) -> Int { time.days_between(@from, @to) }
+
+// No period of 45 days is longer, whatever its clocks do.
+pub type QuarterCount = Int where 1 <= it <= 46 * 96
 
 pub type Period {
-  pub readonly month: time.YearMonth,
+  pub readonly month: time.YearMonth,  // This names the bill, and anchors the look-back.
+  pub readonly has_given_dates: Bool,  // If not, it's the calendar month.
+  pub readonly dates: Dates,
   pub readonly start: Moment,
   pub readonly quarters: QuarterCount,
   pub readonly clocks: zone.Zone,
 } where time.min_millis <= start.ms() <= time.max_millis
-  claim 0 < @month.year < 9999 and (@start + 15m * @quarters).ms() <= time.max_millis
-  claim @start == midnight_before(@month, @clocks)
-  claim @start + 15m * @quarters == midnight_after(@month, @clocks)
-
-pub spec fn midnight_before(month: time.YearMonth, clocks: zone.Zone) -> Moment {
-  clocks.start_of_day(time.Date { year: month.year, month: month.month, day: 1 })
-}
+  claim is_in_the_calendar(@month, @dates) and (@start + 15m * @quarters).ms() <= time.max_millis
+  claim 1 <= @dates.days() <= 45
+  claim @has_given_dates or @dates == dates_of(@month, none)
+  claim @start == @clocks.start_of_day(@dates.from)
+  claim @start + 15m * @quarters == @clocks.start_of_day(@dates.to)
 
 // The calendar's last month has no end, and gets its start.
-pub spec fn midnight_after(month: time.YearMonth, clocks: zone.Zone) -> Moment {
-  midnight_before(month.plus_months(1) else month, clocks)
+pub spec fn dates_of(month: time.YearMonth, given: Dates?) -> Dates {
+  next = month.plus_months(1) else month
+  given else Dates {
+    from: time.Date { year: month.year, month: month.month, day: 1 },
+    to: time.Date { year: next.year, month: next.month, day: 1 },
+  }
+}
+
+// From when the clocks first reach one date until they first reach the other.
+pub spec fn is_during(moment: Moment, dates: Dates, clocks: zone.Zone) -> Bool {
+  clocks.start_of_day(dates.from) <= moment < clocks.start_of_day(dates.to)
 }
 
 pub spec fn is_in_month(moment: Moment, month: time.YearMonth, clocks: zone.Zone) -> Bool {
-  midnight_before(month, clocks) <= moment
-    and (moment < midnight_after(month, clocks) or (month.year, month.month) == (9999, 12))
+  dates = dates_of(month, none)
+  clocks.start_of_day(dates.from) <= moment
+    and (moment < clocks.start_of_day(dates.to) or (month.year, month.month) == (9999, 12))
 }
 
-pub spec fn is_billable(month: time.YearMonth, clocks: zone.Zone) -> Bool {
-  length = midnight_after(month, clocks) - midnight_before(month, clocks)
-  0 < month.year < 9999 and length % 15m == 0s and 0s < length <= 32 * 24h
+spec fn is_in_the_calendar(month: time.YearMonth, dates: Dates) -> Bool {
+  1 <= month.year <= 9998
+    and dates.from.year >= 1
+    and (dates.to.year <= 9998 or (dates.to.month, dates.to.day) == (1, 1))
+}
+
+spec fn can_name(month: time.YearMonth, dates: Dates) -> Bool {
+  12 * dates.from.year + dates.from.month
+    <= 12 * month.year + month.month
+    <= 12 * dates.to.year + dates.to.month
+}
+
+pub spec fn is_billable(month: time.YearMonth, dates: Dates, clocks: zone.Zone) -> Bool {
+  length = clocks.start_of_day(dates.to) - clocks.start_of_day(dates.from)
+  is_in_the_calendar(month, dates)
+    and 1 <= time.epoch_day(dates.to) - time.epoch_day(dates.from) <= 45
+    and can_name(month, dates)
+    and length % 15m == 0s
+    and 0s < length <= 46 * 24h
 }
 
 pub table MonthProblem | message: Str {
   year                 | "isn't in the years 1 to 9998"
+  days                 | "must have 1 to 45 days"
+  outside_its_dates    | "isn't the month of either date, or one between them"
   uneven               | "can't be divided into quarter hours in the tariff's time zone"
-  length               | "is empty or longer than 32 days in the tariff's time zone"
+  length               | "is empty or longer than 46 days in the tariff's time zone"
 }
 
-pub data UnbillableMonth { month: time.YearMonth, problem: MonthProblem }
+// `dates` are those that were given for it, if any.
+pub data UnbillableMonth { month: time.YearMonth, dates: Dates? = none, problem: MonthProblem }
 
 pub UnbillableMonth is Shown {
-  fn text(self) -> Text { "{@month} {@problem.message}" }
+  fn text(self) -> Text {
+    between = @dates.map(dates => ", from {dates.from} to {dates.to},") else ""
+    "{@month}{between} {@problem.message}"
+  }
 }
 
-pub spec fn UnbillableMonth.is_true_of(self, month: time.YearMonth, clocks: zone.Zone) -> Bool {
-  length = midnight_after(month, clocks) - midnight_before(month, clocks)
-  @month == month and match @problem {
-    :year => not (1 <= month.year <= 9998)
+pub spec fn UnbillableMonth.is_true_of(
+  self,
+  month: time.YearMonth,
+  given: Dates?,
+  clocks: zone.Zone,
+) -> Bool {
+  dates = dates_of(month, given)
+  length = clocks.start_of_day(dates.to) - clocks.start_of_day(dates.from)
+  @month == month and @dates == given and match @problem {
+    :year => not is_in_the_calendar(month, dates)
+    :days => not (1 <= time.epoch_day(dates.to) - time.epoch_day(dates.from) <= 45)
+    :outside_its_dates => not can_name(month, dates)
     :uneven => length % 15m != 0s
-    :length => length <= 0s or length > 32 * 24h
+    :length => length <= 0s or length > 46 * 24h
   }
 }
 
-// Fails for the calendar's first and last years, and for the few months of long ago in which a
-// zone's clocks moved by an odd number of minutes.
-pub fn Period.new(month: time.YearMonth, take clocks: zone.Zone) -> Period fails UnbillableMonth {
+const first_date = time.Date { year: 1, month: 1, day: 1 }
+const last_end = time.Date { year: 9999, month: 1, day: 1 }
+
+// Without dates, the period is the calendar month. Even that fails for the calendar's first and
+// last years, and for the few months of long ago in which a zone's clocks moved by an odd number of
+// minutes.
+pub fn Period.new(month: time.YearMonth, take clocks: zone.Zone, given: Dates? = none) -> Period
+    fails UnbillableMonth {
   claim if succeeds {
-    result.month == month and identical(result.clocks, old clocks)
+    result.month == month
+      and result.has_given_dates == (given is not none)
+      and result.dates == dates_of(month, given)
+      and identical(result.clocks, old clocks)
   }
 
-  claim succeeds == is_billable(month, old clocks)
-  claim if fails refusal { refusal.is_true_of(month, old clocks) }
+  claim succeeds == is_billable(month, dates_of(month, given), old clocks)
+  claim if fails refusal { refusal.is_true_of(month, given, old clocks) }
 
-  if month.year is 0 | 9999 { fail UnbillableMonth { month, problem: :year } }
+  if month.year is 0 | 9999 { fail UnbillableMonth { month, dates: given, problem: :year } }
 
   next = month.plus_months(1) else panic("only the year 9999 has a last month")
-  start = clocks.start_of_day(month.first_day())
-  length = clocks.start_of_day(next.first_day()) - start
-  if length % quarter_hour != 0s { fail UnbillableMonth { month, problem: :uneven } }
+  dates = given else Dates { from: month.first_day(), to: next.first_day() }
+  if not (1 <= dates.days() <= 45) { fail UnbillableMonth { month, dates: given, problem: :days } }
+  if dates.from < first_date or dates.to > last_end {
+    fail UnbillableMonth { month, dates: given, problem: :year }
+  }
+
+  if month < dates.from.year_month() or month > dates.to.year_month() {
+    fail UnbillableMonth { month, dates: given, problem: :outside_its_dates }
+  }
+
+  start = clocks.start_of_day(dates.from)
+  length = clocks.start_of_day(dates.to) - start
+  if length % quarter_hour != 0s {
+    fail UnbillableMonth { month, dates: given, problem: :uneven }
+  }
 
   quarters = QuarterCount.of(length / quarter_hour)
-    else fail UnbillableMonth { month, problem: :length }
-  Period { month, start, quarters, clocks }
+    else fail UnbillableMonth { month, dates: given, problem: :length }
+  Period { month, has_given_dates: given is not none, dates, start, quarters, clocks }
 }
 
-// When the quarter hour with this index starts. For `@quarters`, that's the end of the month.
+// When the quarter hour with this index starts. For `@quarters`, that's the end of the period.
 pub fn Period.start_of(self, index: Int) -> Moment {
   claim result == @start + 15m * index
 
@@ -90,7 +155,7 @@ pub fn Period.start_of(self, index: Int) -> Moment {
 }
 
 pub fn Period.contains(self, moment: Moment) -> Bool {
-  claim result == (midnight_before(@month, @clocks) <= moment < midnight_after(@month, @clocks))
+  claim result == is_during(moment, @dates, @clocks)
 
   @start <= moment and moment - @start < quarter_hour * @quarters
 }
@@ -98,12 +163,12 @@ pub fn Period.contains(self, moment: Moment) -> Bool {
 // What the site's clocks and calendar show when a quarter hour starts.
 pub fn Period.local_time(self, index: Int) -> zone.LocalTime { @clocks.to_local(@start_of(index)) }
 
-// Whether a moment belongs on the bill for `month`, by the same clocks. Its local date can't settle
+// Whether a moment is in the calendar month, by the same clocks. Its local date can't settle
 // that, since clocks may go back past the month's first midnight.
 pub fn Period.falls_in(self, moment: Moment, month: time.YearMonth) -> Bool {
   claim result == is_in_month(moment, month, @clocks)
   claim every billed: Period {
-    if billed.month == month and identical(billed.clocks, @clocks) {
+    if not billed.has_given_dates and billed.month == month and identical(billed.clocks, @clocks) {
       result == billed.contains(moment)
     }
   }
@@ -117,24 +182,29 @@ pub fn Period.falls_in(self, moment: Moment, month: time.YearMonth) -> Bool {
 // Writes a moment in local time. The offset tells apart the two hours on which clocks go back.
 pub fn Period.show(self, moment: Moment) -> Text { @clocks.format("%F %H:%M %:z", moment) }
 
-// A period starts at the first moment when its clocks show its month, or have skipped past it.
-pub proof fn starts_when_the_clocks_reach_its_month(period: Period, earlier: Moment) {
-  claim period.clocks.to_local(period.start).date.year_month() >= period.month
-  claim if earlier < period.start {
-    period.clocks.to_local(earlier).date.year_month() < period.month
-  }
+// A period starts at the first moment when its clocks show its first date, or have skipped past it.
+pub proof fn starts_when_the_clocks_reach_its_date(period: Period, earlier: Moment) {
+  claim period.clocks.to_local(period.start).date >= period.dates.from
+  claim if earlier < period.start { period.clocks.to_local(earlier).date < period.dates.from }
 }
 
-// No moment is left out between one month and the next.
-pub proof fn months_meet(first: Period, second: Period, moment: Moment) {
-  require identical(first.clocks, second.clocks), first.month.months_until(second.month) == 1
+// The dates of two calendar months meet if one follows the other, and they never overlap.
+pub proof fn months_are_in_order(first: Period, second: Period) {
+  require not first.has_given_dates, not second.has_given_dates
+  claim if first.month.months_until(second.month) == 1 { first.dates.to == second.dates.from }
+  claim if first.month < second.month { first.dates.to <= second.dates.from }
+}
+
+// No moment is left out between two periods whose dates meet.
+pub proof fn periods_meet(first: Period, second: Period, moment: Moment) {
+  require identical(first.clocks, second.clocks), first.dates.to == second.dates.from
   claim first.start_of(first.quarters) == second.start
   claim (first.contains(moment) or second.contains(moment))
     == (first.start <= moment < second.start_of(second.quarters))
 }
 
-// No moment is in two months, however far apart they are.
-pub proof fn months_never_overlap(one: Period, other: Period, moment: Moment) {
-  require identical(one.clocks, other.clocks), one.month < other.month
+// No moment is in two periods that share no day, however far apart they are.
+pub proof fn periods_never_overlap(one: Period, other: Period, moment: Moment) {
+  require identical(one.clocks, other.clocks), one.dates.to <= other.dates.from
   claim not (one.contains(moment) and other.contains(moment))
 }

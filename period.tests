@@ -1,5 +1,5 @@
 import tzdata
-import ./samples { moment_of, month_of, period_of }
+import ./samples { between, moment_of, month_of, period_of }
 
 test "a month runs from one local midnight to another" {
   january = period_of("2026-01", "America/New_York")
@@ -45,4 +45,49 @@ test "in every zone, each month from 1980 to 2040 runs between its own local mid
       expect period.local_time(period.quarters).date.year_month() == month.plus_months(1)
     }
   }
+}
+
+test "given dates run from when the clocks first reach one until they first reach the other" {
+  autumn = period_of("2026-11", "America/New_York", between("2026-10-15", "2026-11-14"))
+  expect autumn.start == moment_of("2026-10-15T00:00:00-04:00")
+  expect autumn.start_of(autumn.quarters) == moment_of("2026-11-14T00:00:00-05:00")
+  expect autumn.quarters == 2884 and autumn.dates.days() == 30
+
+  // These clocks went back past midnight at 00:01, which is after the period has ended.
+  expect period_of("2009-10", "America/St_Johns", between("2009-10-31", "2009-11-01")).quarters
+    == 96
+}
+
+test "a period has 1 to 45 days, and its month is from its first date's through its last date's" {
+  (month, from, to, problem): (Str, Str, Str, MonthProblem?) = each(
+    ("2026-07", "2026-07-15", "2026-07-16", none),
+    ("2026-07", "2026-07-15", "2026-07-15", :days),
+    ("2026-07", "2026-07-15", "2026-07-14", :days),
+    ("2026-08", "2026-07-15", "2026-08-29", none),
+    ("2026-08", "2026-07-15", "2026-08-30", :days),
+    ("2026-06", "2026-07-15", "2026-08-14", :outside_its_dates),
+    ("2026-09", "2026-07-15", "2026-08-14", :outside_its_dates),
+    ("2026-08", "2026-07-31", "2026-09-01", none),
+    ("2026-09", "2026-07-31", "2026-09-01", none),
+    ("0001-01", "0001-01-01", "0001-01-02", none),
+    ("0001-01", "0000-12-31", "0001-01-02", :year),
+    ("9998-12", "9998-12-15", "9999-01-01", none),
+    ("9998-12", "9998-12-15", "9999-01-02", :year),
+    ("9999-01", "9998-12-15", "9999-01-01", :year),
+  )
+
+  _ = period_of(month, "UTC", between(from, to)) catch refusal {
+    expect refusal.problem == problem
+    return
+  }
+
+  expect problem is none
+}
+
+test "a period that the clocks skip altogether is refused" {
+  expect period_of(
+    "2011-12",
+    "Pacific/Apia",
+    between("2011-12-30", "2011-12-31"),
+  ) fails UnbillableMonth { problem: :length, .. }
 }

@@ -21,9 +21,9 @@ pub data Terms {
 fn reaches(factor: Factor, imported: Kwh, reactive: Kvarh) -> Bool {
   claim result == is_at_least(factor.units, imported.units, reactive.units)
 
-  // The squares of a month's totals leave plenty of room in 128 bits.
-  prove if 0 <= imported <= 30_720_000_000 { 0 <= imported.units * imported.units <= 1 << 90 }
-  prove if 0 <= reactive <= 30_720_000_000 { 0 <= reactive.units * reactive.units <= 1 << 90 }
+  // The squares of a period's totals leave plenty of room in 128 bits.
+  prove if 0 <= imported <= 44_160_000_000 { 0 <= imported.units * imported.units <= 1 << 91 }
+  prove if 0 <= reactive <= 44_160_000_000 { 0 <= reactive.units * reactive.units <= 1 << 91 }
   prove 0 <= factor.units * factor.units <= 1_000_000
 
   real_squared = i128(imported.units) * imported.units

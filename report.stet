@@ -27,6 +27,11 @@ fn heading(bill: Bill) -> Text {
   tariff = bill.tariff
   title = "{tariff.name}: bill for {bill.period.month}, in {tariff.currency}"
   var text = printf.replace_control_chars(title) + "\n"
+  if bill.period.has_given_dates {
+    dates = bill.period.dates
+    text += "From {dates.from} to {dates.to}, {dates.days().with_noun("day", "days")}\n"
+  }
+
   if not bill.missing.is_empty() {
     text += "INCOMPLETE: no reading for {bill.missing.size.with_commas()} of "
       + "{bill.period.quarters.with_commas()} quarter hours. Nothing was estimated.\n"
@@ -156,9 +161,8 @@ fn notes(bill: Bill) -> Text {
   }
 
   if bill.ignored_readings > 0 {
-    lines.push(
-      "Left out {bill.ignored_readings.with_noun("reading", "readings")} from other months."
-    )
+    source = if bill.period.has_given_dates { "outside the period" } else { "other months" }
+    lines.push("Left out {bill.ignored_readings.with_noun("reading", "readings")} from {source}.")
   }
 
   if bill.ignored_reactive > 0 and bill.tariff.power_factor.threshold > 0 {

@@ -2,6 +2,7 @@ import ./demand { PastPeak }
 import ./meter { Reading }
 import ./period
 import ./samples { flat_tariff, full_tariff, moment_of, month_of, period_of, solar_june, steady }
+import ./samples { between, plain_tariff, steady_bill, summer_reads }
 import ./tariff { Tariff }
 import ./energy
 
@@ -171,4 +172,19 @@ test "the notes are on peaks, other months, reactive energy and holidays, in tha
       The tariff lists no holidays in 2027, so it may be out of date.
 
     """)
+}
+
+test "dates are under the title, and the note on other readings speaks of the period" {
+  readings = steady(period_of("2026-07"), 5, 0, 0)
+  printed = itemize(bill.build(plain_tariff(), month_of("2026-08"), readings, [], summer_reads()))
+  expect printed.starts_with("""
+    Plain: bill for 2026-08, in USD
+    From 2026-07-15 to 2026-08-14, 30 days
+    INCOMPLETE: no reading for 1,248 of 2,880 quarter hours. Nothing was estimated.
+
+    """)
+  expect printed.ends_with("Notes\n  Left out 1,344 readings from outside the period.\n")
+
+  one_day = steady_bill(plain_tariff(), between("2026-08-01", "2026-08-02"))
+  expect itemize(one_day).lines()[1] == "From 2026-08-01 to 2026-08-02, 1 day"
 }

@@ -1,12 +1,13 @@
 // Short ways for tests to write months, moments and periods, and a tariff that has every feature.
 import time
 import tzdata
+import ./bill { Bill }
 import ./credit
 import ./demand { Ratchet }
 import ./energy { Band }
 import ./meter { Reading }
 import ./peak { Window }
-import ./period { Period }
+import ./period { Dates, Period }
 import ./power_factor { WhileExporting }
 import ./tariff { Tariff }
 import ./times { ClockTime, Span }
@@ -16,19 +17,23 @@ pub fn month_of(text: Str) -> time.YearMonth { time.YearMonth.parse(text) else p
 
 pub fn moment_of(text: Str) -> Moment { time.parse(text) else panic("a timestamp") }
 
-pub fn period_of(month: Str, time_zone: Str = "UTC") -> Period {
-  Period(month_of(month), tzdata.load(time_zone) else panic("a time zone"))
+pub fn date_of(text: Str) -> time.Date { time.Date.parse(text) else panic("a date") }
+
+pub fn between(from: Str, to: Str) -> Dates { Dates { from: date_of(from), to: date_of(to) } }
+
+pub fn period_of(month: Str, time_zone: Str = "UTC", dates: Dates? = none) -> Period {
+  Period(month_of(month), tzdata.load(time_zone) else panic("a time zone"), dates)
 }
 
-// The same reading in each of a month's quarter hours.
+// The same reading in each of a period's quarter hours.
 pub fn steady(
-  month: Period,
+  period: Period,
   imported: IntervalKwh,
   exported: IntervalKwh,
   reactive: IntervalKvarh,
 ) -> List<Reading> {
-  List.filled_by(month.quarters, index => Reading {
-    start: month.start_of(index),
+  List.filled_by(period.quarters, index => Reading {
+    start: period.start_of(index),
     imported,
     exported,
     reactive,
@@ -85,4 +90,29 @@ pub fn solar_june() -> List<Reading> {
   } else {
     night[index]
   })
+}
+
+// One band in UTC, with no penalty and no credit.
+pub fn plain_tariff() -> Tariff {
+  Tariff {
+    name: "Plain",
+    currency: "USD",
+    time_zone: "UTC",
+    fixed_charge: 60,
+    energy: [Band { name: "All", rate: 0.1 }],
+    demand: demand.Terms { rate: 10 },
+  }
+}
+
+// The 30 days between two meter reads, which are billed as August.
+pub fn summer_reads() -> Dates { between("2026-07-15", "2026-08-14") }
+
+// Bills a site that imports 5 kWh in every quarter hour, which is 20 kW.
+pub fn steady_bill(
+  take tariff: Tariff,
+  dates: Dates? = summer_reads(),
+  month: Str = "2026-08",
+) -> Bill {
+  readings = steady(period_of(month, tariff.time_zone, dates), 5, 0, 0)
+  bill.build(tariff, month_of(month), readings, [], dates)
 }

@@ -7,8 +7,8 @@ pub type Kw = Decimal(3)     // Power, to the watt.
 pub type Money = Decimal(2)
 pub type PerUnit = Decimal(6)
 
-// The spec has no limits. These come from the arithmetic: a whole month at the largest reading and
-// the largest rate has to fit in 64 bits. They allow a site that draws 40 GW.
+// The spec has no limits. These come from the arithmetic: the longest period at the largest reading
+// and the largest rate has to fit in 64 bits. They allow a site that draws 40 GW.
 pub type IntervalKwh = Kwh where 0 <= it <= 10_000_000
 pub type IntervalKvarh = Kvarh where 0 <= it <= 10_000_000
 pub type PeakKw = Kw where 0 <= it <= 40_000_000
