@@ -33,7 +33,9 @@ pub data Bill {
   missing: List<Moment>,                // The quarter hours that have no reading, in order.
   unknown_peaks: List<time.YearMonth>,  // The months in the ratchet's reach that have no peak.
   ignored_readings: Size,               // How many were outside the period.
-  has_stale_holidays: Bool,             // The tariff lists some, but none in the month's year.
+  // If the tariff lists holidays, the years of the period's days that have none, in order.
+  stale_holiday_years: List<time.Year>,
+  has_stale_holidays: Bool,  // Whether there's any such year.
 }
 
 // The reactive energy that the power factor and the penalty are worked out from.
@@ -149,6 +151,7 @@ pub fn build(
 
   prove charges.fixed + charges.energy + charges.demand + charges.reactive <= 90_000_000_000_000_000
   export_credit = credit.apply(tariff.export, usage.exported, charges)
+  stale_holiday_years = stale_years(tariff.holidays, period.dates)
 
   Bill {
     energy: lines,
@@ -162,8 +165,8 @@ pub fn build(
     missing: meter.missing(period, slots),
     unknown_peaks: ratchet?.unknown_months(month, history) else [],
     ignored_readings: readings.count(reading => not period.contains(reading.start)),
-    has_stale_holidays: not tariff.holidays.is_empty()
-      and not tariff.holidays.any(date => date.year == month.year),
+    has_stale_holidays: not stale_holiday_years.is_empty(),
+    stale_holiday_years,
     usage,
     slots,
     period,
@@ -365,6 +368,25 @@ fn factor_and_excess(threshold: Factor, imported: Kwh, reactive: Kvarh) -> (Fact
   (power_factor.measure(imported, reactive), power_factor.excess(threshold, imported, reactive))
 }
 
+fn stale_years(holidays: [time.Date], dates: Dates) -> List<time.Year> {
+  require dates.from < dates.to
+  claim lists_stale_years(result, holidays, dates)
+
+  if holidays.is_empty() { return [] }
+
+  dates.years().filter(year => not holidays.any(date => date.year == year))
+}
+
+spec fn lists_stale_years(years: [time.Year], holidays: [time.Date], dates: Dates) -> Bool {
+  (every at in 1..years.size { years[at - 1] < years[at] }) and every year: time.Year {
+    years.has(year)
+      == (holidays.size > 0
+        and dates.from.year <= year
+        and time.Date { year, month: 1, day: 1 } < dates.to
+        and every date in holidays { date.year != year })
+  }
+}
+
 spec fn Bill.accounts_for(self, readings: [Reading]) -> Bool {
   meter.is_placed(@slots, @period, readings)
     and @usage.imported == meter.imported_during(@period, readings)
@@ -436,9 +458,8 @@ spec fn Bill.has_true_notes(self, readings: [Reading], history: [PastPeak]) -> B
   power_factor.is_measured(@power_factor, @usage.imported, @counted_reactive())
     and @ignored_readings
       == readings.count(reading => not is_during(reading.start, @period.dates, @period.clocks))
-    and @has_stale_holidays
-      == (@tariff.holidays.size > 0
-        and every date in @tariff.holidays { date.year != @period.month.year })
+    and lists_stale_years(@stale_holiday_years, @tariff.holidays, @period.dates)
+    and @has_stale_holidays == (@stale_holiday_years.size > 0)
     and match @tariff.demand.ratchet {
       some(ratchet) => ratchet.lists_unknown(@unknown_peaks, @period.month, history)
       none => @unknown_peaks.size == 0

@@ -12,6 +12,14 @@ pub data Dates { from: time.Date, to: time.Date }
 
 pub fn Dates.days(self) -> Int { time.days_between(@from, @to) }
 
+// The years that have any of these days, in order.
+pub fn Dates.years(self) -> List<time.Year> {
+  require @from < @to
+
+  last = @to.plus_days(-1) else panic("`from` is an earlier date")
+  List.filled_by(last.year - @from.year + 1, at => time.Year(@from.year + at))
+}
+
 // No period of 45 days is longer, whatever its clocks do.
 pub type QuarterCount = Int where 1 <= it <= 46 * 96
 

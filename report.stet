@@ -169,8 +169,7 @@ fn notes(bill: Bill) -> Text {
     lines.push("Left out {figure(bill.ignored_reactive)} kvarh drawn while exporting.")
   }
 
-  if bill.has_stale_holidays {
-    year = bill.period.month.year
+  for year in bill.stale_holiday_years {
     lines.push("The tariff lists no holidays in {year}, so it may be out of date.")
   }
 

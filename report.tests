@@ -2,7 +2,7 @@ import ./demand { PastPeak }
 import ./meter { Reading }
 import ./period
 import ./samples { flat_tariff, full_tariff, moment_of, month_of, period_of, solar_june, steady }
-import ./samples { between, plain_tariff, steady_bill, summer_reads }
+import ./samples { between, date_of, plain_tariff, steady_bill, summer_reads }
 import ./tariff { Tariff }
 import ./energy
 
@@ -187,4 +187,19 @@ test "dates are under the title, and the note on other readings speaks of the pe
 
   one_day = steady_bill(plain_tariff(), between("2026-08-01", "2026-08-02"))
   expect itemize(one_day).lines()[1] == "From 2026-08-01 to 2026-08-02, 1 day"
+}
+
+test "each year of the period's days that has no holidays gets a note" {
+  (holiday, from, to, years): (Str, Str, Str, List<Int>) = each(
+    ("2026-12-25", "2026-12-15", "2027-01-14", [2027]),
+    ("2026-12-25", "2026-12-02", "2027-01-01", []),
+    ("2027-12-25", "2026-12-15", "2027-01-14", [2026]),
+    ("2025-12-25", "2026-12-15", "2027-01-02", [2026, 2027]),
+  )
+
+  tariff = Tariff { ..plain_tariff(), holidays: [date_of(holiday)] }
+  built = steady_bill(tariff, between(from, to), "2027-01")
+  expect built.has_stale_holidays == not years.is_empty()
+  expect itemize(built).lines().filter(line => line.contains("holidays")).map(line => Text(line))
+    == years.map(year => "  The tariff lists no holidays in {year}, so it may be out of date.")
 }
