@@ -78,7 +78,8 @@ pub fn build(
   }
 
   claim if fails demand.BadHistory(refusal) {
-    tzdata.load((old tariff).time_zone) is some(clocks) and refusal.is_true_of(history, clocks)
+    tzdata.load((old tariff).time_zone) is some(clocks)
+      and refusal.is_true_of(history, (old tariff).demand.ratchet, month, dates, clocks)
   }
 
   claim if fails meter.BadReading(refusal) {
@@ -116,12 +117,12 @@ pub fn build(
   clocks = tzdata.load(tariff.time_zone) else fail UnknownTimeZone { name: tariff.time_zone }
   period = Period(month, clocks, dates)
   energy.check_bands(tariff.energy, tariff.holidays)
-  demand.check_history(period, history)
+  ratchet = tariff.demand.ratchet
+  demand.check_history(period, history, ratchet)
   slots = meter.place(period, readings)
   usage = meter.totals(slots)
 
   lines = energy_lines(tariff, period, slots)
-  ratchet = tariff.demand.ratchet
   billed_demand = demand.decide(
     peak.measure(tariff.demand.window, period, slots),
     ratchet?.carry(month, history),
@@ -185,7 +186,7 @@ pub spec fn is_valid(
   tzdata.load(tariff.time_zone) is some(clocks)
     and is_billable(month, dates_of(month, dates), clocks)
     and energy.cover_the_year(tariff.energy, tariff.holidays)
-    and demand.is_valid(history, clocks)
+    and demand.is_valid(history, tariff.demand.ratchet, month, dates, clocks)
     and meter.are_valid(readings, dates_of(month, dates), clocks)
 }
 

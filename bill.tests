@@ -142,3 +142,29 @@ test "only the period's readings are billed, or can be missing or refused" {
   expect bill.usage.imported == 8160 and bill.ignored_readings == 14 * 96 + 1
   expect bill.missing.size == 13 * 96 and bill.missing[0] == moment_of("2026-08-01T00:00:00Z")
 }
+
+fn after_a_peak_at(start: Str, dates: Dates?) -> Bill {
+  var tariff = plain_tariff()
+  tariff.demand.ratchet = demand.Ratchet { percent: 80, months: 1 }
+  july = PastPeak { month: month_of("2026-07"), kw: 100, start: moment_of(start) }
+  readings = steady(period_of("2026-08", "UTC", dates), 5, 0, 0)
+  build(tariff, month_of("2026-08"), readings, [july], dates)
+}
+
+test "with dates, a peak is carried from near its month, if it started before the period" {
+  start = each("2026-05-01T00:00:00Z", "2026-06-20T12:00:00Z", "2026-07-14T23:45:00Z")
+  bill = after_a_peak_at(start, summer_reads())
+  expect bill.demand.billed == 80 and bill.total == 2300
+}
+
+test "a peak is refused if it's too early for its month, or too late for the period" {
+  expect after_a_peak_at("2026-04-30T23:45:00Z", summer_reads()) fails demand.BadHistory(
+    :starts_far_from_its_month(_)
+  )
+  expect after_a_peak_at("2026-07-15T00:00:00Z", summer_reads()) fails demand.BadHistory(
+    :starts_too_late(_)
+  )
+  expect after_a_peak_at("2026-06-20T12:00:00Z", none) fails demand.BadHistory(
+    :starts_in_another_month(_)
+  )
+}

@@ -1,10 +1,10 @@
-// Decides the billed demand, from this month's peak, earlier peaks and the contract.
+// Decides the billed demand, from this period's peak, earlier peaks and the contract.
 pub module
 
 import time
 import zone
 import ./peak { Peak, Window }
-import ./period { Period, is_in_month }
+import ./period { Dates, Period, is_in_month, is_near_month }
 import ./units { Kw, PeakKw, Rate }
 
 pub type Hundredths = Decimal(2)
@@ -21,7 +21,7 @@ pub data Terms {
   minimum_kw: PeakKw = 0,
 }
 
-// What was measured in an earlier month, and not what was billed. `start` is only for showing.
+// What was measured in an earlier month, and not what was billed. `start` changes no amount.
 pub data PastPeak { month: time.YearMonth, kw: PeakKw, start: Moment? = none }
 
 pub data Carried { kw: Kw, percent: Percent, from: PastPeak }
@@ -30,26 +30,56 @@ pub type Source = measured | carried | minimum
 
 pub data Demand { billed: Kw, set_by: Source, measured: Peak, carried: Carried?, minimum: Kw }
 
-pub type BadHistory = repeated(time.YearMonth) | starts_in_another_month(time.YearMonth)
+pub type BadHistory =
+  | repeated(time.YearMonth)
+  | starts_in_another_month(time.YearMonth)
+  | starts_far_from_its_month(time.YearMonth)
+  | starts_too_late(time.YearMonth)
 
 pub BadHistory is Shown {
   fn text(self) -> Text {
     match self {
       :repeated(month) => "there's more than one peak for {month}"
       :starts_in_another_month(month) => "the peak for {month} starts in another month"
+      :starts_far_from_its_month(month) =>
+        "the peak for {month} starts more than two calendar months before or after it"
+      :starts_too_late(month) =>
+        "the peak for {month} is in the look-back, but doesn't start before the period"
     }
   }
 }
 
-// No month has two peaks, and each peak starts in its own month.
-pub spec fn is_valid(history: [PastPeak], clocks: zone.Zone) -> Bool {
+// No month has two peaks, and each peak starts in its own month. With dates, it only has to start
+// near that month, and before the period if the ratchet could carry it.
+pub spec fn is_valid(
+  history: [PastPeak],
+  ratchet: Ratchet?,
+  month: time.YearMonth,
+  dates: Dates?,
+  clocks: zone.Zone,
+) -> Bool {
   every at, past in history {
     (every earlier in 0..at { history[earlier].month != past.month })
-      and if past.start is some(start) { is_in_month(start, past.month, clocks) }
+      and if past.start is some(start) {
+        match dates {
+          none => is_in_month(start, past.month, clocks)
+          some(given) => is_near_month(start, past.month, clocks)
+            and if ratchet is some(terms) and terms.reaches(month, past.month) {
+              start < clocks.start_of_day(given.from)
+            }
+        }
+      }
   }
 }
 
-pub spec fn BadHistory.is_true_of(self, history: [PastPeak], clocks: zone.Zone) -> Bool {
+pub spec fn BadHistory.is_true_of(
+  self,
+  history: [PastPeak],
+  ratchet: Ratchet?,
+  billed: time.YearMonth,
+  dates: Dates?,
+  clocks: zone.Zone,
+) -> Bool {
   match self {
     :repeated(month) => any at, past in history {
       past.month == month and any earlier in 0..at { history[earlier].month == month }
@@ -57,12 +87,28 @@ pub spec fn BadHistory.is_true_of(self, history: [PastPeak], clocks: zone.Zone) 
     :starts_in_another_month(month) => any past in history {
       past.month == month and past.start is some(start) and not is_in_month(start, month, clocks)
     }
+    :starts_far_from_its_month(month) => any past in history {
+      past.month == month and past.start is some(start) and not is_near_month(start, month, clocks)
+    }
+    :starts_too_late(month) => ratchet is some(terms)
+      and terms.reaches(billed, month)
+      and dates is some(given)
+      and any past in history {
+        past.month == month
+          and past.start is some(start)
+          and start >= clocks.start_of_day(given.from)
+      }
   }
 }
 
-pub fn check_history(period: Period, history: [PastPeak]) fails BadHistory {
-  claim succeeds == is_valid(history, period.clocks)
-  claim if fails refusal { refusal.is_true_of(history, period.clocks) }
+pub fn check_history(period: Period, history: [PastPeak], ratchet: Ratchet? = none)
+    fails BadHistory {
+  spec dates = if period.has_given_dates { some(period.dates) } else { none }
+
+  claim succeeds == is_valid(history, ratchet, period.month, dates, period.clocks)
+  claim if fails refusal {
+    refusal.is_true_of(history, ratchet, period.month, dates, period.clocks)
+  }
 
   var seen = Set<time.YearMonth>()
   for at, past in history {
@@ -72,8 +118,15 @@ pub fn check_history(period: Period, history: [PastPeak]) fails BadHistory {
 
     if seen.has(past.month) { fail BadHistory.repeated(past.month) }
     seen.add(past.month)
-    if past.start is some(start) and not period.falls_in(start, past.month) {
-      fail BadHistory.starts_in_another_month(past.month)
+    start = past.start else continue
+    if not period.has_given_dates {
+      if not period.falls_in(start, past.month) {
+        fail BadHistory.starts_in_another_month(past.month)
+      }
+    } else if not period.falls_near(start, past.month) {
+      fail BadHistory.starts_far_from_its_month(past.month)
+    } else if start >= period.start and ratchet?.reaches(period.month, past.month) == true {
+      fail BadHistory.starts_too_late(past.month)
     }
   }
 }

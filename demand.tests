@@ -1,4 +1,4 @@
-import ./samples { moment_of, month_of, period_of }
+import ./samples { moment_of, month_of, period_of, summer_reads }
 
 const ratchet = Ratchet { percent: 80, months: 11 }
 
@@ -72,4 +72,23 @@ test "a peak is in the month that billed it, even if the clocks had gone back to
   expect check_history(december, [
     PastPeak { ..past("2009-10", 1), start },
   ]) fails :starts_in_another_month(_)
+}
+
+test "with dates, a peak that can't be carried may start up to two months from its own" {
+  august = period_of("2026-08", "America/New_York", summer_reads())
+  (month, terms): (Str, Ratchet?) =
+    each(("2026-07", none), ("2026-08", ratchet), ("2025-08", ratchet))
+  first = period_of("{month_of(month).plus_months(-2) else panic("a month")}", "America/New_York")
+  next = period_of("{month_of(month).plus_months(3) else panic("a month")}", "America/New_York")
+  for start in [first.start, next.start - 1us] {
+    expect check_history(august, [PastPeak { ..past(month, 1), start }], terms) succeeds
+  }
+
+  for start in [first.start - 1us, next.start] {
+    expect check_history(
+      august,
+      [PastPeak { ..past(month, 1), start }],
+      terms,
+    ) fails :starts_far_from_its_month(_)
+  }
 }

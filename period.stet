@@ -57,6 +57,14 @@ pub spec fn is_in_month(moment: Moment, month: time.YearMonth, clocks: zone.Zone
     and (moment < clocks.start_of_day(dates.to) or (month.year, month.month) == (9999, 12))
 }
 
+pub spec fn is_near_month(moment: Moment, month: time.YearMonth, clocks: zone.Zone) -> Bool {
+  every other: time.YearMonth {
+    midnight = clocks.start_of_day(time.Date { year: other.year, month: other.month, day: 1 })
+    (if other.months_until(month) == 2 { midnight <= moment })
+      and if month.months_until(other) == 3 { moment < midnight }
+  }
+}
+
 spec fn is_in_the_calendar(month: time.YearMonth, dates: Dates) -> Bool {
   1 <= month.year <= 9998
     and dates.from.year >= 1
@@ -184,6 +192,18 @@ pub fn Period.falls_in(self, moment: Moment, month: time.YearMonth) -> Bool {
   if moment < @clocks.start_of_day(month.first_day()) { return false }
 
   next = month.plus_months(1) else return true
+  moment < @clocks.start_of_day(next.first_day())
+}
+
+// Whether a moment is at most two calendar months before or after `month`, by the same clocks.
+pub fn Period.falls_near(self, moment: Moment, month: time.YearMonth) -> Bool {
+  claim result == is_near_month(moment, month, @clocks)
+
+  if month.plus_months(-2) is some(first) and moment < @clocks.start_of_day(first.first_day()) {
+    return false
+  }
+
+  next = month.plus_months(3) else return true
   moment < @clocks.start_of_day(next.first_day())
 }
 
