@@ -28,6 +28,27 @@ grep -qF '2026-07-09 03:00 -04:00 to 2026-07-09 04:00 -04:00 (4 quarter hours)' 
 expect_exit 2 absent.csv
 grep -qF 'no such file or folder' err
 
+# A month's own dates add a line under the title, and change nothing else.
+"$PROGRAM" 2026-07 --from 2026-07-01 --to 2026-08-01 --tariff "$example/tariff.json" \
+  --readings readings.csv --peaks "$example/peaks.csv" > bill
+sed '1a\
+From 2026-07-01 to 2026-08-01, 31 days' "$example/bill.txt" | diff - bill
+
+sed 's/2026, 7, 1/2026, 7, 15/' "$example/readings.py" | python3 - > mid-month.csv
+"$PROGRAM" 2026-08 --from 2026-07-15 --to 2026-08-14 --tariff "$example/tariff.json" \
+  --readings mid-month.csv --peaks "$example/peaks.csv" > bill
+grep -q '^Energy: Summer peak  *17,452.652  kWh' bill
+grep -q '^Energy: Night  *12,956.640  kWh' bill
+grep -q '^Energy: Standard  *24,019.786  kWh' bill
+grep -q '^Demand  *273.800  kW' bill
+grep -q '^Total  *11,503.38$' bill
+cat > notes <<'NOTES'
+Notes
+  The carried peak may be too low, as no peak was given for 2026-07.
+  Left out 96 readings from outside the period.
+NOTES
+tail -n 3 bill | diff notes -
+
 sed 's/"rate": 0.012/&, "while_exporting": "ignored"/' "$example/tariff.json" > ignored.json
 "$PROGRAM" 2026-07 --tariff ignored.json --readings readings.csv --peaks "$example/peaks.csv" > bill
 grep -q '^Reactive penalty  *5,359.355  kvarh  *0.012  *64.31$' bill

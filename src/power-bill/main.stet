@@ -1,4 +1,4 @@
-// power-bill MONTH --tariff FILE --readings FILE [--peaks FILE]
+// power-bill MONTH --tariff FILE --readings FILE [--peaks FILE] [--from DATE --to DATE]
 //
 // Reads the three files, passes them to the library, and prints the bill.
 import bill { Bill }
@@ -20,7 +20,11 @@ data Options {
   tariff: cli.File,    // the utility's tariff, in JSON
   readings: cli.File,  // quarter-hour readings, in CSV
   peaks: cli.File?,    // earlier monthly peaks, in CSV
-}
+  from: time.Date?,    // the first day to bill, if not the month's
+  to: time.Date?,      // the day after the last one to bill
+} where (from is none) == (to is none), "give both --from and --to, or neither"
+
+fn Options.dates(self) -> period.Dates? { period.Dates { from: try @from, to: try @to } }
 
 Options is cli.Cli { month as "MONTH" }
 
@@ -45,12 +49,12 @@ fn build_bill(options: Options) -> Bill {
 
   history = read_history(options.peaks)
 
-  bill.build(tariff, options.month, readings, history) catch e {
+  bill.build(tariff, options.month, readings, history, options.dates()) catch e {
     input = match e {
       bill.UnknownTimeZone(_) | energy.BadBands(_) => "tariff"
       meter.BadReading(_) => "readings"
       demand.BadHistory(_) => "peaks"
-      period.UnbillableMonth(_) => "month"
+      period.UnbillableMonth(refusal) => if refusal.dates is none { "month" } else { "dates" }
     }
 
     fail refused(input, e)

@@ -149,6 +149,42 @@ test "a wrong command line is refused" with scenarios {
   })
 }
 
+test "dates that make no period for the month are refused" with scenarios {
+  (month, to, reason) = each(
+    ("2026-07", "2026-07-15", "must have 1 to 45 days"),
+    ("2026-08", "2026-08-30", "must have 1 to 45 days"),
+    ("2026-06", "2026-08-14", "isn't the month of either date, or one between them"),
+    ("2026-09", "2026-08-14", "isn't the month of either date, or one between them"),
+  )
+
+  with_tool(() => {
+    expect run_command("{arguments.replace("2026-02", month)} --from 2026-07-15 --to {to}")
+      == refusal("dates: {month}, from 2026-07-15 to {to}, {reason}")
+  })
+}
+
+test "one date is refused without the other" with scenarios {
+  with_tool(() => {
+    for option in ["from", "to"] {
+      expect run_command("{arguments} --{option} 2026-02-10")
+        == refusal("give both --from and --to, or neither (see --help)")
+    }
+  })
+}
+
+test "with dates, a peak that starts at the wrong time is refused" with scenarios {
+  (start, reason) = each(
+    ("2025-10-31", "starts more than two calendar months before or after it"),
+    ("2026-01-20", "is in the look-back, but doesn't start before the period"),
+  )
+
+  with_tool(() => {
+    write_file("peaks.csv", peaks_csv.replace("2026-01-20", start))
+    expect run_command("{arguments} --from 2026-01-20 --to 2026-02-20")
+      == refusal("peaks: the peak for 2026-01 {reason}")
+  })
+}
+
 test "a second file for one input is refused, and never replaces the first" with scenarios {
   (option, contents) =
     each(("peaks", "month,peak_kw\n2025-12,5\n"), ("readings", heading), ("tariff", tariff_json))
