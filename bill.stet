@@ -108,7 +108,9 @@ pub fn build(
 
   // However much is exported, the utility gets its protected charges, and never owes anything.
   claim if succeeds {
-    result.total >= credit.protected_part(result.charges, result.tariff.export.protected) >= 0
+    result.total
+      >= credit.protected_part(result.charges, result.tariff.export_terms().protected)
+      >= 0
   }
 
   // Whatever is left out, a site whose whole period meets the threshold pays no penalty.
@@ -135,23 +137,23 @@ pub fn build(
   prove lines.sum(line => line.kwh) == usage.imported
   prove 0 <= lines.sum(line => line.amount) <= 44_160_000_000_000_000
 
-  ignored_reactive = reactive_to_ignore(tariff.power_factor, slots)
+  ignored_reactive = reactive_to_ignore(tariff.power_factor_terms(), slots)
   counted_reactive = usage.reactive - ignored_reactive
   prove 0 <= ignored_reactive <= usage.reactive
   prove 0 <= counted_reactive <= 44_160_000_000
   prove 0 <= usage.imported <= 44_160_000_000
   (factor, excess) =
-    factor_and_excess(tariff.power_factor.threshold, usage.imported, counted_reactive)
+    factor_and_excess(tariff.power_factor_terms().threshold, usage.imported, counted_reactive)
   prove 0 <= excess <= 44_160_000_000
   charges = Charges {
     fixed: tariff.fixed_charge,
     energy: lines.sum(line => line.amount),
     demand: price(billed_demand.billed.units, tariff.demand.rate),
-    reactive: price(excess.units, tariff.power_factor.rate),
+    reactive: price(excess.units, tariff.power_factor_terms().rate),
   }
 
   prove charges.fixed + charges.energy + charges.demand + charges.reactive <= 90_000_000_000_000_000
-  export_credit = credit.apply(tariff.export, usage.exported, charges)
+  export_credit = credit.apply(tariff.export_terms(), usage.exported, charges)
   stale_holiday_years = stale_years(tariff.holidays, period.dates)
 
   Bill {
@@ -220,11 +222,11 @@ pub proof fn ignoring_never_costs_more(
   readings: [Reading],
   history: [PastPeak],
 ) {
-  require tariff.power_factor.while_exporting == :counted
+  require tariff.power_factor_terms().while_exporting == :counted
 
   spec ignoring = Tariff {
     ..tariff,
-    power_factor: power_factor.Terms { ..tariff.power_factor, while_exporting: :ignored },
+    power_factor: power_factor.Terms { ..tariff.power_factor_terms(), while_exporting: :ignored },
   }
 
   claim if build(ignoring, month, readings, history) returns ignored {
@@ -250,7 +252,7 @@ pub proof fn ignored_reactive_is_free(
   others: [Reading],
   history: [PastPeak],
 ) {
-  require tariff.power_factor.while_exporting == :ignored
+  require tariff.power_factor_terms().while_exporting == :ignored
   require meter.differ_only_while_exporting(readings, others)
   claim if build(tariff, month, readings, history) returns first {
     if build(tariff, month, others, history) returns second {
@@ -276,14 +278,14 @@ pub proof fn ignored_reactive_is_free(
 
 proof fn less_reactive_costs_no_more(less: Bill, more: Bill) {
   require less.penalizes_only_the_excess(), more.penalizes_only_the_excess()
-  require less.tariff.power_factor.threshold == more.tariff.power_factor.threshold
-  require less.tariff.power_factor.rate == more.tariff.power_factor.rate
+  require less.tariff.power_factor_terms().threshold == more.tariff.power_factor_terms().threshold
+  require less.tariff.power_factor_terms().rate == more.tariff.power_factor_terms().rate
   require less.usage.imported == more.usage.imported
   require less.counted_reactive() <= more.counted_reactive()
   claim less.charges.reactive <= more.charges.reactive
 
   power_factor.less_is_no_worse(
-    more.tariff.power_factor.threshold,
+    more.tariff.power_factor_terms().threshold,
     more.usage.imported,
     (less.counted_reactive(), more.counted_reactive()),
     (less.excess_reactive, more.excess_reactive),
@@ -426,20 +428,20 @@ spec fn Bill.bills_the_greatest_demand(self, history: [PastPeak]) -> Bool {
 
 spec fn Bill.counts_reactive_as_the_tariff_says(self, readings: [Reading]) -> Bool {
   @counted_reactive() + @ignored_reactive == meter.reactive_during(@period, readings)
-    and match @tariff.power_factor.while_exporting {
+    and match @tariff.power_factor_terms().while_exporting {
       :counted => @ignored_reactive == 0
       :ignored => @ignored_reactive == meter.exporting_reactive_during(@period, readings)
     }
 }
 
 spec fn Bill.penalizes_only_the_excess(self) -> Bool {
-  terms = @tariff.power_factor
+  terms = @tariff.power_factor_terms()
   power_factor.is_excess(@excess_reactive, terms.threshold, @usage.imported, @counted_reactive())
     and is_price(@charges.reactive, @excess_reactive.units, terms.rate)
 }
 
 spec fn Bill.spares_a_good_power_factor(self) -> Bool {
-  threshold = @tariff.power_factor.threshold
+  threshold = @tariff.power_factor_terms().threshold
   if power_factor.is_at_least(threshold.units, @usage.imported.units, @usage.reactive.units) {
     @excess_reactive == 0 and @charges.reactive == 0
   }
@@ -449,7 +451,7 @@ spec fn Bill.adds_up(self) -> Bool {
   @charges.fixed == @tariff.fixed_charge
     and @charges.energy == @energy.sum(line => line.amount)
     and @credit.exported == @usage.exported
-    and @credit.is_fair(@tariff.export, @charges)
+    and @credit.is_fair(@tariff.export_terms(), @charges)
     and @total
       == @charges.fixed + @charges.energy + @charges.demand + @charges.reactive - @credit.applied
 }

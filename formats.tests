@@ -38,7 +38,10 @@ test "what a tariff leaves out has the value that README.md gives" {
      "power_factor": {"threshold": 0, "rate": 0, "while_exporting": "counted"},
      "export": {"rate": 0, "protected": []}}
     `
-  expect read_tariff(shortest) == read_tariff(written_out)
+  (short, long) = (read_tariff(shortest), read_tariff(written_out))
+  expect short.power_factor is none and short.export is none
+  expect Tariff { ..short, power_factor: short.power_factor_terms(), export: short.export_terms() }
+    == long
 }
 
 fn tariff_error(good: Str, bad: Str) -> Text {
@@ -61,6 +64,12 @@ test "a slip in a tariff is refused, and its place is named" {
   expect tariff_error(`, "protected": ["fixed", "demand"]`, "") == `"export.protected": is needed`
 }
 
+test "a power factor or an export may be left out, but can't be null" {
+  expect tariff_error(`{"threshold": 0.8, "rate": 0.02}`, "null") == `"power_factor": is null`
+  expect tariff_error(`{"rate": 0.05, "protected": ["fixed", "demand"]}`, "null")
+    == `"export": is null`
+}
+
 test "a band whose list of times is empty is refused, and doesn't get all the others" {
   expect tariff_error(`"rate": 0.1}`, `"rate": 0.1, "times": []}`)
     == `"energy[1].times": can't be empty`
@@ -74,7 +83,7 @@ test "reactive energy is counted while exporting, unless the tariff says that it
     (`, "while_exporting": "ignored"`, :ignored),
   )
 
-  expect read_tariff(tariff_json.replace("0.02", "0.02{field}")).power_factor.while_exporting
+  expect read_tariff(tariff_json.replace("0.02", "0.02{field}")).power_factor?.while_exporting
     == expected
 }
 

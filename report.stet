@@ -49,14 +49,20 @@ fn charges(bill: Bill) -> Text {
   }
 
   rows.push(priced_row("Demand", bill.demand.billed, "kW", tariff.demand.rate, amounts.demand))
-  if tariff.power_factor.threshold > 0 {
-    rate = tariff.power_factor.rate
+  if tariff.power_factor_terms().threshold > 0 {
+    rate = tariff.power_factor_terms().rate
     rows.push(priced_row("Reactive penalty", bill.excess_reactive, "kvarh", rate, amounts.reactive))
   }
 
   if credit.exported > 0 {
     rows.push(
-      priced_row("Export credit", credit.exported, "kWh", tariff.export.rate, -credit.earned)
+      priced_row(
+        "Export credit",
+        credit.exported,
+        "kWh",
+        tariff.export_terms().rate,
+        -credit.earned,
+      )
     )
   }
 
@@ -115,7 +121,7 @@ fn carried_from(bill: Bill, carried: Carried) -> Text {
 }
 
 fn power_factor_details(bill: Bill) -> Text {
-  threshold = bill.tariff.power_factor.threshold
+  threshold = bill.tariff.power_factor_terms().threshold
   factor = bill.power_factor else return ""
   if threshold == 0 { return "" }
 
@@ -134,7 +140,7 @@ fn power_factor_details(bill: Bill) -> Text {
 fn credit_details(bill: Bill) -> Text {
   if bill.credit.unused == 0 { return "" }
 
-  protected = Charge.all.filter(charge => bill.tariff.export.protected.has(charge))
+  protected = Charge.all.filter(charge => bill.tariff.export_terms().protected.has(charge))
   reason = if protected.is_empty() {
     "Credit can't take a bill below zero."
   } else {
@@ -165,7 +171,7 @@ fn notes(bill: Bill) -> Text {
     lines.push("Left out {bill.ignored_readings.with_noun("reading", "readings")} from {source}.")
   }
 
-  if bill.ignored_reactive > 0 and bill.tariff.power_factor.threshold > 0 {
+  if bill.ignored_reactive > 0 and bill.tariff.power_factor_terms().threshold > 0 {
     lines.push("Left out {figure(bill.ignored_reactive)} kvarh drawn while exporting.")
   }
 

@@ -1,6 +1,7 @@
 import ./demand { PastPeak }
 import ./meter { Reading }
 import ./period
+import ./power_factor
 import ./samples { flat_tariff, full_tariff, moment_of, month_of, period_of, solar_june, steady }
 import ./samples { between, date_of, plain_tariff, steady_bill, summer_reads }
 import ./tariff { Tariff }
@@ -141,7 +142,11 @@ test "if all reactive energy is left out, the power factor is 1, or absent with 
 
 test "there's no note on reactive energy if none was left out, or the threshold is zero" {
   var no_threshold = flat_tariff(:ignored)
-  no_threshold.power_factor.threshold = 0
+  no_threshold.power_factor = power_factor.Terms {
+    ..no_threshold.power_factor_terms(),
+    threshold: 0,
+  }
+
   (tariff, readings) = each(
     (flat_tariff(:counted), solar_june()),
     (flat_tariff(:ignored), steady(june(), 5, 5, 5)),
@@ -155,7 +160,11 @@ test "there's no note on reactive energy if none was left out, or the threshold 
 
 test "the notes are on peaks, other months, reactive energy and holidays, in that order" {
   var tariff = full_tariff()
-  tariff.power_factor.while_exporting = :ignored
+  tariff.power_factor = power_factor.Terms {
+    ..tariff.power_factor_terms(),
+    while_exporting: :ignored,
+  }
+
   var readings = steady(period_of("2027-02", "America/New_York"), 0, 1, 1)
   readings.push(Reading {
     start: moment_of("2027-03-01T05:00:00Z"),

@@ -17,8 +17,17 @@ pub data Tariff {
   fixed_charge: Fee = 0,  // for each month
   energy: List<Band>,
   demand: demand.Terms,
-  power_factor: power_factor.Terms = power_factor.Terms { threshold: 0, rate: 0 },
-  export: credit.Terms = credit.Terms { rate: 0, protected: [] },
+  power_factor: power_factor.Terms? = none,
+  export: credit.Terms? = none,
 }
 
-pub Tariff is Json
+pub Tariff is Json { null_is_none = false }
+
+// Every power factor meets a threshold of 0, so a tariff without these terms has no penalty.
+pub fn Tariff.power_factor_terms(self) -> power_factor.Terms {
+  @power_factor else power_factor.Terms { threshold: 0, rate: 0 }
+}
+
+pub fn Tariff.export_terms(self) -> credit.Terms {
+  @export else credit.Terms { rate: 0, protected: [] }
+}
