@@ -10,6 +10,7 @@ import ./meter { Reading, Slot, Totals }
 import ./peak
 import ./period { Dates, Period, dates_of, is_billable, is_during }
 import ./power_factor { Factor }
+import ./prices
 import ./tariff { Tariff }
 import ./units { Kvarh, Kwh, Money, Rate, is_price, price }
 
@@ -59,7 +60,7 @@ pub fn build(
   history: [PastPeak],
   dates: Dates? = none,
 ) -> Bill
-    fails UnknownTimeZone | demand.BadHistory | energy.BadBands | meter.BadReading | period.UnbillableMonth {
+    fails UnknownTimeZone | demand.BadHistory | energy.BadBands | meter.BadReading | period.UnbillableMonth | prices.BadChange {
   // Valid input always gets a bill, and the reason that's given for a refusal is true.
   claim never panics
   claim terminates
@@ -73,6 +74,7 @@ pub fn build(
       and refusal.is_true_of((old tariff).energy)
   }
 
+  claim if fails prices.BadChange(refusal) { refusal.is_true_of(old tariff) }
   claim if fails period.UnbillableMonth(refusal) {
     tzdata.load((old tariff).time_zone) is some(clocks) and refusal.is_true_of(month, dates, clocks)
   }
@@ -119,6 +121,7 @@ pub fn build(
   clocks = tzdata.load(tariff.time_zone) else fail UnknownTimeZone { name: tariff.time_zone }
   period = Period(month, clocks, dates)
   energy.check_bands(tariff.energy, tariff.holidays)
+  prices.check_changes(tariff)
   ratchet = tariff.demand.ratchet
   demand.check_history(period, history, ratchet)
   slots = meter.place(period, readings)
@@ -188,6 +191,7 @@ pub spec fn is_valid(
   tzdata.load(tariff.time_zone) is some(clocks)
     and is_billable(month, dates_of(month, dates), clocks)
     and energy.cover_the_year(tariff.energy, tariff.holidays)
+    and prices.are_valid(tariff)
     and demand.is_valid(history, tariff.demand.ratchet, month, dates, clocks)
     and meter.are_valid(readings, dates_of(month, dates), clocks)
 }

@@ -1,6 +1,7 @@
 import zone
 import ./power_factor
-import ./samples { full_tariff, moment_of, month_of }
+import ./prices { BandRate, Change, NewRate }
+import ./samples { date_of, full_tariff, moment_of, month_of }
 import ./times { Day, TimeOfUse }
 
 const tariff_json = `
@@ -36,7 +37,7 @@ test "what a tariff leaves out has the value that README.md gives" {
      "demand": {"rate": 1, "window": {"minutes": 15, "alignment": "rolling"}, "ratchet": null,
                 "minimum_kw": 0},
      "power_factor": {"threshold": 0, "rate": 0, "while_exporting": "counted"},
-     "export": {"rate": 0, "protected": []}}
+     "export": {"rate": 0, "protected": []}, "changes": []}
     `
   (short, long) = (read_tariff(shortest), read_tariff(written_out))
   expect short.power_factor is none and short.export is none
@@ -103,6 +104,55 @@ test "any other value of while_exporting is refused" {
   expect read_tariff(
     tariff_json.replace("0.02", "0.02, \"while_exporting\": {value}")
   ) fails json.Error { path: "power_factor.while_exporting", .. }
+}
+
+fn read_with(field: Str) -> Tariff {
+  read_tariff(tariff_json.replace(`"fixed_charge": 50`, `"fixed_charge": 50, ` + field))
+}
+
+test "changes of price are read, and only their dates are required" {
+  tariff = read_with(`
+    "changes": [
+      {"from": "2026-08-01", "fixed_charge": 90,
+       "energy": [{"name": "Peak", "rate": 0.12}], "demand": {"rate": 13},
+       "power_factor": {"rate": 0.07}, "export": {"rate": 0.05}},
+      {"from": "2026-09-01"}]
+    `)
+  expect tariff.changes == [
+    Change {
+      from: date_of("2026-08-01"),
+      fixed_charge: 90,
+      energy: [BandRate { name: "Peak", rate: 0.12 }],
+      demand: NewRate { rate: 13 },
+      power_factor: NewRate { rate: 0.07 },
+      export: NewRate { rate: 0.05 },
+    },
+    Change { from: date_of("2026-09-01") },
+  ]
+}
+
+test "only prices can change, and within their limits" {
+  field = each(
+    `"time_zone": "UTC"`,
+    `"demand": {"rate": 1, "minimum_kw": 5}`,
+    `"power_factor": {"rate": 1, "threshold": 0.9}`,
+    `"export": {"rate": 1, "protected": []}`,
+    `"energy": [{"name": "Peak", "rate": 1, "times": [{}]}]`,
+    `"energy": [{"name": "Peak"}]`,
+    `"demand": {}`,
+    `"demand": null`,
+    `"fixed_charge": null`,
+    `"fixed_charge": 0.001`,
+    `"fixed_charge": 1000000000000000.01`,
+    `"energy": [{"name": "Peak", "rate": -1}]`,
+    `"export": {"rate": 1000000.000001}`,
+  )
+
+  expect read_with(`"changes": [{"from": "2026-08-01", ` + field + "}]") fails json.Error { .. }
+  expect read_with(`"changes": [{"fixed_charge": 1}]`) fails json.Error {
+    path: "changes[0].from",
+    ..,
+  }
 }
 
 type Hour = Int where 0 <= it < 24

@@ -7,6 +7,7 @@ import ./credit
 import ./demand
 import ./energy { Band }
 import ./power_factor
+import ./prices { Change }
 import ./units { Fee }
 
 pub data Tariff {
@@ -14,11 +15,12 @@ pub data Tariff {
   currency: Text,   // This is only shown. Every currency has two decimal places here.
   time_zone: Text,  // An IANA name, such as Europe/London.
   holidays: List<time.Date> = [],
-  fixed_charge: Fee = 0,  // for each month
+  fixed_charge: Fee = 0,  // for each bill
   energy: List<Band>,
   demand: demand.Terms,
   power_factor: power_factor.Terms? = none,
   export: credit.Terms? = none,
+  changes: List<Change> = [],  // The prices above hold until these change them.
 }
 
 pub Tariff is Json { null_is_none = false }

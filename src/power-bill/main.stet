@@ -11,6 +11,7 @@ import bill/energy
 import bill/formats
 import bill/meter
 import bill/period
+import bill/prices
 import bill/report
 
 // Prints the itemized electricity bill for MONTH, such as 2026-07. Exits with 1 if the bill was
@@ -51,7 +52,7 @@ fn build_bill(options: Options) -> Bill {
 
   bill.build(tariff, options.month, readings, history, options.dates()) catch e {
     input = match e {
-      bill.UnknownTimeZone(_) | energy.BadBands(_) => "tariff"
+      bill.UnknownTimeZone(_) | energy.BadBands(_) | prices.BadChange(_) => "tariff"
       meter.BadReading(_) => "readings"
       demand.BadHistory(_) => "peaks"
       period.UnbillableMonth(refusal) => if refusal.dates is none { "month" } else { "dates" }

@@ -132,6 +132,33 @@ test "a refusal names the input that's at fault, and prints no bill" with scenar
   })
 }
 
+test "a bad change of price is refused, even if it's after the period" with scenarios {
+  (prices, reason) = each(
+    (`}, {"from": "2026-08-01"`, "isn't later than the one before it"),
+    (`, "energy": [{"name": "Night", "rate": 1}]`, `names "Night", which isn't an energy band`),
+    (
+      `, "energy": [{"name": "All", "rate": 1}, {"name": "All", "rate": 1}]`,
+      `names the band "All" twice`,
+    ),
+    (`, "energy": [{"name": "Two", "rate": 1}]`, `names "Two", which is more than one energy band`),
+    (`, "power_factor": {"rate": 1}`, "prices power_factor, which the tariff doesn't have"),
+    (`, "export": {"rate": 1}`, "prices export, which the tariff doesn't have"),
+  )
+
+  with_tool(() => {
+    write_file(
+      "tariff.json",
+      `
+        {"name": "Flat", "currency": "GBP", "time_zone": "UTC", "demand": {"rate": 10},
+         "energy": [{"name": "All", "rate": 1}, {"name": "Two", "rate": 1, "times": [{"months": [1]}]},
+                    {"name": "Two", "rate": 1, "times": [{"months": [2]}]}],
+         "changes": [{"from": "2026-08-01"PRICES}]}
+        `.replace("PRICES", prices),
+    )
+    expect run_command(arguments) == refusal("tariff: the change from 2026-08-01 {reason}")
+  })
+}
+
 test "a wrong command line is refused" with scenarios {
   with_tool(() => {
     expect run_command(arguments.replace("peaks.csv", "x"))
