@@ -3,6 +3,8 @@ pub module
 
 import json { Json }
 import time
+import ./energy { Band }
+import ./period { Dates }
 import ./tariff { Tariff }
 import ./units { Fee, Rate }
 
@@ -113,4 +115,57 @@ fn Change.problem(self, tariff: Tariff) -> ChangeProblem? {
   if @power_factor is not none and tariff.power_factor is none { return :no_power_factor }
   if @export is not none and tariff.export is none { return :no_export }
   none
+}
+
+// What a line of a bill is for.
+pub type Item = fixed | energy(Band) | demand | reactive | export
+
+// A price in its smallest units: cents for the fixed charge, and millionths for every other item.
+pub type Price = Int
+
+fn own_price(tariff: Tariff, item: Item) -> Price {
+  match item {
+    :fixed => tariff.fixed_charge.units
+    :energy(band) => band.rate.units
+    :demand => tariff.demand.rate.units
+    :reactive => tariff.power_factor_terms().rate.units
+    :export => tariff.export_terms().rate.units
+  }
+}
+
+fn Change.price_of(self, item: Item) -> Price? {
+  match item {
+    :fixed => @fixed_charge?.units
+    :energy(band) => @energy.first_where(new => new.name == band.name)?.rate.units
+    :demand => @demand?.rate.units
+    :reactive => @power_factor?.rate.units
+    :export => @export?.rate.units
+  }
+}
+
+pub fn price_on(date: time.Date, tariff: Tariff, item: Item) -> Price {
+  for change in reverse tariff.changes {
+    if change.from <= date and change.price_of(item) is some(price) { return price }
+  }
+
+  own_price(tariff, item)
+}
+
+// Days on which an item has one price.
+pub data Part { dates: Dates, price: Price }
+
+// Cuts the days wherever the item's own price changes, and nowhere else.
+pub fn split(dates: Dates, tariff: Tariff, item: Item) -> List<Part> {
+  var parts = List<Part>(), from = dates.from, price = price_on(dates.from, tariff, item)
+  for day in 1..dates.days() {
+    date = dates.from.plus_days(day) else panic("this is before `dates.to`")
+    new_price = price_on(date, tariff, item)
+    if new_price != price {
+      parts.push(Part { dates: Dates { from, to: date }, price })
+      (from, price) = (date, new_price)
+    }
+  }
+
+  parts.push(Part { dates: Dates { from, to: dates.to }, price })
+  parts
 }

@@ -1,6 +1,5 @@
-import ./energy { Band }
 import ./formats
-import ./samples { date_of, full_tariff, plain_tariff }
+import ./samples { between, date_of, full_tariff, plain_tariff, summer_reads }
 
 fn on(date: Str) -> Change { Change { from: date_of(date) } }
 
@@ -54,4 +53,44 @@ test "a change can price a penalty or a credit only if the tariff has one, even 
      "energy": [{"name": "All", "rate": 1}], "demand": {"rate": 1},
      "power_factor": {"threshold": 0, "rate": 0}, "export": {"rate": 0, "protected": []}}
     `))
+}
+
+// The parts of the fixed charge, which is 60 until these changes.
+fn fixed_parts(fees: List<(Str, Fee?)>) -> List<Part> {
+  changes = fees.map(((date, fixed_charge)) => Change { ..on(date), fixed_charge })
+  split(summer_reads(), Tariff { ..plain_tariff(), changes }, :fixed)
+}
+
+fn part(from: Str, to: Str, fee: Fee) -> Part {
+  Part { dates: between(from, to), price: fee.units }
+}
+
+test "a price holds from its date until it's changed again" {
+  expect fixed_parts([("0000-01-01", 1), ("2026-07-15", 2), ("2026-08-14", 3), ("9999-12-31", 4)])
+    == [part("2026-07-15", "2026-08-14", 2)]
+  expect fixed_parts([("2026-07-16", 0), ("2026-08-01", none), ("2026-08-13", 60)]) == [
+    part("2026-07-15", "2026-07-16", 60),
+    part("2026-07-16", "2026-08-13", 0),
+    part("2026-08-13", "2026-08-14", 60),
+  ]
+}
+
+test "a change that repeats the price in force splits nothing" {
+  expect fixed_parts([("2026-07-20", 60)]) == [part("2026-07-15", "2026-08-14", 60)]
+  expect fixed_parts([("2026-01-01", 90), ("2026-07-01", none), ("2026-08-01", 90)])
+    == [part("2026-07-15", "2026-08-14", 90)]
+}
+
+test "a change to one band leaves every other price alone" {
+  tariff = Tariff { ..full_tariff(), changes: pricing(["Off-peak"]) }
+  items: List<Item> = [
+    :fixed,
+    :energy(tariff.energy[0]),
+    :energy(tariff.energy[1]),
+    :demand,
+    :reactive,
+    :export,
+  ]
+  expect items.map(item => split(summer_reads(), tariff, item).map(found => found.price))
+    == [[5000], [200_000], [100_000, 1_000_000], [10_000_000], [20_000], [50_000]]
 }
