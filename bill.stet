@@ -6,15 +6,16 @@ import tzdata
 import ./credit { Charges, Credit }
 import ./demand { Demand, PastPeak }
 import ./energy
+import ./lines { ExportLine }
 import ./meter { Reading, Slot, Totals }
 import ./peak
 import ./period { Dates, Period, dates_of, is_billable, is_during }
 import ./power_factor { Factor }
 import ./prices
 import ./tariff { Tariff }
-import ./units { Kvarh, Kwh, Money, Rate, is_price, price }
+import ./units { Kvarh, Kwh, Money, is_price, price }
 
-pub data EnergyLine { band: Text, kwh: Kwh, rate: Rate, amount: Money }
+pub type EnergyLine = lines.EnergyLine
 
 // A bill keeps everything that's needed to work it out again.
 pub data Bill {
@@ -22,13 +23,14 @@ pub data Bill {
   period: Period,
   slots: List<Slot>,
   usage: Totals,
-  energy: List<EnergyLine>,  // One for each of the tariff's bands, in its order.
+  energy: List<EnergyLine>,  // By the tariff's order of bands, and then by date.
   demand: Demand,
   // What the tariff leaves out of `usage.reactive`, as drawn while exporting.
   ignored_reactive: Kvarh,
   power_factor: Factor?,
   excess_reactive: Kvarh,
   charges: Charges,
+  export_lines: List<ExportLine>,
   credit: Credit,
   total: Money,
   missing: List<Moment>,                // The quarter hours that have no reading, in order.
@@ -102,6 +104,7 @@ pub fn build(
   claim if succeeds { result.accounts_for(readings) }
   claim if succeeds { result.reports_what_is_missing_from(readings) }
   claim if succeeds { result.prices_energy_once(readings) }
+  claim if succeeds { result.prices_exports_once(readings) }
   claim if succeeds { result.bills_the_greatest_demand(history) }
   claim if succeeds { result.counts_reactive_as_the_tariff_says(readings) }
   claim if succeeds { result.penalizes_only_the_excess() }
@@ -127,7 +130,7 @@ pub fn build(
   slots = meter.place(period, readings)
   usage = meter.totals(slots)
 
-  lines = energy_lines(tariff, period, slots)
+  energy_lines = lines.for_energy(tariff, period, slots)
   billed_demand = demand.decide(
     peak.measure(tariff.demand.window, period, slots),
     ratchet?.carry(month, history),
@@ -137,8 +140,8 @@ pub fn build(
   // The limits in units.stet bound each charge, so no price or sum below can overflow.
   prove 0 <= billed_demand.measured.kw <= 40_000_000
   prove 0 <= billed_demand.billed <= 40_000_000
-  prove lines.sum(line => line.kwh) == usage.imported
-  prove 0 <= lines.sum(line => line.amount) <= 44_160_000_000_000_000
+  prove energy_lines.sum(line => line.kwh) == usage.imported
+  prove 0 <= energy_lines.sum(line => line.amount) <= 44_160_000_000_000_000
 
   ignored_reactive = reactive_to_ignore(tariff.power_factor_terms(), slots)
   counted_reactive = usage.reactive - ignored_reactive
@@ -150,23 +153,26 @@ pub fn build(
   prove 0 <= excess <= 44_160_000_000
   charges = Charges {
     fixed: tariff.fixed_charge,
-    energy: lines.sum(line => line.amount),
+    energy: energy_lines.sum(line => line.amount),
     demand: price(billed_demand.billed.units, tariff.demand.rate),
     reactive: price(excess.units, tariff.power_factor_terms().rate),
   }
 
   prove charges.fixed + charges.energy + charges.demand + charges.reactive <= 90_000_000_000_000_000
-  export_credit = credit.apply(tariff.export_terms(), usage.exported, charges)
+  export_lines = lines.for_exports(tariff, period, slots)
+  earned = export_lines.sum(line => line.amount)
+  export_credit = credit.apply(tariff.export_terms(), usage.exported, earned, charges)
   stale_holiday_years = stale_years(tariff.holidays, period.dates)
 
   Bill {
-    energy: lines,
+    energy: energy_lines,
     demand: billed_demand,
     ignored_reactive,
     power_factor: factor,
     excess_reactive: excess,
     total: charges.total() - export_credit.applied,
     charges,
+    export_lines,
     credit: export_credit,
     missing: meter.missing(period, slots),
     unknown_peaks: ratchet?.unknown_months(month, history) else [],
@@ -298,8 +304,12 @@ proof fn less_reactive_costs_no_more(less: Bill, more: Bill) {
 
 proof fn imports_set_the_energy_charge(first: Bill, second: Bill) {
   require meter.import_the_same(first.slots, second.slots)
-  require has_a_line_for_each_band(first.energy, first.tariff, first.period, first.slots)
-  require has_a_line_for_each_band(second.energy, first.tariff, first.period, second.slots)
+  require lines.are_for_bands(
+    first.energy, first.tariff.energy, first.tariff, first.period, first.slots,
+  )
+  require lines.are_for_bands(
+    second.energy, first.tariff.energy, first.tariff, first.period, second.slots,
+  )
   claim first.energy == second.energy
 }
 
@@ -311,52 +321,6 @@ proof fn imports_set_the_demand_charge(first: Bill, second: Bill, history: [Past
 
   prove every index: Int {
     peak.wh_at(index, first.slots) == peak.wh_at(index, second.slots)
-  }
-}
-
-fn energy_lines(tariff: Tariff, period: Period, slots: [Slot]) -> List<EnergyLine> {
-  require slots.size == period.quarters
-  claim if energy.cover_the_year(tariff.energy, tariff.holidays) { succeeds }
-  claim if succeeds {
-    result.sum(line => line.kwh) == slots.sum(slot => meter.imported_in(slot))
-  }
-
-  claim if succeeds {
-    (every line in result { line.amount >= 0 })
-      and result.sum(line => line.amount.units) <= 100_000 * result.sum(line => line.kwh.units)
-  }
-
-  claim if succeeds { has_a_line_for_each_band(result, tariff, period, slots) }
-
-  proof energy.cover_every_period(tariff.energy, tariff.holidays, period)
-  imported = energy.by_band(tariff.energy, energy.times_of_use(period, tariff.holidays), slots)
-  var lines = List<EnergyLine>()
-  for at, band in tariff.energy {
-    kwh = imported[at]
-    lines.push(EnergyLine {
-      band: band.name,
-      kwh,
-      rate: band.rate,
-      amount: price(kwh.units, band.rate),
-    })
-  }
-
-  lines
-}
-
-spec fn has_a_line_for_each_band(
-  lines: [EnergyLine],
-  tariff: Tariff,
-  period: Period,
-  slots: [Slot],
-) -> Bool {
-  whens = energy.times_in(period, tariff.holidays)
-  lines.size == tariff.energy.size and every at, band in tariff.energy {
-    line = lines[at]
-    line.band == band.name
-      and line.rate == band.rate
-      and line.kwh == energy.imported_under(band, tariff.energy, whens, slots)
-      and is_price(line.amount, line.kwh.units, band.rate)
   }
 }
 
@@ -415,7 +379,12 @@ spec fn Bill.reports_what_is_missing_from(self, readings: [Reading]) -> Bool {
 
 spec fn Bill.prices_energy_once(self, readings: [Reading]) -> Bool {
   @energy.sum(line => line.kwh) == meter.imported_during(@period, readings)
-    and has_a_line_for_each_band(@energy, @tariff, @period, @slots)
+    and lines.are_for_bands(@energy, @tariff.energy, @tariff, @period, @slots)
+}
+
+spec fn Bill.prices_exports_once(self, readings: [Reading]) -> Bool {
+  @export_lines.sum(line => line.kwh) == meter.exported_during(@period, readings)
+    and lines.are_for_exports(@export_lines, @tariff, @period, @slots)
 }
 
 spec fn Bill.bills_the_greatest_demand(self, history: [PastPeak]) -> Bool {
@@ -455,6 +424,7 @@ spec fn Bill.adds_up(self) -> Bool {
   @charges.fixed == @tariff.fixed_charge
     and @charges.energy == @energy.sum(line => line.amount)
     and @credit.exported == @usage.exported
+    and @credit.earned == @export_lines.sum(line => line.amount)
     and @credit.is_fair(@tariff.export_terms(), @charges)
     and @total
       == @charges.fixed + @charges.energy + @charges.demand + @charges.reactive - @credit.applied

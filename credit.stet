@@ -1,7 +1,7 @@
 // Credits exported energy against the charges that the tariff doesn't protect.
 pub module
 
-import ./units { Kwh, Money, Rate, is_price, price }
+import ./units { Kwh, Money, Rate }
 
 pub type Charge = fixed | energy | demand | reactive
 
@@ -35,11 +35,9 @@ pub spec fn protected_part(charges: Charges, protected: [Charge]) -> Money {
 // `applied` comes off the bill, and `unused` is the rest of what was earned.
 pub data Credit { exported: Kwh, earned: Money, applied: Money, unused: Money }
 
-pub fn apply(terms: Terms, exported: Kwh, charges: Charges) -> Credit {
-  require exported >= 0
-  claim result.exported == exported and result.is_fair(terms, charges)
-
-  earned = price(exported.units, terms.rate)
+pub fn apply(terms: Terms, exported: Kwh, earned: Money, charges: Charges) -> Credit {
+  require earned >= 0
+  claim result.exported == exported and result.earned == earned and result.is_fair(terms, charges)
 
   // The room is at most the total, so it fits wherever that does.
   prove Charge.all.sum(charge => if terms.protected.has(charge) {
@@ -57,8 +55,7 @@ pub fn apply(terms: Terms, exported: Kwh, charges: Charges) -> Credit {
 // The protected charges are left whole, and credit goes unused only if nothing else is left.
 pub spec fn Credit.is_fair(self, terms: Terms, charges: Charges) -> Bool {
   left = charges.fixed + charges.energy + charges.demand + charges.reactive - @applied
-  is_price(@earned, @exported.units, terms.rate)
-    and @applied >= 0
+  @applied >= 0
     and @unused >= 0
     and @applied + @unused == @earned
     and left >= protected_part(charges, terms.protected)

@@ -1,7 +1,9 @@
+import ./units { price }
+
 const charges = Charges { fixed: 10, energy: 200, demand: 3000, reactive: 40_000 }
 
 fn credit_for(exported: Kwh, take protected: List<Charge>) -> Credit {
-  apply(Terms { rate: 0.5, protected }, exported, charges)
+  apply(Terms { rate: 0.5, protected }, exported, price(exported.units, 0.5), charges)
 }
 
 test "a small credit is applied in full" {

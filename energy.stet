@@ -192,33 +192,20 @@ pub spec fn times_in(period: Period, holidays: [time.Date]) -> [TimeOfUse] {
     .map(index => time_of_use_at(period.start + 15m * index, period.clocks, holidays))
 }
 
-// Returns the energy that was imported in each band. `whens` has each slot's time of use.
-pub fn by_band(bands: [Band], whens: [TimeOfUse], slots: [Slot]) -> List<Kwh> fails BadBands {
+// What each slot imported in this band. `whens` has each slot's time of use.
+pub fn Band.imports(self, bands: [Band], whens: [TimeOfUse], slots: [Slot]) -> List<Kwh> {
   require whens.size == slots.size
-  claim succeeds == every when in whens { has_one_band(when, bands) }
+  claim result == imports_under(self, bands, whens, slots)
 
-  // Each band gets what was imported while it applied, and together they get everything once.
-  claim if succeeds {
-    result.size == bands.size
-      and every at, band in bands { result[at] == imported_under(band, bands, whens, slots) }
-  }
-
-  claim if succeeds { result.sum() == slots.sum(slot => imported_in(slot)) }
-
-  var energy = List<Kwh>.filled(bands.size, 0)
-  for index, slot in slots {
-    invariant energy.size == bands.size and every at, band in bands {
-      energy[at] == imported_under(band, bands, whens[..index], slots[..index])
-    }
-
-    energy[band_at(bands, whens[index])] += imported_in(slot)
-  }
-
-  energy
+  List.filled_by(slots.size, index => if @applies(bands, whens[index]) {
+    imported_in(slots[index])
+  } else {
+    0
+  })
 }
 
-// What was imported at the times when a band applies.
-pub spec fn imported_under(band: Band, bands: [Band], whens: [TimeOfUse], slots: [Slot]) -> Kwh {
+// What was imported at the times when a band applies, and nothing at the others.
+pub spec fn imports_under(band: Band, bands: [Band], whens: [TimeOfUse], slots: [Slot]) -> [Kwh] {
   range_list(0, min(whens.size, slots.size))
-    .sum(index => if is_in_band(whens[index], band, bands) { imported_in(slots[index]) } else { 0 })
+    .map(index => if is_in_band(whens[index], band, bands) { imported_in(slots[index]) } else { 0 })
 }

@@ -26,7 +26,8 @@ test "a reading is priced by the local time at which it starts" {
   ])
 
   bands = [band("Other"), band("Peak", [weekdays(8, 20)])]
-  expect by_band(bands, times_of_use(december, [christmas]), slots) == [57, 6]
+  whens = times_of_use(december, [christmas])
+  expect bands.map(one => one.imports(bands, whens, slots).sum()) == [57, 6]
 }
 
 test "bands may meet, and a band's own spans may overlap" {

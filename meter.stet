@@ -64,7 +64,7 @@ pub fn imported_in(slot: Slot) -> IntervalKwh {
   slot?.imported else 0
 }
 
-fn exported_in(slot: Slot) -> IntervalKwh { slot?.exported else 0 }
+pub fn exported_in(slot: Slot) -> IntervalKwh { slot?.exported else 0 }
 fn reactive_in(slot: Slot) -> IntervalKvarh { slot?.reactive else 0 }
 
 fn exporting_reactive_in(slot: Slot) -> IntervalKvarh {
@@ -275,6 +275,28 @@ pub fn totals(slots: [Slot]) -> Totals {
     exported: slots.sum(slot => exported_in(slot)),
     reactive: slots.sum(slot => reactive_in(slot)),
   }
+}
+
+// Adds up the quarter hours that start during these dates. `amounts` has one for each slot.
+pub fn total_during(dates: Dates, period: Period, amounts: [Kwh]) -> Kwh {
+  claim result == sum_during(dates, period, amounts)
+
+  (start, end) = (period.clocks.start_of_day(dates.from), period.clocks.start_of_day(dates.to))
+  var total: Kwh = 0
+  for index, amount in amounts {
+    if start <= period.start_of(index) < end { total += amount }
+  }
+
+  total
+}
+
+pub spec fn sum_during(dates: Dates, period: Period, amounts: [Kwh]) -> Kwh {
+  range_list(0, amounts.size)
+    .sum(index => if is_during(period.start + 15m * index, dates, period.clocks) {
+      amounts[index]
+    } else {
+      0
+    })
 }
 
 // The reactive energy of the quarter hours that export more than they import.

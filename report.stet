@@ -7,6 +7,7 @@ import ./bill { Bill }
 import ./credit { Charge }
 import ./demand { Carried }
 import ./meter
+import ./period { Dates }
 import ./units { Money, Rate }
 
 pub fn itemize(bill: Bill) -> Text {
@@ -45,7 +46,15 @@ fn charges(bill: Bill) -> Text {
   var rows: List<List<Text>> = [["Item", "Quantity", "", "Rate", "Amount"]]
   if amounts.fixed > 0 { rows.push(flat_row("Fixed charge", amounts.fixed)) }
   for line in bill.energy {
-    rows.push(priced_row("Energy: {line.band}", line.kwh, "kWh", line.rate, line.amount))
+    rows.push(
+      priced_row(
+        dated(bill, "Energy: {line.band}", line.dates),
+        line.kwh,
+        "kWh",
+        line.rate,
+        line.amount,
+      )
+    )
   }
 
   rows.push(priced_row("Demand", bill.demand.billed, "kW", tariff.demand.rate, amounts.demand))
@@ -55,20 +64,20 @@ fn charges(bill: Bill) -> Text {
   }
 
   if credit.exported > 0 {
-    rows.push(
-      priced_row(
-        "Export credit",
-        credit.exported,
-        "kWh",
-        tariff.export_terms().rate,
-        -credit.earned,
-      )
-    )
+    for line in bill.export_lines {
+      item = dated(bill, "Export credit", line.dates)
+      rows.push(priced_row(item, line.kwh, "kWh", line.rate, -line.amount))
+    }
   }
 
   if credit.unused > 0 { rows.push(flat_row("Credit not usable", credit.unused)) }
   rows.push(flat_row("Total", bill.total))
   unicode.format_table(rows, [:left, :right, :left, :right, :right])
+}
+
+// A line that has only some of the period's days says where they start.
+fn dated(bill: Bill, item: Str, dates: Dates) -> Text {
+  if dates == bill.period.dates { item } else { "{item}, from {dates.from}" }
 }
 
 fn priced_row<Q: Decimal>(

@@ -9,6 +9,7 @@ import ./meter { Reading }
 import ./peak { Window }
 import ./period { Dates, Period }
 import ./power_factor { WhileExporting }
+import ./prices { BandRate, Change, NewRate }
 import ./tariff { Tariff }
 import ./times { ClockTime, Span }
 import ./units { IntervalKvarh, IntervalKwh }
@@ -102,6 +103,18 @@ pub fn plain_tariff() -> Tariff {
     energy: [Band { name: "All", rate: 0.1 }],
     demand: demand.Terms { rate: 10 },
   }
+}
+
+// The plain tariff, with all three of its prices raised.
+pub fn with_the_rise(from: Str = "2026-08-01") -> Tariff {
+  rise = Change {
+    from: date_of(from),
+    fixed_charge: 90,
+    energy: [BandRate { name: "All", rate: 0.12 }],
+    demand: NewRate { rate: 13 },
+  }
+
+  Tariff { ..plain_tariff(), changes: [rise] }
 }
 
 // The 30 days between two meter reads, which are billed as August.

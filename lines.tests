@@ -1,0 +1,59 @@
+import ./bill
+import ./credit
+import ./meter { Reading }
+import ./prices { BandRate, Change, NewRate }
+import ./samples { between, date_of, full_tariff, moment_of, month_of, plain_tariff }
+import ./samples { steady_bill, summer_reads, with_the_rise }
+
+fn july() -> Dates { between("2026-07-15", "2026-08-01") }
+fn august() -> Dates { between("2026-08-01", "2026-08-14") }
+
+test "energy is priced as it was when it was drawn" {
+  expect steady_bill(with_the_rise()).energy == [
+    EnergyLine { band: "All", dates: july(), kwh: 8160, rate: 0.1, amount: 816 },
+    EnergyLine { band: "All", dates: august(), kwh: 6240, rate: 0.12, amount: 748.80 },
+  ]
+}
+
+test "a band's lines come together, and other bands aren't split" {
+  change = Change { from: date_of("2026-08-01"), energy: [BandRate { name: "Peak", rate: 1 }] }
+  built = steady_bill(Tariff { ..full_tariff(), changes: [change] })
+  expect built.energy.map(line => (line.band, line.dates, line.kwh)) == [
+    ("Peak", july(), 3120),  // 13 working days of 48 quarter hours
+    ("Peak", august(), 2160),
+    ("Off-peak", summer_reads(), 9120),
+  ]
+}
+
+// At 00:01 on 1 November 2009, Newfoundland's clocks went back to 23:01 on 31 October.
+test "a new price holds from when the clocks first reach its date, even if they then go back" {
+  var tariff = with_the_rise("2009-11-01")
+  tariff.time_zone = "America/St_Johns"
+  tariff.export = credit.Terms { rate: 1, protected: [] }
+  tariff.changes[0].export = NewRate { rate: 2 }
+  readings = [
+    Reading { start: moment_of("2009-10-31T23:45:00-02:30"), imported: 1, exported: 10 },
+    Reading { start: moment_of("2009-11-01T00:00:00-02:30"), imported: 2, exported: 20 },
+    Reading { start: moment_of("2009-10-31T23:45:00-03:30"), imported: 4, exported: 40 },
+  ]
+
+  built = bill.build(tariff, month_of("2009-11"), readings, [], between("2009-10-15", "2009-11-14"))
+  expect built.energy.map(line => line.kwh) == [1, 6]
+  expect built.export_lines.map(line => line.amount) == [10, 120] and built.credit.earned == 130
+}
+
+test "each part of the credit is rounded by itself" {
+  tariff = Tariff {
+    ..plain_tariff(),
+    export: credit.Terms { rate: 0.005, protected: [] },
+    changes: [Change { from: date_of("2026-08-01"), export: NewRate { rate: 0.015 } }],
+  }
+
+  readings = ["2026-07-31T23:45:00Z", "2026-08-01T00:00:00Z"].map(start => Reading {
+    start: moment_of(start),
+    imported: 0,
+    exported: 1,
+  })
+
+  expect bill.build(tariff, month_of("2026-08"), readings, [], summer_reads()).credit.earned == 0.03
+}
