@@ -6,14 +6,14 @@ import tzdata
 import ./credit { Charges, Credit }
 import ./demand { Demand, PastPeak }
 import ./energy
-import ./lines { ExportLine }
+import ./lines { ExportLine, FixedLine, SharedLine }
 import ./meter { Reading, Slot, Totals }
 import ./peak
 import ./period { Dates, Period, dates_of, is_billable, is_during }
 import ./power_factor { Factor }
 import ./prices
 import ./tariff { Tariff }
-import ./units { Kvarh, Kwh, Money, is_price, price }
+import ./units { Kvarh, Kwh, Money }
 
 pub type EnergyLine = lines.EnergyLine
 
@@ -23,12 +23,15 @@ pub data Bill {
   period: Period,
   slots: List<Slot>,
   usage: Totals,
+  fixed_lines: List<FixedLine>,
   energy: List<EnergyLine>,  // By the tariff's order of bands, and then by date.
   demand: Demand,
+  demand_lines: List<SharedLine>,  // Each is for all of `demand.billed`.
   // What the tariff leaves out of `usage.reactive`, as drawn while exporting.
   ignored_reactive: Kvarh,
   power_factor: Factor?,
   excess_reactive: Kvarh,
+  reactive_lines: List<SharedLine>,  // Each is for all of `excess_reactive`.
   charges: Charges,
   export_lines: List<ExportLine>,
   credit: Credit,
@@ -108,6 +111,7 @@ pub fn build(
   claim if succeeds { result.bills_the_greatest_demand(history) }
   claim if succeeds { result.counts_reactive_as_the_tariff_says(readings) }
   claim if succeeds { result.penalizes_only_the_excess() }
+  claim if succeeds { result.shares_by_days() }
   claim if succeeds { result.adds_up() }
   claim if succeeds { result.has_true_notes(readings, history) }
 
@@ -151,11 +155,16 @@ pub fn build(
   (factor, excess) =
     factor_and_excess(tariff.power_factor_terms().threshold, usage.imported, counted_reactive)
   prove 0 <= excess <= 44_160_000_000
+
+  days = period.dates.days()
+  fixed_lines = lines.for_fixed(tariff, period.dates, days)
+  demand_lines = lines.share_out(:demand, billed_demand.billed.units, tariff, period.dates, days)
+  reactive_lines = lines.share_out(:reactive, excess.units, tariff, period.dates, days)
   charges = Charges {
-    fixed: tariff.fixed_charge,
+    fixed: fixed_lines.sum(line => line.amount),
     energy: energy_lines.sum(line => line.amount),
-    demand: price(billed_demand.billed.units, tariff.demand.rate),
-    reactive: price(excess.units, tariff.power_factor_terms().rate),
+    demand: demand_lines.sum(line => line.amount),
+    reactive: reactive_lines.sum(line => line.amount),
   }
 
   prove charges.fixed + charges.energy + charges.demand + charges.reactive <= 90_000_000_000_000_000
@@ -172,6 +181,9 @@ pub fn build(
     excess_reactive: excess,
     total: charges.total() - export_credit.applied,
     charges,
+    fixed_lines,
+    demand_lines,
+    reactive_lines,
     export_lines,
     credit: export_credit,
     missing: meter.missing(period, slots),
@@ -392,7 +404,6 @@ spec fn Bill.bills_the_greatest_demand(self, history: [PastPeak]) -> Bool {
   @demand.is_greatest()
     and peak.is_measured(@demand.measured, terms.window, @period, @slots)
     and @demand.minimum == terms.minimum_kw
-    and is_price(@charges.demand, @demand.billed.units, terms.rate)
     and match terms.ratchet {
       some(ratchet) => ratchet.is_carried(@demand.carried, @period.month, history)
       none => @demand.carried is none
@@ -410,7 +421,6 @@ spec fn Bill.counts_reactive_as_the_tariff_says(self, readings: [Reading]) -> Bo
 spec fn Bill.penalizes_only_the_excess(self) -> Bool {
   terms = @tariff.power_factor_terms()
   power_factor.is_excess(@excess_reactive, terms.threshold, @usage.imported, @counted_reactive())
-    and is_price(@charges.reactive, @excess_reactive.units, terms.rate)
 }
 
 spec fn Bill.spares_a_good_power_factor(self) -> Bool {
@@ -420,8 +430,17 @@ spec fn Bill.spares_a_good_power_factor(self) -> Bool {
   }
 }
 
+spec fn Bill.shares_by_days(self) -> Bool {
+  (dates, days) = (@period.dates, @period.dates.days())
+  lines.are_for_fixed(@fixed_lines, @tariff, dates, days)
+    and lines.are_shares(@demand_lines, :demand, @demand.billed.units, @tariff, dates, days)
+    and lines.are_shares(@reactive_lines, :reactive, @excess_reactive.units, @tariff, dates, days)
+}
+
 spec fn Bill.adds_up(self) -> Bool {
-  @charges.fixed == @tariff.fixed_charge
+  @charges.fixed == @fixed_lines.sum(line => line.amount)
+    and @charges.demand == @demand_lines.sum(line => line.amount)
+    and @charges.reactive == @reactive_lines.sum(line => line.amount)
     and @charges.energy == @energy.sum(line => line.amount)
     and @credit.exported == @usage.exported
     and @credit.earned == @export_lines.sum(line => line.amount)

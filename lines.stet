@@ -4,12 +4,17 @@ pub module
 import ./energy
 import ./meter { Slot }
 import ./period { Dates, Period }
-import ./prices { Part, split }
+import ./prices { Item, Part, split }
 import ./tariff { Tariff }
-import ./units { Kwh, Money, PerUnit, Rate, is_price, price }
+import ./units { DayCount, Fee, Kwh, Money, PerUnit, Rate, Share, is_price, price }
 
 pub data EnergyLine { band: Text, dates: Dates, kwh: Kwh, rate: Rate, amount: Money }
 pub data ExportLine { dates: Dates, kwh: Kwh, rate: Rate, amount: Money }
+
+pub data FixedLine { dates: Dates, share: Share, fee: Fee, amount: Money }
+
+// A share of the demand charge or the penalty, whose quantity is the whole period's.
+pub data SharedLine { dates: Dates, share: Share, rate: Rate, amount: Money }
 
 // The bands come in the tariff's order, and each band's lines in date order.
 pub fn for_energy(tariff: Tariff, period: Period, slots: [Slot]) -> List<EnergyLine> {
@@ -81,5 +86,57 @@ pub spec fn are_for_exports(
       and line.kwh
         == meter.sum_during(line.dates, period, slots.map(slot => meter.exported_in(slot)))
       and is_price(line.amount, line.kwh.units, line.rate)
+  }
+}
+
+// Each line pays for its days, out of `out_of`.
+pub fn for_fixed(tariff: Tariff, dates: Dates, out_of: DayCount) -> List<FixedLine> {
+  claim are_for_fixed(result, tariff, dates, out_of)
+
+  split(dates, tariff, :fixed).map(part => {
+    (share, fee) = (Share { days: part.dates.days(), out_of }, Money.units(part.price))
+    FixedLine { dates: part.dates, share, fee, amount: share.of_fee(fee) }
+  })
+}
+
+pub spec fn are_for_fixed(lines: [FixedLine], tariff: Tariff, dates: Dates, out_of: Int) -> Bool {
+  parts = split(dates, tariff, :fixed)
+  lines.size == parts.size and every at, line in lines {
+    Part { dates: line.dates, price: line.fee.units } == parts[at]
+      and (line.share.days, line.share.out_of) == (line.dates.days(), out_of)
+      and line.share.comes_to(line.amount, line.fee.units * 10_000_000)
+  }
+}
+
+// Each line pays for the whole quantity, times its days out of `out_of`.
+pub fn share_out(
+  item: Item,
+  thousandths: Int,
+  tariff: Tariff,
+  dates: Dates,
+  out_of: DayCount,
+) -> List<SharedLine> {
+  require item is not :fixed, thousandths >= 0
+  claim are_shares(result, item, thousandths, tariff, dates, out_of)
+
+  split(dates, tariff, item).map(part => {
+    (share, rate) = (Share { days: part.dates.days(), out_of }, PerUnit.units(part.price))
+    SharedLine { dates: part.dates, share, rate, amount: share.of_price(thousandths, rate) }
+  })
+}
+
+pub spec fn are_shares(
+  lines: [SharedLine],
+  item: Item,
+  thousandths: Int,
+  tariff: Tariff,
+  dates: Dates,
+  out_of: Int,
+) -> Bool {
+  parts = split(dates, tariff, item)
+  lines.size == parts.size and every at, line in lines {
+    Part { dates: line.dates, price: line.rate.units } == parts[at]
+      and (line.share.days, line.share.out_of) == (line.dates.days(), out_of)
+      and line.share.comes_to(line.amount, thousandths * line.rate.units)
   }
 }

@@ -3,7 +3,7 @@ import ./credit
 import ./meter { Reading }
 import ./prices { BandRate, Change, NewRate }
 import ./samples { between, date_of, full_tariff, moment_of, month_of, plain_tariff }
-import ./samples { steady_bill, summer_reads, with_the_rise }
+import ./samples { period_of, steady, steady_bill, summer_reads, with_the_rise }
 
 fn july() -> Dates { between("2026-07-15", "2026-08-01") }
 fn august() -> Dates { between("2026-08-01", "2026-08-14") }
@@ -56,4 +56,50 @@ test "each part of the credit is rounded by itself" {
   })
 
   expect bill.build(tariff, month_of("2026-08"), readings, [], summer_reads()).credit.earned == 0.03
+}
+
+test "a line is split only where its own price changes inside the period" {
+  var only_demand = with_the_rise()
+  only_demand.changes[0].fixed_charge = 60
+  only_demand.changes[0].energy = []
+  (tariff, counts, total): (Tariff, (Int, Int, Int), Money) = each(
+    (with_the_rise(), (2, 2, 2), 1863.80),
+    (with_the_rise("2026-07-15"), (1, 1, 1), 2078),
+    (with_the_rise("2026-08-14"), (1, 1, 1), 1700),
+    (only_demand, (1, 1, 2), 1726),
+  )
+
+  built = steady_bill(tariff)
+  expect (built.fixed_lines.size, built.energy.size, built.demand_lines.size) == counts
+  expect built.total == total
+}
+
+test "a calendar month is shared by days too" {
+  built = steady_bill(with_the_rise("2026-08-11"), none)
+  shares = [Share { days: 10, out_of: 31 }, Share { days: 21, out_of: 31 }]
+  expect built.fixed_lines.map(line => line.share) == shares
+  expect built.demand_lines.map(line => line.share) == shares
+  expect built.total == 2010.57
+}
+
+test "a demand window can cross a change of price" {
+  var tariff = with_the_rise()
+  tariff.demand.window.minutes = 30
+  var readings = steady(period_of("2026-08", "UTC", summer_reads()), 5, 0, 0)
+  for index in [17 * 96 - 1, 17 * 96] { readings[index].imported = 100 }
+
+  built = bill.build(tariff, month_of("2026-08"), readings, [], summer_reads())
+  peak = built.demand.measured
+  expect peak.kw == 400 and peak.start == moment_of("2026-07-31T23:45:00Z")
+  expect peak.end == moment_of("2026-08-01T00:15:00Z")
+  expect built.demand_lines.map(line => line.amount) == [2266.67, 2253.33]
+  expect built.total == 6178.70
+}
+
+test "a day of 25 hours is one day" {
+  tariff = Tariff { ..with_the_rise("2026-11-01"), time_zone: "America/New_York" }
+  built = steady_bill(tariff, between("2026-10-15", "2026-11-14"), "2026-11")
+  expect built.demand_lines.map(line => (line.share.days, line.share.out_of))
+    == [(17, 30), (13, 30)]
+  expect built.period.quarters == 2884 and built.energy[1].kwh == 6260 and built.total == 1866.20
 }

@@ -6,9 +6,10 @@ import unicode
 import ./bill { Bill }
 import ./credit { Charge }
 import ./demand { Carried }
+import ./lines { FixedLine }
 import ./meter
 import ./period { Dates }
-import ./units { Money, Rate }
+import ./units { Money, Rate, Share }
 
 pub fn itemize(bill: Bill) -> Text {
   sections = [
@@ -42,25 +43,27 @@ fn heading(bill: Bill) -> Text {
 }
 
 fn charges(bill: Bill) -> Text {
-  (tariff, amounts, credit) = (bill.tariff, bill.charges, bill.credit)
+  credit = bill.credit
   var rows: List<List<Text>> = [["Item", "Quantity", "", "Rate", "Amount"]]
-  if amounts.fixed > 0 { rows.push(flat_row("Fixed charge", amounts.fixed)) }
-  for line in bill.energy {
-    rows.push(
-      priced_row(
-        dated(bill, "Energy: {line.band}", line.dates),
-        line.kwh,
-        "kWh",
-        line.rate,
-        line.amount,
-      )
-    )
+  if bill.fixed_lines.any(line => line.fee > 0) {
+    for line in bill.fixed_lines { rows.push(fixed_row(bill, line)) }
   }
 
-  rows.push(priced_row("Demand", bill.demand.billed, "kW", tariff.demand.rate, amounts.demand))
-  if tariff.power_factor_terms().threshold > 0 {
-    rate = tariff.power_factor_terms().rate
-    rows.push(priced_row("Reactive penalty", bill.excess_reactive, "kvarh", rate, amounts.reactive))
+  for line in bill.energy {
+    item = dated(bill, "Energy: {line.band}", line.dates)
+    rows.push(priced_row(item, line.kwh, "kWh", line.rate, line.amount))
+  }
+
+  for line in bill.demand_lines {
+    item = shared(bill, "Demand", line.dates, line.share)
+    rows.push(priced_row(item, bill.demand.billed, "kW", line.rate, line.amount))
+  }
+
+  if bill.tariff.power_factor_terms().threshold > 0 {
+    for line in bill.reactive_lines {
+      item = shared(bill, "Reactive penalty", line.dates, line.share)
+      rows.push(priced_row(item, bill.excess_reactive, "kvarh", line.rate, line.amount))
+    }
   }
 
   if credit.exported > 0 {
@@ -78,6 +81,24 @@ fn charges(bill: Bill) -> Text {
 // A line that has only some of the period's days says where they start.
 fn dated(bill: Bill, item: Str, dates: Dates) -> Text {
   if dates == bill.period.dates { item } else { "{item}, from {dates.from}" }
+}
+
+fn is_whole(bill: Bill, dates: Dates, share: Share) -> Bool {
+  dates == bill.period.dates and share.days == share.out_of
+}
+
+fn shared(bill: Bill, item: Str, dates: Dates, share: Share) -> Text {
+  if is_whole(bill, dates, share) { return item }
+
+  "{dated(bill, item, dates)} ({share.days}/{share.out_of})"
+}
+
+// The fee is shown as a rate only if the amount is a share of it.
+fn fixed_row(bill: Bill, line: FixedLine) -> List<Text> {
+  item = shared(bill, "Fixed charge", line.dates, line.share)
+  if is_whole(bill, line.dates, line.share) { return flat_row(item, line.amount) }
+
+  [item, "", "", figure(line.fee).without_trailing_zeros(), figure(line.amount)]
 }
 
 fn priced_row<Q: Decimal>(

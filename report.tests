@@ -3,7 +3,7 @@ import ./meter { Reading }
 import ./period
 import ./power_factor
 import ./samples { flat_tariff, full_tariff, moment_of, month_of, period_of, solar_june, steady }
-import ./samples { between, date_of, plain_tariff, steady_bill, summer_reads }
+import ./samples { between, date_of, plain_tariff, steady_bill, summer_reads, with_the_rise }
 import ./tariff { Tariff }
 import ./energy
 
@@ -211,4 +211,30 @@ test "each year of the period's days that has no holidays gets a note" {
   expect built.has_stale_holidays == not years.is_empty()
   expect itemize(built).lines().filter(line => line.contains("holidays")).map(line => Text(line))
     == years.map(year => "  The tariff lists no holidays in {year}, so it may be out of date.")
+}
+
+test "the parts of a line come together, and each shows its date and any fraction" {
+  expect itemize(steady_bill(with_the_rise())) == """
+    Plain: bill for 2026-08, in USD
+    From 2026-07-15 to 2026-08-14, 30 days
+
+    Item                                    Quantity       Rate    Amount
+    Fixed charge, from 2026-07-15 (17/30)                    60     34.00
+    Fixed charge, from 2026-08-01 (13/30)                    90     39.00
+    Energy: All, from 2026-07-15           8,160.000  kWh   0.1    816.00
+    Energy: All, from 2026-08-01           6,240.000  kWh  0.12    748.80
+    Demand, from 2026-07-15 (17/30)           20.000  kW     10    113.33
+    Demand, from 2026-08-01 (13/30)           20.000  kW     13    112.67
+    Total                                                        1,863.80
+
+    Demand was set by the measured peak
+      Measured peak  20.000 kW  2026-07-15 00:00 +00:00 to 2026-07-15 00:15 +00:00
+
+    """
+}
+
+test "a fixed charge of 0 is shown only if it's more on other days" {
+  expect not itemize(steady_bill(Tariff { ..with_the_rise("2026-08-14"), fixed_charge: 0 }))
+    .contains("Fixed")
+  expect itemize(steady_bill(Tariff { ..with_the_rise(), fixed_charge: 0 })).count("Fixed") == 2
 }

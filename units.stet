@@ -1,4 +1,5 @@
-// The quantities on a bill. All are exact decimals, and nothing here is ever a float.
+// The quantities on a bill. All are exact decimals, and nothing here is ever a float. This is the
+// only place where money is rounded.
 pub module
 
 pub type Kwh = Decimal(3)    // Energy, to the watt-hour.
@@ -20,8 +21,7 @@ pub spec fn is_price(amount: Money, thousandths: Int, rate: Rate) -> Bool {
   -5_000_000 < amount.units * 10_000_000 - thousandths * rate.units <= 5_000_000
 }
 
-// Prices a quantity that's given in thousandths of the rate's unit, as `kwh.units` is. This is the
-// only place where money is rounded.
+// Prices a quantity that's given in thousandths of the rate's unit, as `kwh.units` is.
 pub fn price(thousandths: Int, rate: Rate) -> Money {
   require thousandths >= 0
   claim is_price(result, thousandths, rate)
@@ -32,6 +32,42 @@ pub fn price(thousandths: Int, rate: Rate) -> Money {
   cents = thousandths.mul_div(rate.units, 10_000_000, :half_up)
     else panic("the limits on readings and rates keep every price in range")
   Money.units(cents)
+}
+
+pub type DayCount = Int where 1 <= it <= 45
+
+// The fraction of a charge that some days pay. It's never reduced.
+pub data Share { days: DayCount, out_of: DayCount }
+
+// Whether `amount` is this share of an exact price, to the nearest cent, where half a cent rounds
+// up. The price is in billionths, as thousandths of a unit at a rate in millionths are.
+pub spec fn Share.comes_to(self, amount: Money, billionths: Int) -> Bool {
+  -5_000_000 * @out_of
+    < amount.units * 10_000_000 * @out_of - billionths * @days
+    <= 5_000_000 * @out_of
+}
+
+pub fn Share.of_price(self, thousandths: Int, rate: Rate) -> Money {
+  require thousandths >= 0
+  claim @comes_to(result, thousandths * rate.units)
+
+  cents = (thousandths * @days).mul_div(rate.units, 10_000_000 * @out_of, :half_up)
+    else panic("the limits on readings and rates keep every price in range")
+  Money.units(cents)
+}
+
+pub fn Share.of_fee(self, fee: Fee) -> Money {
+  claim @comes_to(result, fee.units * 10_000_000)
+
+  Money.units(fee.units.mul_div(@days, @out_of, :half_up) else panic("45 times a fee is in range"))
+}
+
+test "a share is rounded once, after its fraction" {
+  expect Share { days: 1, out_of: 2 }.of_price(1_000, 0.009) == 0  // and not half of 0.01
+  expect Share { days: 1, out_of: 2 }.of_price(1_000, 0.01) == 0.01
+  expect Share { days: 17, out_of: 30 }.of_price(20_000, 10) == 113.33
+  expect Share { days: 15, out_of: 30 }.of_fee(0.01) == 0.01
+  expect Share { days: 14, out_of: 30 }.of_fee(0.01) == 0
 }
 
 test "a price is rounded once, and half a cent rounds up" {
