@@ -157,8 +157,9 @@ pub fn build(
   prove 0 <= excess <= 44_160_000_000
 
   days = period.dates.days()
-  fixed_lines = lines.for_fixed(tariff, period.dates, days)
-  demand_lines = lines.share_out(:demand, billed_demand.billed.units, tariff, period.dates, days)
+  out_of = tariff.whole_charge_days(days)
+  fixed_lines = lines.for_fixed(tariff, period.dates, out_of)
+  demand_lines = lines.share_out(:demand, billed_demand.billed.units, tariff, period.dates, out_of)
   reactive_lines = lines.share_out(:reactive, excess.units, tariff, period.dates, days)
   charges = Charges {
     fixed: fixed_lines.sum(line => line.amount),
@@ -430,10 +431,16 @@ spec fn Bill.spares_a_good_power_factor(self) -> Bool {
   }
 }
 
+// Only the fixed charge and demand are ever prorated.
 spec fn Bill.shares_by_days(self) -> Bool {
   (dates, days) = (@period.dates, @period.dates.days())
-  lines.are_for_fixed(@fixed_lines, @tariff, dates, days)
-    and lines.are_shares(@demand_lines, :demand, @demand.billed.units, @tariff, dates, days)
+  out_of = match @tariff.prorate {
+    some(prorate) if days < prorate.min_days or days > prorate.max_days => prorate.base_days
+    else => days
+  }
+
+  lines.are_for_fixed(@fixed_lines, @tariff, dates, out_of)
+    and lines.are_shares(@demand_lines, :demand, @demand.billed.units, @tariff, dates, out_of)
     and lines.are_shares(@reactive_lines, :reactive, @excess_reactive.units, @tariff, dates, days)
 }
 

@@ -155,6 +155,24 @@ test "only prices can change, and within their limits" {
   }
 }
 
+test "proration needs all three counts, with 28 to 31 base days that are within the others" {
+  field = `"prorate": {"min_days": 27, "max_days": 33, "base_days": 30}`
+  expect read_with(field) == samples.prorated(full_tariff())
+
+  (good, bad, message) = each(
+    ("30", "27", `"prorate.base_days": must be 28 to 31`),
+    ("30", "32", `"prorate.base_days": must be 28 to 31`),
+    ("27", "31", `"prorate": base_days must be from min_days through max_days`),
+    ("33", "29", `"prorate": base_days must be from min_days through max_days`),
+    ("27", "-1", `"prorate.min_days": must be at least 0`),
+    (`"min_days": 27, `, "", `"prorate.min_days": is needed`),
+    (`"max_days": 33, `, "", `"prorate.max_days": is needed`),
+    (`, "base_days": 30`, "", `"prorate.base_days": is needed`),
+  )
+
+  expect tariff_error(`"fixed_charge": 50`, field.replace(good, bad)) == message
+}
+
 type Hour = Int where 0 <= it < 24
 
 data WrittenSpan { months: List<time.Month>, days: List<Day>, first_hour: Hour, last_hour: Hour }

@@ -2,8 +2,9 @@ import ./bill
 import ./credit
 import ./meter { Reading }
 import ./prices { BandRate, Change, NewRate }
+import ./tariff { Prorate }
 import ./samples { between, date_of, full_tariff, moment_of, month_of, plain_tariff }
-import ./samples { period_of, steady, steady_bill, summer_reads, with_the_rise }
+import ./samples { period_of, prorated, steady, steady_bill, summer_reads, with_the_rise }
 
 fn july() -> Dates { between("2026-07-15", "2026-08-01") }
 fn august() -> Dates { between("2026-08-01", "2026-08-14") }
@@ -102,4 +103,30 @@ test "a day of 25 hours is one day" {
   expect built.demand_lines.map(line => (line.share.days, line.share.out_of))
     == [(17, 30), (13, 30)]
   expect built.period.quarters == 2884 and built.energy[1].kwh == 6260 and built.total == 1866.20
+}
+
+test "only a period that's short or long is prorated" {
+  (to, share, total): (Str, (Int, Int), Money) = each(
+    ("2026-08-10", (26, 30), 1473.33),
+    ("2026-08-11", (27, 27), 1556),
+    ("2026-08-17", (33, 33), 1844),
+    ("2026-08-18", (34, 30), 1926.67),
+  )
+
+  built = steady_bill(prorated(plain_tariff()), between("2026-07-15", to))
+  expect built.fixed_lines.map(line => (line.share.days, line.share.out_of)) == [share]
+  expect built.demand_lines.map(line => (line.share.days, line.share.out_of)) == [share]
+  expect built.demand.billed == 20 and built.total == total
+}
+
+test "the parts of a prorated line are each out of the base days" {
+  built = steady_bill(prorated(with_the_rise()), between("2026-07-15", "2026-08-18"))
+  shares = built.fixed_lines.map(line => line.share) + built.demand_lines.map(line => line.share)
+  expect shares == List.filled(4, Share { days: 17, out_of: 30 }) and built.total == 2140.86
+}
+
+test "a calendar month is prorated too" {
+  prorate = Prorate { min_days: 29, max_days: 30, base_days: 30 }
+  (month, fixed): (Str, Money) = each(("2026-02", 56), ("2028-02", 60), ("2026-08", 62))
+  expect steady_bill(Tariff { ..plain_tariff(), prorate }, none, month).charges.fixed == fixed
 }

@@ -2,8 +2,11 @@ import ./demand { PastPeak }
 import ./meter { Reading }
 import ./period
 import ./power_factor
+import ./prices { Change, NewRate }
+import ./credit
 import ./samples { flat_tariff, full_tariff, moment_of, month_of, period_of, solar_june, steady }
-import ./samples { between, date_of, plain_tariff, steady_bill, summer_reads, with_the_rise }
+import ./samples { between, date_of, plain_tariff, prorated, steady_bill, summer_reads }
+import ./samples { with_the_rise }
 import ./tariff { Tariff }
 import ./energy
 
@@ -237,4 +240,51 @@ test "a fixed charge of 0 is shown only if it's more on other days" {
   expect not itemize(steady_bill(Tariff { ..with_the_rise("2026-08-14"), fixed_charge: 0 }))
     .contains("Fixed")
   expect itemize(steady_bill(Tariff { ..with_the_rise(), fixed_charge: 0 })).count("Fixed") == 2
+}
+
+test "a prorated line shows its fraction, and a whole one doesn't" {
+  short = itemize(steady_bill(prorated(plain_tariff()), between("2026-07-15", "2026-08-10")))
+  expect short.contains("""
+    Item                    Quantity       Rate    Amount
+    Fixed charge (26/30)                     60     52.00
+    Energy: All           12,480.000  kWh   0.1  1,248.00
+    Demand (26/30)            20.000  kW     10    173.33
+    Total                                        1,473.33
+    """)
+
+  usual = between("2026-07-15", each("2026-08-11", "2026-08-17"))
+  expect not itemize(steady_bill(prorated(plain_tariff()), usual)).contains("/")
+
+  long = steady_bill(prorated(with_the_rise("2026-08-14")), between("2026-07-15", "2026-08-18"))
+  expect itemize(long).contains("Demand, from 2026-07-15 (30/30)")
+}
+
+test "the penalty is never prorated, and credit is applied once to the whole bill" {
+  tariff = Tariff {
+    ..prorated(plain_tariff()),
+    power_factor: power_factor.Terms { threshold: 0.8, rate: 0.05 },
+    export: credit.Terms { rate: 0.02, protected: [:fixed, :demand] },
+    changes: [
+      Change {
+        from: date_of("2026-08-01"),
+        power_factor: NewRate { rate: 0.07 },
+        export: NewRate { rate: 0.05 },
+      },
+    ],
+  }
+
+  dates = between("2026-07-15", "2026-08-18")
+  readings = steady(period_of("2026-08", "UTC", dates), 5, 20, 5)
+  expect itemize(bill.build(tariff, month_of("2026-08"), readings, [], dates)).contains("""
+    Item                                         Quantity         Rate     Amount
+    Fixed charge (34/30)                                            60      68.00
+    Energy: All                                16,320.000  kWh     0.1   1,632.00
+    Demand (34/30)                                 20.000  kW       10     226.67
+    Reactive penalty, from 2026-07-15 (17/34)   4,080.000  kvarh  0.05     102.00
+    Reactive penalty, from 2026-08-01 (17/34)   4,080.000  kvarh  0.07     142.80
+    Export credit, from 2026-07-15             32,640.000  kWh    0.02    -652.80
+    Export credit, from 2026-08-01             32,640.000  kWh    0.05  -1,632.00
+    Credit not usable                                                      408.00
+    Total                                                                  294.67
+    """)
 }

@@ -10,7 +10,7 @@ import ./peak { Window }
 import ./period { Dates, Period }
 import ./power_factor { WhileExporting }
 import ./prices { BandRate, Change, NewRate }
-import ./tariff { Tariff }
+import ./tariff { Prorate, Tariff }
 import ./times { ClockTime, Span }
 import ./units { IntervalKvarh, IntervalKwh }
 
@@ -115,6 +115,10 @@ pub fn with_the_rise(from: Str = "2026-08-01") -> Tariff {
   }
 
   Tariff { ..plain_tariff(), changes: [rise] }
+}
+
+pub fn prorated(take tariff: Tariff) -> Tariff {
+  Tariff { ..tariff, prorate: Prorate { min_days: 27, max_days: 33, base_days: 30 } }
 }
 
 // The 30 days between two meter reads, which are billed as August.

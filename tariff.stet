@@ -8,7 +8,7 @@ import ./demand
 import ./energy { Band }
 import ./power_factor
 import ./prices { Change }
-import ./units { Fee }
+import ./units { DayCount, Fee }
 
 pub data Tariff {
   name: Text,
@@ -21,9 +21,23 @@ pub data Tariff {
   power_factor: power_factor.Terms? = none,
   export: credit.Terms? = none,
   changes: List<Change> = [],  // The prices above hold until these change them.
+  prorate: Prorate? = none,
 }
 
 pub Tariff is Json { null_is_none = false }
+
+pub type DayLimit = Int where it >= 0
+pub type BaseDays = Int where 28 <= it <= 31
+
+// A period with fewer days than `min_days`, or more than `max_days`, is prorated.
+pub data Prorate { min_days: DayLimit, max_days: DayLimit, base_days: BaseDays }
+  where min_days <= base_days <= max_days, "base_days must be from min_days through max_days"
+
+// How many days pay one whole fixed charge and demand charge, in a period of this length.
+pub fn Tariff.whole_charge_days(self, days: DayCount) -> DayCount {
+  prorate = @prorate else return days
+  if prorate.min_days <= days <= prorate.max_days { days } else { prorate.base_days }
+}
 
 // Every power factor meets a threshold of 0, so a tariff without these terms has no penalty.
 pub fn Tariff.power_factor_terms(self) -> power_factor.Terms {

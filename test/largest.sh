@@ -1,5 +1,6 @@
 #!/bin/sh
-# Bills the longest month at the largest readings and rates, from a file that has ten years of them.
+# Bills the longest month and the longest period at the largest readings and rates, from a file that
+# has ten years of them.
 set -eu
 work=$(mktemp -d)
 trap 'rm -rf "$work"' EXIT
@@ -32,3 +33,19 @@ JSON
 "$PROGRAM" 2026-10 --tariff tariff.json --readings readings.csv --peaks peaks.csv > bill
 grep -q '^Total  *30,840,000,000,000,000.00$' bill
 grep -qF 'Left out 347,708 readings from other months.' bill
+
+# The longest period has 45 days and an extra hour, and pays 45/28 of the fixed charge and demand.
+cat > prorated.json <<'JSON'
+{
+  "name": "Largest", "currency": "GBP", "time_zone": "Europe/London",
+  "fixed_charge": 1000000000000000,
+  "energy": [{"name": "All day", "rate": 1000000}],
+  "demand": {"rate": 1000000},
+  "power_factor": {"threshold": 1, "rate": 1000000},
+  "prorate": {"min_days": 28, "max_days": 28, "base_days": 28}
+}
+JSON
+
+"$PROGRAM" 2026-10 --from 2026-10-01 --to 2026-11-15 --tariff prorated.json \
+  --readings readings.csv > bill
+grep -q '^Total  *88,151,428,571,428,571.43$' bill
