@@ -4,11 +4,17 @@ import time
 import ./bill { Bill }
 import ./credit { Charge }
 import ./demand { Source }
-import ./scenes { Scene, Site, band_rates, demand_rate, reactive_rate }
+import ./period { Dates }
+import ./scenes { Multiple, NewPrices, Reads, Scene, Site, band_rates, demand_rate, reactive_rate }
 import ./times { Day }
+import ./units { Money }
+
+// The days from `first` up to `end`, with a price in cents or millionths, and an amount in cents.
+data Line { first: Int, end: Int, price: Int, cents: Int = 0 }
 
 data Summary {
-  band_wh: List<Int>,
+  lines: List<List<Line>>,  // for the fixed charge, energy, demand, the penalty and exports
+  energy_wh: List<(Text, Int)>,
   peak: (Int, Moment, Moment),  // in watts, with its start and end
   carried: (Int, time.YearMonth)?,
   billed_watts: Int,
@@ -23,10 +29,23 @@ data Summary {
   ignored_readings: Int,
 }
 
+fn line_of(bill: Bill, dates: Dates, price: Int, amount: Money) -> Line {
+  day_zero = bill.period.month.first_day()
+  (first, end) = (time.days_between(day_zero, dates.from), time.days_between(day_zero, dates.to))
+  Line { first, end, price, cents: amount.units }
+}
+
 fn summary_of(bill: Bill) -> Summary {
   (demand, charges) = (bill.demand, bill.charges)
   Summary {
-    band_wh: bill.energy.map(line => line.kwh.units),
+    lines: [
+      bill.fixed_lines.map(line => line_of(bill, line.dates, line.fee.units, line.amount)),
+      bill.energy.map(line => line_of(bill, line.dates, line.rate.units, line.amount)),
+      bill.demand_lines.map(line => line_of(bill, line.dates, line.rate.units, line.amount)),
+      bill.reactive_lines.map(line => line_of(bill, line.dates, line.rate.units, line.amount)),
+      bill.export_lines.map(line => line_of(bill, line.dates, line.rate.units, line.amount)),
+    ],
+    energy_wh: bill.energy.map(line => (line.band, line.kwh.units)),
     peak: (demand.measured.kw.units, demand.measured.start, demand.measured.end),
     carried: demand.carried.map(carried => (carried.kw.units, carried.from.month)),
     billed_watts: demand.billed.units,
@@ -53,7 +72,45 @@ fn cents_for(thousandths: Int, millionths: Int) -> Int {
   rounded(thousandths * millionths, 10_000_000)
 }
 
-// `day` is -1 if the clocks have gone back into the month before.
+// Goes through the days in order, and starts a line on each one whose price isn't the last day's.
+fn lines_for(scene: Scene, own_price: Int, multiple: fn(NewPrices) -> Multiple?) -> List<Line> {
+  var lines = List<Line>(), price = own_price
+  for day in -22..scene.end_day() {
+    if scene.changes.get(day) is some(new) and multiple(new) is some(times) {
+      price = times * own_price
+    }
+
+    if day < scene.first_day() { continue }
+
+    if edit lines.last() is some(line) and line.price == price {
+      line.end = day + 1
+    } else {
+      lines.push(Line { first: day, end: day + 1, price })
+    }
+  }
+
+  lines
+}
+
+// `scale` takes a line's price to billionths of a whole charge.
+fn by_days(lines: [Line], scale: Int, out_of: Int) -> List<Line> {
+  lines.map(line => Line {
+    ..line,
+    cents: rounded(scale * line.price * (line.end - line.first), 10_000_000 * out_of),
+  })
+}
+
+fn wh_during(scene: Scene, line: Line, wh: [Int]) -> Int {
+  wh[
+    scene.site.reaches(line.first) - scene.offset()..scene.site.reaches(line.end) - scene.offset()
+  ].sum()
+}
+
+fn by_meter(scene: Scene, line: Line, wh: [Int]) -> Line {
+  Line { ..line, cents: cents_for(wh_during(scene, line, wh), line.price) }
+}
+
+// `index` and `day` count from the start of the site's month.
 fn band_of(scene: Scene, month: time.Month, index: Int) -> Int {
   (site, bands) = (scene.site, scene.bands)
   on_the_clock = index + if index >= site.change { site.shift / 15 } else { 0 }
@@ -64,8 +121,9 @@ fn band_of(scene: Scene, month: time.Month, index: Int) -> Int {
     Day.all[(Int(site.first_day) + day).floor_mod(7)]
   }
 
+  months_later = if day < 0 { -1 } else if day < site.days { 0 } else { 1 }
   bands.owner(
-    bands.season.has(if day < 0 { month - 1 } else { month }),
+    bands.season.has((month - 1 + months_later).floor_mod(12) + 1),
     bands.working_days.has(kind),
     [bands.morning, bands.evening].count(cut => cut <= quarter),
   )
@@ -81,7 +139,7 @@ fn highest_window(scene: Scene, wh: [Int]) -> (Int, Moment, Moment) {
     if watts > highest { (highest, best) = (watts, first) }
   }
 
-  start = scene.site.start()
+  start = scene.start()
   (highest, start + 15m * best, start + 15m * min(best + length, wh.size))
 }
 
@@ -113,18 +171,19 @@ fn excess_of(threshold: Int, wh: Int, varh: Int) -> Int {
 }
 
 fn model(scene: Scene) -> Summary {
-  (uses, start, month) = (scene.uses(), scene.site.start(), scene.site.month().month)
-  var wh = List.filled(scene.site.quarters(), 0), band_wh = List.filled(scene.bands.count, 0)
-  var exported_wh = 0, varh = 0, ignored_varh = 0, missing = List<Moment>()
-  for index in 0..scene.site.quarters() {
+  (uses, start, month) = (scene.uses(), scene.start(), scene.site.month().month)
+  var wh = List.filled(scene.quarters(), 0)
+  var band_wh = List.filled(scene.bands.count, wh), exported_wh = copy wh
+  var varh = 0, ignored_varh = 0, missing = List<Moment>()
+  for index in 0..scene.quarters() {
     use = uses.get(index) else {
       missing.push(start + 15m * index)
       continue
     }
 
     wh[index] = use.wh
-    band_wh[band_of(scene, month, index)] += use.wh
-    exported_wh += use.exported_wh
+    band_wh[band_of(scene, month, index + scene.offset())][index] = use.wh
+    exported_wh[index] = use.exported_wh
     if scene.while_exporting == :ignored and use.exported_wh > use.wh {
       ignored_varh += use.varh
     } else {
@@ -139,22 +198,41 @@ fn model(scene: Scene) -> Summary {
   set_by = [Source.measured, :carried, :minimum][sources.find(billed_watts) else never]
 
   excess_varh = excess_of(scene.threshold, wh.sum(), varh)
-  cents: List<Int> = [
-    scene.fixed_cents,
-    List.filled_by(band_wh.size, at => cents_for(band_wh[at], band_rates[at])).sum(),
-    cents_for(billed_watts, demand_rate),
-    cents_for(excess_varh, reactive_rate),
+  var energy = List<Line>(), energy_wh = List<(Text, Int)>()
+  for at, imports in band_wh {
+    for line in lines_for(scene, band_rates[at], new => new.bands[at]) {
+      energy.push(by_meter(scene, line, imports))
+      energy_wh.push(("Band {at}", wh_during(scene, line, imports)))
+    }
+  }
+
+  days = scene.end_day() - scene.first_day()
+  out_of = match scene.proration {
+    some(terms) if terms.base - days > terms.under or days - terms.base > terms.over => terms.base
+    else => days
+  }
+
+  charges: List<List<Line>> = [
+    by_days(lines_for(scene, scene.fixed_cents, new => new.fixed), 10_000_000, out_of),
+    energy,
+    by_days(lines_for(scene, demand_rate, new => new.demand), billed_watts, out_of),
+    by_days(lines_for(scene, reactive_rate, new => new.reactive), excess_varh, days),
   ]
+  exports = lines_for(scene, scene.export_rate.millionths, new => new.export)
+    .map(line => by_meter(scene, line, exported_wh))
+
+  cents = charges.map(lines => lines.sum(line => line.cents))
   var protected = 0
   for at, charge in [Charge.fixed, Charge.energy, Charge.demand, Charge.reactive] {
     if scene.protected.has(charge) { protected += cents[at] }
   }
 
   Summary {
-    total: max(cents.sum() - cents_for(exported_wh, scene.export_rate.millionths), protected),
+    total: max(cents.sum() - exports.sum(line => line.cents), protected),
     ignored_readings: uses.count((index, _) => index < 0 or index >= wh.size),
     whole_varh: varh + ignored_varh,
-    band_wh,
+    lines: charges + [exports],
+    energy_wh,
     peak,
     carried,
     billed_watts,
@@ -170,9 +248,19 @@ fn model(scene: Scene) -> Summary {
 test "a bill matches the model" (scene: Scene) { expect summary_of(scene.bill()) == model(scene) }
 
 // A generated scene may be sparse or have one band, so this puts every quarter hour to the test.
-test "at each site, a full month in four bands matches the model" {
+test "at each site, a full period in four bands matches the model" {
+  rise = NewPrices { fixed: 2, bands: [2, none, 3, 1], demand: 2, reactive: 3, export: 2 }
+  fall = NewPrices { fixed: none, bands: [1, 0, 3, 2], demand: 1, reactive: 0, export: 1 }
+  (reads, changes): (Reads?, List<(scenes.ChangeDay, NewPrices)>) = each(
+    (none, []),
+    (Reads { first: -12, end: 33 }, [(0, rise), (25, fall), (29, rise), (30, fall)]),
+  )
+
   scene = Scene {
     site: each(Site.all),
+    reads,
+    changes: Map.of_pairs(changes),
+    proration: reads.map(_ => scenes.Proration { base: 30, under: 3, over: 3 }),
     bands: scenes.Bands {
       count: 4,
       last_has_no_times: each(false, true),

@@ -30,36 +30,75 @@ fn interval_of(printed: Str) -> (Moment, Moment) {
   (moment_of(start), moment_of(end))
 }
 
-test "each printed amount is its quantity times its rate, and they add up to the total" (
-  scene: Scene,
-) {
+// Takes apart a label such as "Demand, from 2026-07-15 (17/30)".
+fn parts_of(label: Str) -> (Str, Str?, (Int, Int)?) {
+  (dated, fraction) = label.cut_text(" (")
+  (item, from) = dated.cut_text(", from ")
+  (days, some(out_of)) = (fraction else "").trim_suffix(")").cut('/') else return (item, from, none)
+  (item, from, (units_of(days, 0), units_of(out_of, 0)))
+}
+
+test "each printed amount follows from its line, and they add up to the total" (scene: Scene) {
   bill = scene.bill()
   rows = section(report.itemize(bill), "Item")
-  var sum = 0, quantities = Map<Text, Int>()
+  var sum = 0, quantities = Map<Text, List<Int>>()
   for row in rows[1..rows.size - 1] {
     amount = units_of(row[row.size - 1], 2)
     sum += amount
-    [item, quantity, unit, rate, _] = row else {
-      expect row.size == 2 and row[0] is "Fixed charge" | "Credit not usable"
-      continue
+    (item, _, fraction) = parts_of(row[0])
+    exact = match row {
+      [_, quantity, unit, rate, _] => {
+        quantities.get_or_insert("{item}, {unit}", []).push(units_of(quantity, 3))
+        units_of(quantity, 3) * units_of(rate, 6)
+      }
+      [_, fee, _] if item == "Fixed charge" and fraction is not none => units_of(fee, 9)
+      else => {
+        expect row.size == 2 and row[0] is "Fixed charge" | "Credit not usable"
+        continue
+      }
     }
 
-    exact = units_of(quantity, 3) * units_of(rate, 6)
-    expect amount == (exact + 5_000_000) / 10_000_000 * if item == "Export credit" { -1 } else { 1 }
-    quantities["{item}, {unit}"] = units_of(quantity, 3)
+    (days, out_of) = fraction else (1, 1)
+    cents = (exact * days + 5_000_000 * out_of) / (10_000_000 * out_of)
+    expect amount == cents * if item == "Export credit" { -1 } else { 1 }
   }
 
   expect rows.last()?.first() == "Total"
   expect units_of(rows[rows.size - 1][1], 2) == sum and sum == bill.total.units
 
   // A line may be left off only if there's none of it.
-  for line in bill.energy {
-    expect quantities.get("Energy: {line.band}, kWh") == line.kwh.units
+  for band, lines in bill.energy.group_by(line => line.band) {
+    expect quantities.get("Energy: {band}, kWh") == lines.map(line => line.kwh.units)
   }
 
-  expect quantities.get("Demand, kW") == bill.demand.billed.units
-  expect (quantities.get("Reactive penalty, kvarh") else 0) == bill.excess_reactive.units
-  expect (quantities.get("Export credit, kWh") else 0) == bill.usage.exported.units
+  expect quantities.get("Demand, kW") == bill.demand_lines.map(_ => bill.demand.billed.units)
+  expect (quantities.get("Reactive penalty, kvarh") else [0]).all(
+    varh => varh == bill.excess_reactive.units
+  )
+  expect (quantities.get("Export credit, kWh") else []).sum() == bill.usage.exported.units
+}
+
+test "the printed parts of a line come together, in order, and count each day once" (scene: Scene) {
+  rows = section(report.itemize(scene.bill()), "Item")
+  items = rows.map(row => Text(parts_of(row[0]).0))
+  for item in Set.of(items) {
+    first = items.find(item) else panic("a listed item")
+    labels = rows[first..first + items.count(other => other == item)].map(row => row[0])
+    var day = scene.first_day(), last_from = ""
+    for at, label in labels {
+      (named, from, fraction) = parts_of(label)
+      expect named == item and (from is none) == (labels.size == 1)
+      if from is some(date) {
+        expect date > last_from
+        if at == 0 or fraction is not none { expect date == "{scene.site.date(day)}" }
+        last_from = date
+      }
+
+      if fraction is some((days, _)) { day += days }
+    }
+
+    if parts_of(labels[0]).2 is not none { expect day == scene.end_day() }
+  }
 }
 
 test "the printed demand is the greatest of those shown, and its source is named" (scene: Scene) {
@@ -78,8 +117,8 @@ test "the printed demand is the greatest of those shown, and its source is named
     expect sources[0][2] == "nothing was imported" and bill.usage.imported == 0
   } else {
     (start, end) = interval_of(sources[0][2])
-    (first, last) = ((start - scene.site.start()) / 15m, (end - scene.site.start()) / 15m)
-    expect last == min(first + scene.minutes / 15, scene.site.quarters())
+    (first, last) = ((start - scene.start()) / 15m, (end - scene.start()) / 15m)
+    expect last == min(first + scene.minutes / 15, scene.quarters())
     uses = scene.uses()
     expect List.filled_by(last - first, at => Int(uses.get(first + at)?.wh else 0)).sum() * 60
       == watts * scene.minutes
@@ -105,14 +144,14 @@ test "the printed gaps cover just the quarter hours that have no reading" (scene
 
     (interval, some(length)) = row[0].cut_text(" (") else panic("a gap and its length")
     (start, end) = interval_of(interval)
-    (first, last) = ((start - scene.site.start()) / 15m, (end - scene.site.start()) / 15m)
-    expect start == scene.site.start() + 15m * first and end == start + 15m * (last - first)
+    (first, last) = ((start - scene.start()) / 15m, (end - scene.start()) / 15m)
+    expect start == scene.start() + 15m * first and end == start + 15m * (last - first)
     expect first < last and units_of(length.cut(' ').0, 0) == last - first
     expect covered.last() != first - 1  // or else one gap was printed as two
     for index in first..last { covered.push(index) }
   }
 
-  (uses, quarters) = (scene.uses(), scene.site.quarters())
+  (uses, quarters) = (scene.uses(), scene.quarters())
   missing = List.filled_by(quarters, index => index).filter(index => not uses.has(index))
   expect covered == missing
 
@@ -120,7 +159,7 @@ test "the printed gaps cover just the quarter hours that have no reading" (scene
   expect if missing.is_empty() {
     not printed.contains("INCOMPLETE")
   } else {
-    printed.lines()[1].starts_with(warning)
+    printed.lines()[if scene.reads is none { 1 } else { 2 }].starts_with(warning)
   }
 }
 
@@ -156,7 +195,7 @@ test "credit that can't be used is explained, with the charges that are protecte
   }
 }
 
-test "the notes name each month that has no peak, and count other months' readings" (scene: Scene) {
+test "the notes name each month that has no peak, and count the other readings" (scene: Scene) {
   notes = section(report.itemize(scene.bill()), "Notes").map(row => row[0]).join("\n")
   months = scene.ratchet.map(ratchet => ratchet.1) else 0
   for age in -1..=14 {
@@ -164,7 +203,7 @@ test "the notes name each month that has no peak, and count other months' readin
     expect notes.contains("{scene.site.months_ago(age)}") == is_absent
   }
 
-  others = scene.uses().count((index, _) => index < 0 or index >= scene.site.quarters())
+  others = scene.uses().count((index, _) => index < 0 or index >= scene.quarters())
   expect if others == 0 {
     notes.count("Left out") == notes.count("kvarh drawn while exporting")
   } else {
@@ -172,7 +211,7 @@ test "the notes name each month that has no peak, and count other months' readin
   }
 }
 
-test "the kvarh under the power factor and in the notes add up to the month's" (scene: Scene) {
+test "the kvarh under the power factor and in the notes add up to the period's" (scene: Scene) {
   bill = scene.bill()
   printed = report.itemize(bill)
   noted = section(printed, "Notes")

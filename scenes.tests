@@ -7,9 +7,11 @@ import ./demand { PastPeak, Ratchet }
 import ./energy { Band }
 import ./meter { Reading }
 import ./peak { Alignment, Minutes, Window }
+import ./period { Dates }
 import ./power_factor { Thousandths, WhileExporting }
+import ./prices { BandRate, Change, NewRate }
 import ./samples { moment_of, month_of }
-import ./tariff { Tariff }
+import ./tariff { BaseDays, Prorate, Tariff }
 import ./times { ClockTime, Day, Span }
 import ./units { Kvarh, Kw, Kwh, Money, PerUnit }
 
@@ -29,8 +31,16 @@ pub table Site | time_zone: Str | midnight: Str | first_day: Day | days: Int | c
 }
 
 pub fn Site.month(self) -> time.YearMonth { month_of(@midnight[..7]) }
-pub fn Site.quarters(self) -> Int { @days * 96 - @shift / 15 }
-pub fn Site.start(self) -> Moment { moment_of(@midnight) }
+
+// Days and quarter hours are counted from the start of the site's month, and may lie outside it.
+pub fn Site.date(self, day: Int) -> time.Date {
+  @month().first_day().plus_days(day) else panic("a date near the site's month")
+}
+
+// The quarter hour at which the clocks first reach a day.
+pub fn Site.reaches(self, day: Int) -> Int {
+  if day * 96 < @change { day * 96 } else { max(@change, day * 96 - @shift / 15) }
+}
 
 pub fn Site.months_ago(self, age: Int) -> time.YearMonth {
   @month().plus_months(-age) else panic("a month near the site's")
@@ -114,9 +124,10 @@ pub type Background = no_readings | steady(Use) | uneven
 
 // Readings cluster around these places, so that they often touch.
 pub type Edge =
-  | month_start
-  | month_end
+  | period_start
+  | period_end
   | clock_change
+  | price_change
   | morning(DayIndex)
   | evening(DayIndex)
   | holiday
@@ -132,8 +143,33 @@ pub type LookBack = Int where 1 <= it <= 13
 pub type Share = Int where 0 <= it <= 10_000  // in hundredths of a percent
 pub type Threshold = Int where 0 <= it <= 1000
 
+// No site's clocks change a second time between these days.
+pub type FirstDay = Int where -20 <= it <= 20
+pub type EndDay = Int where 0 <= it <= 35
+pub data Reads { first: FirstDay, end: EndDay } where 1 <= end - first <= 45
+
+// A new price is a small multiple of the tariff's own, so that it's often the same as before.
+pub type Multiple = Int where 0 <= it <= 3
+pub type ChangeDay = Int where -22 <= it <= 37
+
+pub data NewPrices {
+  fixed: Multiple?,
+  bands: [Multiple?; 4],
+  demand: Multiple?,
+  reactive: Multiple?,
+  export: Multiple?,
+}
+
+pub type Leeway = Int where 0 <= it <= 5
+
+// A period is prorated if it's more than `under` days below `base`, or `over` days above.
+pub data Proration { base: BaseDays, under: Leeway, over: Leeway }
+
 pub data Scene {
   site: Site,
+  reads: Reads?,
+  changes: Map<ChangeDay, NewPrices>,
+  proration: Proration?,
   bands: Bands,
   holiday: DayIndex,
   background: Background,
@@ -150,11 +186,19 @@ pub data Scene {
   protected: List<Charge>,
 }
 
-// The readings, by their quarter hours' indexes. Some are outside the month, and they're in no
-// order.
+pub fn Scene.first_day(self) -> Int { @reads?.first else 0 }
+pub fn Scene.end_day(self) -> Int { @reads?.end else @site.days }
+
+// How many quarter hours the period starts after the site's month does.
+pub fn Scene.offset(self) -> Int { @site.reaches(@first_day()) }
+pub fn Scene.quarters(self) -> Int { @site.reaches(@end_day()) - @offset() }
+pub fn Scene.start(self) -> Moment { moment_of(@site.midnight) + 15m * @offset() }
+
+// The readings, by their quarter hours' indexes in the period. Some are outside it, and they're in
+// no order.
 pub fn Scene.uses(self) -> Map<Int, Use> {
   var uses = Map<Int, Use>()
-  for index in reverse 0..@site.quarters() {
+  for index in reverse 0..@quarters() {
     match @background {
       :no_readings => {}
       :steady(use) => uses[index] = use
@@ -163,9 +207,10 @@ pub fn Scene.uses(self) -> Map<Int, Use> {
   }
 
   for sample in @samples {
-    index = sample.offset + match sample.edge {
-      :month_start => 0
-      :month_end => @site.quarters()
+    index = sample.offset - @offset() + match sample.edge {
+      :period_start => @offset()
+      :period_end => @site.reaches(@end_day())
+      :price_change => @site.reaches(@changes.keys().first() else 0)
       :clock_change => @site.change
       :morning(day) => day * 96 + @bands.morning
       :evening(day) => day * 96 + @bands.evening
@@ -176,6 +221,28 @@ pub fn Scene.uses(self) -> Map<Int, Use> {
   }
 
   uses
+}
+
+fn new_rate(multiple: Multiple?, millionths: Int) -> NewRate? {
+  multiple.map(times => NewRate { rate: PerUnit.units(times * millionths) })
+}
+
+fn Scene.change(self, day: Int, new: NewPrices) -> Change {
+  var energy = List<BandRate>()
+  for at in reverse 0..@bands.count {
+    if new_rate(new.bands[at], band_rates[at]) is some(found) {
+      energy.push(BandRate { name: "Band {at}", rate: found.rate })
+    }
+  }
+
+  Change {
+    from: @site.date(day),
+    fixed_charge: new.fixed.map(times => Money.units(times * Int(@fixed_cents))),
+    energy,
+    demand: new_rate(new.demand, demand_rate),
+    power_factor: new_rate(new.reactive, reactive_rate),
+    export: new_rate(new.export, @export_rate.millionths),
+  }
 }
 
 fn Scene.tariff(self) -> Tariff {
@@ -202,11 +269,17 @@ fn Scene.tariff(self) -> Tariff {
       while_exporting: @while_exporting,
     },
     export: credit.Terms { rate: PerUnit.units(@export_rate.millionths), protected: @protected },
+    changes: @changes.map((day, new) => @change(day, new)).sorted_by(change => change.from),
+    prorate: @proration.map(terms => Prorate {
+      min_days: terms.base - terms.under,
+      max_days: terms.base + terms.over,
+      base_days: terms.base,
+    }),
   }
 }
 
 pub fn Scene.bill(self) -> Bill {
-  start = @site.start()
+  start = @start()
   readings = @uses().map((index, use) => Reading {
     start: start + 15m * index,
     imported: Kwh.units(use.wh),
@@ -216,5 +289,6 @@ pub fn Scene.bill(self) -> Bill {
 
   history =
     @past_watts.map((age, watts) => PastPeak { month: @site.months_ago(age), kw: Kw.units(watts) })
-  bill.build(@tariff(), @site.month(), readings, history)
+  dates = @reads.map(reads => Dates { from: @site.date(reads.first), to: @site.date(reads.end) })
+  bill.build(@tariff(), @site.month(), readings, history, dates)
 }
