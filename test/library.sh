@@ -15,12 +15,14 @@ import power/bill/credit
 import power/bill/demand
 import power/bill/energy
 import power/bill/formats
+import power/bill/lines
 import power/bill/meter
 import power/bill/peak
 import power/bill/period
 import power/bill/power_factor
+import power/bill/prices
 import power/bill/report
-import power/bill/tariff { Tariff }
+import power/bill/tariff { Prorate, Tariff }
 import power/bill/times
 import power/bill/units
 
@@ -107,6 +109,39 @@ test "a caller can tell that the holidays have run out" {
   next_year = time.YearMonth { year: 2027, month: 2 }
   expect not bill.build(full_tariff(), february, [], []).has_stale_holidays
   expect bill.build(full_tariff(), next_year, [], []).has_stale_holidays
+}
+
+fn on(day: Int) -> time.Date { february.first_day().with_day(day) }
+
+test "a caller bills between two dates, and gets each line's figures" {
+  change = prices.Change {
+    from: on(11),
+    fixed_charge: 30,
+    energy: [prices.BandRate { name: "Other", rate: 4 }],
+    demand: prices.NewRate { rate: 30 },
+    power_factor: prices.NewRate { rate: 2 },
+    export: prices.NewRate { rate: 5 },
+  }
+
+  prorate = Prorate { min_days: 27, max_days: 33, base_days: 30 }
+  tariff = Tariff { ..full_tariff(), changes: [change], prorate }
+  reading = meter.Reading { start: on(12).start_of_day(), imported: 4, exported: 1, reactive: 5 }
+  built = bill.build(tariff, february, [reading], [], period.Dates { from: on(5), to: on(25) })
+
+  dates = period.Dates { from: on(11), to: on(25) }
+  (of_base, of_period) = (units.Share { days: 14, out_of: 30 }, units.Share { days: 14, out_of: 20 })
+  expect built.fixed_lines[1] == lines.FixedLine { dates, share: of_base, fee: 30, amount: 14 }
+  expect built.energy[2] == bill.EnergyLine { band: "Other", dates, kwh: 4, rate: 4, amount: 16 }
+  expect built.demand.billed == 8 and built.excess_reactive == 2
+  expect built.demand_lines[1] == lines.SharedLine { dates, share: of_base, rate: 30, amount: 112 }
+  expect built.reactive_lines[1] == lines.SharedLine { dates, share: of_period, rate: 2, amount: 2.8 }
+  expect built.export_lines[1] == lines.ExportLine { dates, kwh: 1, rate: 5, amount: 5 }
+  expect built.period.dates.days() == 20 and built.stale_holiday_years.is_empty()
+
+  expect bill.build(Tariff { ..tariff, changes: [change, change] }, february, [], [])
+    fails prices.BadChange { problem: :out_of_order, .. }
+  expect bill.build(tariff, february, [], [], period.Dates { from: on(5), to: on(5) })
+    fails period.UnbillableMonth { problem: :days, .. }
 }
 STET
 stet test src/caller.stet
