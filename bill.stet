@@ -6,14 +6,14 @@ import tzdata
 import ./credit { Charges, Credit }
 import ./demand { Demand, PastPeak }
 import ./energy
-import ./lines { ExportLine, FixedLine, SharedLine }
+import ./lines { FixedLine, MeteredLine, SharedLine }
 import ./meter { Reading, Slot, Totals }
 import ./peak
 import ./period { Dates, Period, dates_of, is_billable, is_during }
 import ./power_factor { Factor }
 import ./prices
 import ./tariff { Tariff }
-import ./units { Kvarh, Kwh, Money }
+import ./units { Kvarh, Kw, Kwh, Money }
 
 pub type EnergyLine = lines.EnergyLine
 
@@ -33,7 +33,7 @@ pub data Bill {
   excess_reactive: Kvarh,
   reactive_lines: List<SharedLine>,  // Each is for all of `excess_reactive`.
   charges: Charges,
-  export_lines: List<ExportLine>,
+  export_lines: List<MeteredLine>,
   credit: Credit,
   total: Money,
   missing: List<Moment>,                // The quarter hours that have no reading, in order.
@@ -156,22 +156,10 @@ pub fn build(
     factor_and_excess(tariff.power_factor_terms().threshold, usage.imported, counted_reactive)
   prove 0 <= excess <= 44_160_000_000
 
-  days = period.dates.days()
-  out_of = tariff.whole_charge_days(days)
-  fixed_lines = lines.for_fixed(tariff, period.dates, out_of)
-  demand_lines = lines.share_out(:demand, billed_demand.billed.units, tariff, period.dates, out_of)
-  reactive_lines = lines.share_out(:reactive, excess.units, tariff, period.dates, days)
-  charges = Charges {
-    fixed: fixed_lines.sum(line => line.amount),
-    energy: energy_lines.sum(line => line.amount),
-    demand: demand_lines.sum(line => line.amount),
-    reactive: reactive_lines.sum(line => line.amount),
-  }
-
-  prove charges.fixed + charges.energy + charges.demand + charges.reactive <= 90_000_000_000_000_000
-  export_lines = lines.for_exports(tariff, period, slots)
-  earned = export_lines.sum(line => line.amount)
-  export_credit = credit.apply(tariff.export_terms(), usage.exported, earned, charges)
+  (fixed_lines, demand_lines, reactive_lines) =
+    lines_by_days(tariff, period.dates, billed_demand.billed, excess)
+  charges = add_up(fixed_lines, energy_lines, demand_lines, reactive_lines)
+  (export_lines, export_credit) = credit_exports(tariff, period, slots, charges)
   stale_holiday_years = stale_years(tariff.holidays, period.dates)
 
   Bill {
@@ -215,25 +203,57 @@ pub spec fn is_valid(
     and meter.are_valid(readings, dates_of(month, dates), clocks)
 }
 
-// Bills for two months in a row have each watt-hour of those months once, even if the rates change.
+// Bills whose dates meet have each watt-hour of their periods once, even if their tariffs differ.
 pub proof fn bills_meet(
   tariffs: (Tariff, Tariff),
   months: (time.YearMonth, time.YearMonth),
   readings: [Reading],
-  history: [PastPeak],
+  histories: (List<PastPeak>, List<PastPeak>),
+  dates: (Dates?, Dates?),
 ) {
-  require tariffs.0.time_zone == tariffs.1.time_zone, months.0.months_until(months.1) == 1
-  claim if build(tariffs.0, months.0, readings, history) returns first {
-    if build(tariffs.1, months.1, readings, history) returns second {
+  require tariffs.0.time_zone == tariffs.1.time_zone
+  require dates_of(months.0, dates.0).to == dates_of(months.1, dates.1).from
+  claim if build(tariffs.0, months.0, readings, histories.0, dates.0) returns first {
+    if build(tariffs.1, months.1, readings, histories.1, dates.1) returns second {
       (start, end) = (first.period.start, second.period.start_of(second.period.quarters))
       first.energy.sum(line => line.kwh) + second.energy.sum(line => line.kwh)
         == meter.imported_between(start, end, readings)
     }
   }
 
-  if build(tariffs.0, months.0, readings, history) returns first {
-    if build(tariffs.1, months.1, readings, history) returns second {
+  if build(tariffs.0, months.0, readings, histories.0, dates.0) returns first {
+    if build(tariffs.1, months.1, readings, histories.1, dates.1) returns second {
       meter.periods_share_out(first.period, second.period, readings)
+    }
+  }
+}
+
+// Whatever the changes of price are, the billed demand and the penalized kvarh are the same.
+pub proof fn changes_alter_no_quantity(
+  tariff: Tariff,
+  changes: List<prices.Change>,
+  month: time.YearMonth,
+  readings: [Reading],
+  history: [PastPeak],
+  dates: Dates?,
+) {
+  spec changed = Tariff { ..tariff, changes }
+
+  claim if build(tariff, month, readings, history, dates) returns first {
+    if build(changed, month, readings, history, dates) returns second {
+      first.demand.billed == second.demand.billed
+        and first.excess_reactive == second.excess_reactive
+    }
+  }
+
+  if build(tariff, month, readings, history, dates) returns first {
+    if build(changed, month, readings, history, dates) returns second {
+      prove identical(first.period, second.period)
+      prove first.usage == second.usage and first.ignored_reactive == second.ignored_reactive
+      meter.have_the_same_flows(first.period, readings, readings, first.slots, second.slots)
+      imports_set_the_demand(first, second, history)
+      less_reactive_is_no_worse(first, second)
+      less_reactive_is_no_worse(second, first)
     }
   }
 }
@@ -244,6 +264,7 @@ pub proof fn ignoring_never_costs_more(
   month: time.YearMonth,
   readings: [Reading],
   history: [PastPeak],
+  dates: Dates?,
 ) {
   require tariff.power_factor_terms().while_exporting == :counted
 
@@ -252,17 +273,18 @@ pub proof fn ignoring_never_costs_more(
     power_factor: power_factor.Terms { ..tariff.power_factor_terms(), while_exporting: :ignored },
   }
 
-  claim if build(ignoring, month, readings, history) returns ignored {
-    if build(tariff, month, readings, history) returns counted {
+  claim if build(ignoring, month, readings, history, dates) returns ignored {
+    if build(tariff, month, readings, history, dates) returns counted {
       ignored.charges.reactive <= counted.charges.reactive
     }
   }
 
-  if build(ignoring, month, readings, history) returns ignored {
-    if build(tariff, month, readings, history) returns counted {
+  if build(ignoring, month, readings, history, dates) returns ignored {
+    if build(tariff, month, readings, history, dates) returns counted {
       prove identical(ignored.period, counted.period)
       prove ignored.usage == counted.usage
-      less_reactive_costs_no_more(ignored, counted)
+      less_reactive_is_no_worse(ignored, counted)
+      less_excess_costs_no_more(ignored, counted)
     }
   }
 }
@@ -274,38 +296,39 @@ pub proof fn ignored_reactive_is_free(
   readings: [Reading],
   others: [Reading],
   history: [PastPeak],
+  dates: Dates?,
 ) {
   require tariff.power_factor_terms().while_exporting == :ignored
   require meter.differ_only_while_exporting(readings, others)
-  claim if build(tariff, month, readings, history) returns first {
-    if build(tariff, month, others, history) returns second {
+  claim if build(tariff, month, readings, history, dates) returns first {
+    if build(tariff, month, others, history, dates) returns second {
       first.charges == second.charges and first.total == second.total
     }
   }
 
-  if build(tariff, month, readings, history) returns first {
-    if build(tariff, month, others, history) returns second {
+  if build(tariff, month, readings, history, dates) returns first {
+    if build(tariff, month, others, history, dates) returns second {
       // Both bills have the same imports, exports and counted reactive energy, and those fix every
       // amount.
       prove identical(first.period, second.period)
       meter.have_the_same_totals(first.period, readings, others)
-      meter.have_the_same_imports(first.period, readings, others, first.slots, second.slots)
-      imports_set_the_energy_charge(first, second)
-      imports_set_the_demand_charge(first, second, history)
-      less_reactive_costs_no_more(first, second)
-      less_reactive_costs_no_more(second, first)
-      prove first.charges == second.charges
+      meter.have_the_same_flows(first.period, readings, others, first.slots, second.slots)
+      imports_set_the_demand(first, second, history)
+      less_reactive_is_no_worse(first, second)
+      less_reactive_is_no_worse(second, first)
+      flows_set_the_metered_lines(first, second, readings, others)
+      quantities_set_the_shared_lines(first, second)
+      lines_set_the_total(first, second)
     }
   }
 }
 
-proof fn less_reactive_costs_no_more(less: Bill, more: Bill) {
+proof fn less_reactive_is_no_worse(less: Bill, more: Bill) {
   require less.penalizes_only_the_excess(), more.penalizes_only_the_excess()
   require less.tariff.power_factor_terms().threshold == more.tariff.power_factor_terms().threshold
-  require less.tariff.power_factor_terms().rate == more.tariff.power_factor_terms().rate
   require less.usage.imported == more.usage.imported
   require less.counted_reactive() <= more.counted_reactive()
-  claim less.charges.reactive <= more.charges.reactive
+  claim less.excess_reactive <= more.excess_reactive
 
   power_factor.less_is_no_worse(
     more.tariff.power_factor_terms().threshold,
@@ -315,29 +338,77 @@ proof fn less_reactive_costs_no_more(less: Bill, more: Bill) {
   )
 }
 
-proof fn imports_set_the_energy_charge(first: Bill, second: Bill) {
-  require meter.import_the_same(first.slots, second.slots)
-  require lines.are_for_bands(
-    first.energy, first.tariff.energy, first.tariff, first.period, first.slots,
+proof fn less_excess_costs_no_more(less: Bill, more: Bill) {
+  require less.shares_by_days(), more.shares_by_days(), less.adds_up(), more.adds_up()
+  require less.tariff.power_factor_terms().rate == more.tariff.power_factor_terms().rate
+  require less.tariff.changes == more.tariff.changes, less.period.dates == more.period.dates
+  require less.excess_reactive <= more.excess_reactive
+  claim less.charges.reactive <= more.charges.reactive
+
+  lines.less_costs_no_more(
+    less.reactive_lines,
+    more.reactive_lines,
+    :reactive,
+    (less.excess_reactive.units, more.excess_reactive.units),
+    (less.tariff, more.tariff),
+    more.period.dates,
+    more.period.dates.days(),
   )
-  require lines.are_for_bands(
-    second.energy, first.tariff.energy, first.tariff, first.period, second.slots,
-  )
-  claim first.energy == second.energy
 }
 
-proof fn imports_set_the_demand_charge(first: Bill, second: Bill, history: [PastPeak]) {
-  require meter.import_the_same(first.slots, second.slots)
+proof fn imports_set_the_demand(first: Bill, second: Bill, history: [PastPeak]) {
+  require meter.flow_the_same(first.slots, second.slots)
   require first.tariff.demand == second.tariff.demand, first.period.month == second.period.month
   require first.bills_the_greatest_demand(history), second.bills_the_greatest_demand(history)
-  claim first.charges.demand == second.charges.demand
+  claim first.demand.billed == second.demand.billed
 
   prove every index: Int {
     peak.wh_at(index, first.slots) == peak.wh_at(index, second.slots)
   }
 }
 
+proof fn flows_set_the_metered_lines(
+  first: Bill,
+  second: Bill,
+  readings: [Reading],
+  others: [Reading],
+) {
+  require meter.flow_the_same(first.slots, second.slots)
+  require first.tariff == second.tariff, identical(first.period, second.period)
+  require first.prices_energy_once(readings), second.prices_energy_once(others)
+  require first.prices_exports_once(readings), second.prices_exports_once(others)
+  claim first.energy == second.energy and first.export_lines == second.export_lines
+
+  lines.imports_set_the_lines(
+    first.energy, second.energy, first.tariff.energy, first.tariff, first.period, first.slots,
+    second.slots,
+  )
+  prove first.slots.map(slot => meter.exported_in(slot))
+    == second.slots.map(slot => meter.exported_in(slot))
+}
+
+proof fn quantities_set_the_shared_lines(first: Bill, second: Bill) {
+  require first.tariff == second.tariff, first.period.dates == second.period.dates
+  require first.demand.billed == second.demand.billed,
+    first.excess_reactive == second.excess_reactive
+  require first.shares_by_days(), second.shares_by_days()
+  claim first.fixed_lines == second.fixed_lines
+  claim first.demand_lines == second.demand_lines
+  claim first.reactive_lines == second.reactive_lines
+}
+
+proof fn lines_set_the_total(first: Bill, second: Bill) {
+  require first.tariff == second.tariff, first.adds_up(), second.adds_up()
+  require first.fixed_lines == second.fixed_lines, first.energy == second.energy
+  require first.demand_lines == second.demand_lines, first.reactive_lines == second.reactive_lines
+  require first.export_lines == second.export_lines
+  claim first.charges == second.charges and first.total == second.total
+}
+
 fn reactive_to_ignore(terms: power_factor.Terms, slots: [Slot]) -> Kvarh {
+  proved require slots.size <= 46 * 96
+  claim never panics
+
   match terms.while_exporting {
     :counted => 0
     :ignored => meter.exporting_reactive(slots)
@@ -350,6 +421,110 @@ fn factor_and_excess(threshold: Factor, imported: Kwh, reactive: Kvarh) -> (Fact
   claim never panics
 
   (power_factor.measure(imported, reactive), power_factor.excess(threshold, imported, reactive))
+}
+
+// The lines of the fixed charge, demand and the penalty.
+fn lines_by_days(
+  tariff: Tariff,
+  dates: Dates,
+  billed: Kw,
+  excess: Kvarh,
+) -> (List<FixedLine>, List<SharedLine>, List<SharedLine>) {
+  require 1 <= dates.days() <= 45, 0 <= billed <= 40_000_000, 0 <= excess <= 44_160_000_000
+  claim never panics
+  claim are_shared_by_days(result.0, result.1, result.2, tariff, dates, billed, excess)
+  claim if excess == 0 { result.2.sum(line => line.amount) == 0 }
+  claim (every line in result.0 { line.amount >= 0 })
+    and result.0.sum(line => line.amount) <= 1_610_000_000_000_000
+  claim (every line in result.1 { line.amount >= 0 })
+    and result.1.sum(line => line.amount) <= 70_000_000_000_000
+  claim (every line in result.2 { line.amount >= 0 })
+    and result.2.sum(line => line.amount) <= 44_160_000_000_000_001
+
+  out_of = tariff.whole_charge_days(dates.days())
+  (
+    lines.for_fixed(tariff, dates, out_of),
+    lines.share_out(:demand, billed.units, tariff, dates, out_of),
+    lines.share_out(:reactive, excess.units, tariff, dates, dates.days()),
+  )
+}
+
+// Only the fixed charge and demand are ever prorated.
+spec fn are_shared_by_days(
+  fixed: [FixedLine],
+  demand: [SharedLine],
+  reactive: [SharedLine],
+  tariff: Tariff,
+  dates: Dates,
+  billed: Kw,
+  excess: Kvarh,
+) -> Bool {
+  days = time.epoch_day(dates.to) - time.epoch_day(dates.from)
+  out_of = match tariff.prorate {
+    some(prorate) if days < prorate.min_days or days > prorate.max_days => prorate.base_days
+    else => days
+  }
+
+  lines.are_for_fixed(fixed, tariff, dates, out_of)
+    and lines.are_shares(demand, :demand, billed.units, tariff, dates, out_of)
+    and lines.are_shares(reactive, :reactive, excess.units, tariff, dates, days)
+}
+
+fn add_up(
+  fixed: [FixedLine],
+  energy: [EnergyLine],
+  demand: [SharedLine],
+  reactive: [SharedLine],
+) -> Charges {
+  // No amount is negative, and the limits in units.stet bound each charge, so no sum overflows.
+  proved require (every line in fixed { line.amount >= 0 })
+    and fixed.sum(line => line.amount) <= 1_610_000_000_000_000
+  proved require (every line in energy { line.amount >= 0 })
+    and energy.sum(line => line.amount) <= 44_160_000_000_000_000
+  proved require (every line in demand { line.amount >= 0 })
+    and demand.sum(line => line.amount) <= 70_000_000_000_000
+  proved require (every line in reactive { line.amount >= 0 })
+    and reactive.sum(line => line.amount) <= 44_160_000_000_000_001
+  claim never panics
+  claim result.fixed + result.energy + result.demand + result.reactive <= 91_000_000_000_000_000
+
+  Charges {
+    fixed: fixed.sum(line => line.amount),
+    energy: energy.sum(line => line.amount),
+    demand: demand.sum(line => line.amount),
+    reactive: reactive.sum(line => line.amount),
+  }
+}
+
+// The credit is added up, and applied once to all the charges.
+fn credit_exports(
+  tariff: Tariff,
+  period: Period,
+  slots: [Slot],
+  charges: Charges,
+) -> (List<MeteredLine>, Credit) {
+  require slots.size == period.quarters
+  proved require charges.fixed + charges.energy + charges.demand + charges.reactive
+    <= 91_000_000_000_000_000
+  claim never panics
+  claim lines.are_metered(
+    result.0,
+    :export,
+    slots.map(slot => meter.exported_in(slot)),
+    tariff,
+    period,
+  )
+  claim result.1.exported == slots.sum(slot => meter.exported_in(slot))
+  claim result.1.exported == result.0.sum(line => line.kwh)
+  claim result.1.earned == result.0.sum(line => line.amount)
+  claim result.1.is_fair(tariff.export_terms(), charges)
+
+  exports = slots.map(slot => meter.exported_in(slot))
+  found = lines.metered(:export, exports, tariff, period)
+  prove exports.sum() <= 44_160_000_000
+  prove found.sum(line => line.amount) <= 44_160_000_000_000_000
+  earned = found.sum(line => line.amount)
+  (found, credit.apply(tariff.export_terms(), exports.sum(), earned, charges))
 }
 
 fn stale_years(holidays: [time.Date], dates: Dates) -> List<time.Year> {
@@ -397,7 +572,13 @@ spec fn Bill.prices_energy_once(self, readings: [Reading]) -> Bool {
 
 spec fn Bill.prices_exports_once(self, readings: [Reading]) -> Bool {
   @export_lines.sum(line => line.kwh) == meter.exported_during(@period, readings)
-    and lines.are_for_exports(@export_lines, @tariff, @period, @slots)
+    and lines.are_metered(
+      @export_lines,
+      :export,
+      @slots.map(slot => meter.exported_in(slot)),
+      @tariff,
+      @period,
+    )
 }
 
 spec fn Bill.bills_the_greatest_demand(self, history: [PastPeak]) -> Bool {
@@ -431,17 +612,11 @@ spec fn Bill.spares_a_good_power_factor(self) -> Bool {
   }
 }
 
-// Only the fixed charge and demand are ever prorated.
 spec fn Bill.shares_by_days(self) -> Bool {
-  (dates, days) = (@period.dates, @period.dates.days())
-  out_of = match @tariff.prorate {
-    some(prorate) if days < prorate.min_days or days > prorate.max_days => prorate.base_days
-    else => days
-  }
-
-  lines.are_for_fixed(@fixed_lines, @tariff, dates, out_of)
-    and lines.are_shares(@demand_lines, :demand, @demand.billed.units, @tariff, dates, out_of)
-    and lines.are_shares(@reactive_lines, :reactive, @excess_reactive.units, @tariff, dates, days)
+  are_shared_by_days(
+    @fixed_lines, @demand_lines, @reactive_lines, @tariff, @period.dates, @demand.billed,
+    @excess_reactive,
+  )
 }
 
 spec fn Bill.adds_up(self) -> Bool {

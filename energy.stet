@@ -7,7 +7,7 @@ import zone
 import ./meter { Slot, imported_in }
 import ./period { Period }
 import ./times { Day, Span, TimeOfUse, is_in_span, time_of_use_at }
-import ./units { Kwh, Rate }
+import ./units { IntervalKwh, Rate }
 
 // An empty list could mean no times, or all that are left over.
 pub type Spans = List<Span> where not it.is_empty(), "can't be empty"
@@ -193,7 +193,7 @@ pub spec fn times_in(period: Period, holidays: [time.Date]) -> [TimeOfUse] {
 }
 
 // What each slot imported in this band. `whens` has each slot's time of use.
-pub fn Band.imports(self, bands: [Band], whens: [TimeOfUse], slots: [Slot]) -> List<Kwh> {
+pub fn Band.imports(self, bands: [Band], whens: [TimeOfUse], slots: [Slot]) -> List<IntervalKwh> {
   require whens.size == slots.size
   claim result == imports_under(self, bands, whens, slots)
 
@@ -205,7 +205,51 @@ pub fn Band.imports(self, bands: [Band], whens: [TimeOfUse], slots: [Slot]) -> L
 }
 
 // What was imported at the times when a band applies, and nothing at the others.
-pub spec fn imports_under(band: Band, bands: [Band], whens: [TimeOfUse], slots: [Slot]) -> [Kwh] {
+pub spec fn imports_under(
+  band: Band,
+  bands: [Band],
+  whens: [TimeOfUse],
+  slots: [Slot],
+) -> [IntervalKwh] {
   range_list(0, min(whens.size, slots.size))
     .map(index => if is_in_band(whens[index], band, bands) { imported_in(slots[index]) } else { 0 })
+}
+
+// If each time has one band, the bands have every imported watt-hour once.
+pub proof fn bands_share_out(bands: [Band], whens: [TimeOfUse], slots: [Slot]) {
+  require whens.size == slots.size, every when in whens { has_one_band(when, bands) }
+  claim bands.sum(band => imports_under(band, bands, whens, slots).sum())
+    == slots.sum(slot => imported_in(slot))
+
+  indexes = range_list(0, slots.size)
+  prove every index in indexes {
+    imported_in(slots[index]).units == bands.sum(band => wh_under(band, index, bands, whens, slots))
+  } by {
+    only_one_gets(imported_in(slots[index]).units, whens[index], bands)
+  }
+
+  sum_by_rows_or_columns(
+    bands,
+    indexes,
+    (band, index) => wh_under(band, index, bands, whens, slots),
+    band => imports_under(band, bands, whens, slots).sum().units,
+    index => meter.imported_in(slots.get(index) else none).units,
+  )
+}
+
+spec fn wh_under(band: Band, index: Int, bands: [Band], whens: [TimeOfUse], slots: [Slot]) -> Int {
+  if 0 <= index < min(whens.size, slots.size) and is_in_band(whens[index], band, bands) {
+    imported_in(slots[index]).units
+  } else {
+    0
+  }
+}
+
+proof fn only_one_gets(wh: Int, when: TimeOfUse, bands: [Band]) {
+  require has_one_band(when, bands)
+  claim bands.sum(band => if is_in_band(when, band, bands) { wh } else { 0 }) == wh
+
+  if bands.find_where(band => is_in_band(when, band, bands)) is some(at) {
+    sum_differs_at(bands, at, band => if is_in_band(when, band, bands) { wh } else { 0 }, _ => 0)
+  }
 }

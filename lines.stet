@@ -1,40 +1,110 @@
 // A bill's priced lines. An item has a line for each run of days on which it has one price.
 pub module
 
-import ./energy
+import ./energy { Band }
 import ./meter { Slot }
 import ./period { Dates, Period }
 import ./prices { Item, Part, split }
 import ./tariff { Tariff }
-import ./units { DayCount, Fee, Kwh, Money, PerUnit, Rate, Share, is_price, price }
+import ./units { DayCount, Fee, IntervalKwh, Kwh, Money, PerUnit, Rate, Share, is_price, price }
 
+// What was imported or exported on some days.
+pub data MeteredLine { dates: Dates, kwh: Kwh, rate: Rate, amount: Money }
 pub data EnergyLine { band: Text, dates: Dates, kwh: Kwh, rate: Rate, amount: Money }
-pub data ExportLine { dates: Dates, kwh: Kwh, rate: Rate, amount: Money }
 
 pub data FixedLine { dates: Dates, share: Share, fee: Fee, amount: Money }
 
 // A share of the demand charge or the penalty, whose quantity is the whole period's.
 pub data SharedLine { dates: Dates, share: Share, rate: Rate, amount: Money }
 
+// Prices each quarter hour by when it starts. `amounts` has one for each of them.
+internal fn metered(
+  item: Item,
+  amounts: [IntervalKwh],
+  tariff: Tariff,
+  period: Period,
+) -> List<MeteredLine> {
+  require item is not :fixed, amounts.size == period.quarters
+  claim never panics
+  claim are_metered(result, item, amounts, tariff, period)
+  claim result.sum(line => line.kwh) == amounts.sum()
+  claim every line in result { line.amount >= 0 }
+  claim result.sum(line => line.amount.units) <= 100_000 * result.sum(line => line.kwh.units)
+
+  parts = split(period.dates, tariff, item)
+  proof parts_share_out(parts, period.dates, period, amounts)
+  prove meter.sum_during(period.dates, period, amounts) == amounts.sum()
+  parts.map(part => {
+    (kwh, rate) = (meter.total_during(part.dates, period, amounts), PerUnit.units(part.price))
+    MeteredLine { dates: part.dates, kwh, rate, amount: price(kwh.units, rate) }
+  })
+}
+
+pub spec fn are_metered(
+  lines: [MeteredLine],
+  item: Item,
+  amounts: [IntervalKwh],
+  tariff: Tariff,
+  period: Period,
+) -> Bool {
+  opaque
+
+  parts = split(period.dates, tariff, item)
+  lines.size == parts.size and every at, line in lines {
+    Part { dates: line.dates, price: line.rate.units } == parts[at]
+      and line.kwh == meter.sum_during(line.dates, period, amounts)
+      and is_price(line.amount, line.kwh.units, line.rate)
+  }
+}
+
+proof fn parts_share_out(parts: [Part], dates: Dates, period: Period, amounts: [IntervalKwh]) {
+  require prices.cover(parts, dates), amounts.size == period.quarters
+  require dates.from == period.dates.from, dates.to <= period.dates.to
+  claim parts.sum(part => meter.sum_during(part.dates, period, amounts))
+    == meter.sum_during(dates, period, amounts)
+
+  if parts.last() is some(last) {
+    prices.the_rest_cover_the_days_before(parts, dates)
+    parts_share_out(
+      parts[..parts.size - 1],
+      Dates { ..dates, to: last.dates.from },
+      period,
+      amounts,
+    )
+    meter.days_share_out(dates, last.dates.from, period, amounts)
+  }
+}
+
 // The bands come in the tariff's order, and each band's lines in date order.
-pub fn for_energy(tariff: Tariff, period: Period, slots: [Slot]) -> List<EnergyLine> {
+internal fn for_energy(tariff: Tariff, period: Period, slots: [Slot]) -> List<EnergyLine> {
   require slots.size == period.quarters
+  proved require energy.cover_the_year(tariff.energy, tariff.holidays)
+  claim never panics
   claim are_for_bands(result, tariff.energy, tariff, period, slots)
+  claim result.sum(line => line.kwh) == slots.sum(slot => meter.imported_in(slot))
+  claim every line in result { line.amount >= 0 }
+  claim result.sum(line => line.amount.units) <= 100_000 * result.sum(line => line.kwh.units)
 
   whens = energy.times_of_use(period, tariff.holidays)
+  proof energy.cover_every_period(tariff.energy, tariff.holidays, period)
+  proof energy.bands_share_out(tariff.energy, whens, slots)
   var found = List<EnergyLine>()
-  for band in tariff.energy {
-    imports = band.imports(tariff.energy, whens, slots)
-    for part in split(period.dates, tariff, :energy(band)) {
-      (kwh, rate) = (meter.total_during(part.dates, period, imports), PerUnit.units(part.price))
-      found.push(EnergyLine {
-        band: band.name,
-        dates: part.dates,
-        kwh,
-        rate,
-        amount: price(kwh.units, rate),
-      })
-    }
+  for at, band in tariff.energy {
+    invariant are_for_bands(found, tariff.energy[..at], tariff, period, slots)
+    invariant found.sum(line => line.kwh) == tariff.energy[..at].sum(
+      done => energy.imports_under(done, tariff.energy, whens, slots).sum()
+    )
+    invariant every line in found { line.amount >= 0 }
+    invariant found.sum(line => line.amount.units) <= 100_000 * found.sum(line => line.kwh.units)
+
+    parts = metered(:energy(band), band.imports(tariff.energy, whens, slots), tariff, period)
+    found.append(parts.map(part => EnergyLine {
+      band: band.name,
+      dates: part.dates,
+      kwh: part.kwh,
+      rate: part.rate,
+      amount: part.amount,
+    }))
   }
 
   found
@@ -43,11 +113,13 @@ pub fn for_energy(tariff: Tariff, period: Period, slots: [Slot]) -> List<EnergyL
 // The lines are those of each of these bands in turn.
 pub spec fn are_for_bands(
   lines: [EnergyLine],
-  bands: [energy.Band],
+  bands: [Band],
   tariff: Tariff,
   period: Period,
   slots: [Slot],
 ) -> Bool {
+  opaque
+
   band = bands.last() else return lines.size == 0
   parts = split(period.dates, tariff, :energy(band))
   imports =
@@ -55,74 +127,118 @@ pub spec fn are_for_bands(
   first = lines.size - parts.size
   first >= 0
     and are_for_bands(lines[..first], bands[..bands.size - 1], tariff, period, slots)
-    and every at, part in parts {
-      line = lines[first + at]
+    and every at, line in lines[first..] {
       line.band == band.name
-        and Part { dates: line.dates, price: line.rate.units } == part
-        and line.kwh == meter.sum_during(part.dates, period, imports)
+        and Part { dates: line.dates, price: line.rate.units } == parts[at]
+        and line.kwh == meter.sum_during(line.dates, period, imports)
         and is_price(line.amount, line.kwh.units, line.rate)
     }
 }
 
-pub fn for_exports(tariff: Tariff, period: Period, slots: [Slot]) -> List<ExportLine> {
-  claim are_for_exports(result, tariff, period, slots)
-
-  exports: List<Kwh> = slots.map(slot => meter.exported_in(slot))
-  split(period.dates, tariff, :export).map(part => {
-    (kwh, rate) = (meter.total_during(part.dates, period, exports), PerUnit.units(part.price))
-    ExportLine { dates: part.dates, kwh, rate, amount: price(kwh.units, rate) }
-  })
-}
-
-pub spec fn are_for_exports(
-  lines: [ExportLine],
+// The same imports get the same lines.
+pub proof fn imports_set_the_lines(
+  lines: [EnergyLine],
+  others: [EnergyLine],
+  bands: [Band],
   tariff: Tariff,
   period: Period,
   slots: [Slot],
-) -> Bool {
-  parts = split(period.dates, tariff, :export)
-  lines.size == parts.size and every at, line in lines {
-    Part { dates: line.dates, price: line.rate.units } == parts[at]
-      and line.kwh
-        == meter.sum_during(line.dates, period, slots.map(slot => meter.exported_in(slot)))
-      and is_price(line.amount, line.kwh.units, line.rate)
+  other_slots: [Slot],
+) {
+  require meter.flow_the_same(slots, other_slots)
+  require are_for_bands(lines, bands, tariff, period, slots)
+  require are_for_bands(others, bands, tariff, period, other_slots)
+  claim lines == others
+
+  if bands.last() is some(band) {
+    count = split(period.dates, tariff, :energy(band)).size
+    whens = energy.times_in(period, tariff.holidays)
+    imports_set_the_lines(
+      lines[..lines.size - count],
+      others[..others.size - count],
+      bands[..bands.size - 1],
+      tariff,
+      period,
+      slots,
+      other_slots,
+    )
+    prove energy.imports_under(band, tariff.energy, whens, slots)
+      == energy.imports_under(band, tariff.energy, whens, other_slots)
+    prove lines[lines.size - count..] == others[others.size - count..]
   }
 }
 
 // Each line pays for its days, out of `out_of`.
-pub fn for_fixed(tariff: Tariff, dates: Dates, out_of: DayCount) -> List<FixedLine> {
+internal fn for_fixed(tariff: Tariff, dates: Dates, out_of: DayCount) -> List<FixedLine> {
+  require 1 <= dates.days() <= 45
+  claim never panics
   claim are_for_fixed(result, tariff, dates, out_of)
+  claim every line in result { line.amount >= 0 }
+  claim result.sum(line => line.amount.units) * out_of <= 100_000_000_000_000_045 * dates.days()
 
-  split(dates, tariff, :fixed).map(part => {
+  parts = split(dates, tariff, :fixed)
+  var found = List<FixedLine>()
+  for at, part in parts {
+    invariant found.sum(line => line.amount.units) * out_of
+      <= 100_000_000_000_000_045 * parts[..at].sum(done => done.dates.days())
+
     (share, fee) = (Share { days: part.dates.days(), out_of }, Money.units(part.price))
-    FixedLine { dates: part.dates, share, fee, amount: share.of_fee(fee) }
-  })
+    found.push(FixedLine { dates: part.dates, share, fee, amount: share.of_fee(fee) })
+  }
+
+  found
 }
 
 pub spec fn are_for_fixed(lines: [FixedLine], tariff: Tariff, dates: Dates, out_of: Int) -> Bool {
+  opaque
+
   parts = split(dates, tariff, :fixed)
-  lines.size == parts.size and every at, line in lines {
-    Part { dates: line.dates, price: line.fee.units } == parts[at]
-      and (line.share.days, line.share.out_of) == (line.dates.days(), out_of)
-      and line.share.comes_to(line.amount, line.fee.units * 10_000_000)
-  }
+  lines.size == parts.size
+    and lines.sum(line => line.share.days) == dates.days()
+    and every at, line in lines {
+      Part { dates: line.dates, price: line.fee.units } == parts[at]
+        and (line.share.days, line.share.out_of) == (line.dates.days(), out_of)
+        and line.share.comes_to(line.amount, line.fee.units * 10_000_000)
+    }
 }
 
 // Each line pays for the whole quantity, times its days out of `out_of`.
-pub fn share_out(
+internal fn share_out(
   item: Item,
   thousandths: Int,
   tariff: Tariff,
   dates: Dates,
   out_of: DayCount,
 ) -> List<SharedLine> {
-  require item is not :fixed, thousandths >= 0
+  require item is not :fixed, 1 <= dates.days() <= 45
+  proved require Share { days: dates.days(), out_of }.fits(thousandths)
+  claim never panics
   claim are_shares(result, item, thousandths, tariff, dates, out_of)
+  claim if thousandths == 0 { result.sum(line => line.amount) == 0 }
+  claim every line in result { line.amount >= 0 }
+  claim result.sum(line => line.amount.units) * out_of
+    <= (100_000 * thousandths + 45) * dates.days()
 
-  split(dates, tariff, item).map(part => {
+  parts = split(dates, tariff, item)
+  var found = List<SharedLine>()
+  for at, part in parts {
+    invariant found.sum(line => line.amount.units) * out_of
+      <= (100_000 * thousandths + 45) * parts[..at].sum(done => done.dates.days())
+    invariant found.sum(line => line.share.days) == parts[..at].sum(done => done.dates.days())
+    invariant if thousandths == 0 { found.sum(line => line.amount) == 0 }
+
     (share, rate) = (Share { days: part.dates.days(), out_of }, PerUnit.units(part.price))
-    SharedLine { dates: part.dates, share, rate, amount: share.of_price(thousandths, rate) }
-  })
+    prove share.days <= dates.days()
+    prove thousandths * share.days <= thousandths * dates.days()
+    found.push(SharedLine {
+      dates: part.dates,
+      share,
+      rate,
+      amount: share.of_price(thousandths, rate),
+    })
+  }
+
+  found
 }
 
 pub spec fn are_shares(
@@ -133,10 +249,36 @@ pub spec fn are_shares(
   dates: Dates,
   out_of: Int,
 ) -> Bool {
+  opaque
+
   parts = split(dates, tariff, item)
-  lines.size == parts.size and every at, line in lines {
-    Part { dates: line.dates, price: line.rate.units } == parts[at]
-      and (line.share.days, line.share.out_of) == (line.dates.days(), out_of)
-      and line.share.comes_to(line.amount, thousandths * line.rate.units)
+  lines.size == parts.size
+    and lines.sum(line => line.share.days) == dates.days()
+    and every at, line in lines {
+      Part { dates: line.dates, price: line.rate.units } == parts[at]
+        and (line.share.days, line.share.out_of) == (line.dates.days(), out_of)
+        and line.share.comes_to(line.amount, thousandths * line.rate.units)
+    }
+}
+
+// At the same prices, a smaller quantity never costs more.
+pub proof fn less_costs_no_more(
+  less: [SharedLine],
+  more: [SharedLine],
+  item: Item,
+  thousandths: (Int, Int),
+  tariffs: (Tariff, Tariff),
+  dates: Dates,
+  out_of: Int,
+) {
+  require thousandths.0 <= thousandths.1
+  require split(dates, tariffs.0, item) == split(dates, tariffs.1, item)
+  require are_shares(less, item, thousandths.0, tariffs.0, dates, out_of)
+  require are_shares(more, item, thousandths.1, tariffs.1, dates, out_of)
+  claim less.sum(line => line.amount) <= more.sum(line => line.amount)
+
+  prove every at, line in less { line.amount <= more[at].amount } by {
+    prove line.share == more[at].share and line.rate == more[at].rate
+    line.share.keeps_the_order((line.amount, more[at].amount), thousandths, line.rate)
   }
 }

@@ -167,7 +167,7 @@ pub proof fn have_the_same_totals(period: Period, readings: [Reading], others: [
   }
 }
 
-pub proof fn have_the_same_imports(
+pub proof fn have_the_same_flows(
   period: Period,
   readings: [Reading],
   others: [Reading],
@@ -177,12 +177,15 @@ pub proof fn have_the_same_imports(
   require differ_only_while_exporting(readings, others)
   require are_valid(readings, period.dates, period.clocks)
   require is_placed(slots, period, readings), is_placed(other_slots, period, others)
-  claim import_the_same(slots, other_slots)
+  claim flow_the_same(slots, other_slots)
 }
 
-pub spec fn import_the_same(slots: [Slot], others: [Slot]) -> Bool {
-  slots.size == others.size
-    and every index, slot in slots { imported_in(slot) == imported_in(others[index]) }
+// Each quarter hour imports and exports as much in one list as in the other.
+pub spec fn flow_the_same(slots: [Slot], others: [Slot]) -> Bool {
+  slots.size == others.size and every index, slot in slots {
+    imported_in(slot) == imported_in(others[index])
+      and exported_in(slot) == exported_in(others[index])
+  }
 }
 
 // Two periods whose dates meet share out all that was imported from the start of one to the end of
@@ -278,8 +281,11 @@ pub fn totals(slots: [Slot]) -> Totals {
 }
 
 // Adds up the quarter hours that start during these dates. `amounts` has one for each slot.
-pub fn total_during(dates: Dates, period: Period, amounts: [Kwh]) -> Kwh {
+pub fn total_during(dates: Dates, period: Period, amounts: [IntervalKwh]) -> Kwh {
+  require amounts.size == period.quarters
+  claim never panics
   claim result == sum_during(dates, period, amounts)
+  claim 0 <= result.units <= 10_000_000_000 * amounts.size
 
   (start, end) = (period.clocks.start_of_day(dates.from), period.clocks.start_of_day(dates.to))
   var total: Kwh = 0
@@ -290,13 +296,26 @@ pub fn total_during(dates: Dates, period: Period, amounts: [Kwh]) -> Kwh {
   total
 }
 
-pub spec fn sum_during(dates: Dates, period: Period, amounts: [Kwh]) -> Kwh {
+pub spec fn sum_during(dates: Dates, period: Period, amounts: [IntervalKwh]) -> Kwh {
   range_list(0, amounts.size)
     .sum(index => if is_during(period.start + 15m * index, dates, period.clocks) {
       amounts[index]
     } else {
       0
     })
+}
+
+// Cutting some of a period's days in two loses no quarter hour, and repeats none.
+pub proof fn days_share_out(dates: Dates, cut: time.Date, period: Period, amounts: [IntervalKwh]) {
+  require amounts.size == period.quarters
+  require period.dates.from <= dates.from <= cut < dates.to <= period.dates.to
+  claim sum_during(Dates { ..dates, to: cut }, period, amounts)
+      + sum_during(Dates { ..dates, from: cut }, period, amounts)
+    == sum_during(dates, period, amounts)
+
+  prove period.clocks.start_of_day(dates.from) <= period.clocks.start_of_day(cut)
+  prove dates.to == period.dates.to
+    or period.clocks.start_of_day(cut) <= period.clocks.start_of_day(dates.to)
 }
 
 // The reactive energy of the quarter hours that export more than they import.

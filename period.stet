@@ -15,9 +15,28 @@ pub fn Dates.days(self) -> Int { time.days_between(@from, @to) }
 // The years that have any of these days, in order.
 pub fn Dates.years(self) -> List<time.Year> {
   require @from < @to
+  claim never panics
+  claim every at, year in result { year == @from.year + at }
+  claim every year: time.Year {
+    result.has(year) == (@from.year <= year and time.Date { year, month: 1, day: 1 } < @to)
+  }
 
   last = @to.plus_days(-1) else panic("`from` is an earlier date")
-  List.filled_by(last.year - @from.year + 1, at => time.Year(@from.year + at))
+  years = List.filled_by(last.year - @from.year + 1, at => time.Year(@from.year + at))
+  prove every year: time.Year {
+    (year <= last.year) == (time.Date { year, month: 1, day: 1 } < @to)
+  } by {
+    time.epoch_day_is_monotonic(last, time.Date { year, month: 1, day: 1 })
+    time.epoch_day_is_monotonic(time.Date { year, month: 1, day: 1 }, @to)
+  }
+
+  prove every year: time.Year {
+    if @from.year <= year <= last.year { years.has(year) }
+  } by {
+    prove years[year - @from.year] == year
+  }
+
+  years
 }
 
 // No period of 45 days is longer, whatever its clocks do.

@@ -123,7 +123,13 @@ pub type Item = fixed | energy(Band) | demand | reactive | export
 // A price in its smallest units: cents for the fixed charge, and millionths for every other item.
 pub type Price = Int
 
+spec fn Item.highest_price(self) -> Int {
+  if self is :fixed { 100_000_000_000_000_000 } else { 1_000_000_000_000 }
+}
+
 fn own_price(tariff: Tariff, item: Item) -> Price {
+  claim is_own_price(result, tariff, item)
+
   match item {
     :fixed => tariff.fixed_charge.units
     :energy(band) => band.rate.units
@@ -133,7 +139,20 @@ fn own_price(tariff: Tariff, item: Item) -> Price {
   }
 }
 
+spec fn is_own_price(price: Int, tariff: Tariff, item: Item) -> Bool {
+  match item {
+    :fixed => price == tariff.fixed_charge.units
+    :energy(band) => price == band.rate.units
+    :demand => price == tariff.demand.rate.units
+    :reactive => price == if tariff.power_factor is some(terms) { terms.rate.units } else { 0 }
+    :export => price == if tariff.export is some(terms) { terms.rate.units } else { 0 }
+  }
+}
+
 fn Change.price_of(self, item: Item) -> Price? {
+  claim (result is not none) == @prices(item)
+  claim if result is some(price) { @sets(item, price) and 0 <= price <= item.highest_price() }
+
   match item {
     :fixed => @fixed_charge?.units
     :energy(band) => @energy.first_where(new => new.name == band.name)?.rate.units
@@ -143,12 +162,53 @@ fn Change.price_of(self, item: Item) -> Price? {
   }
 }
 
-pub fn price_on(date: time.Date, tariff: Tariff, item: Item) -> Price {
-  for change in reverse tariff.changes {
+spec fn Change.prices(self, item: Item) -> Bool {
+  match item {
+    :fixed => @fixed_charge is not none
+    :energy(band) => any new in @energy { new.name == band.name }
+    :demand => @demand is not none
+    :reactive => @power_factor is not none
+    :export => @export is not none
+  }
+}
+
+spec fn Change.sets(self, item: Item, price: Int) -> Bool {
+  match item {
+    :fixed => @fixed_charge is some(fee) and fee.units == price
+    :energy(band) => any new in @energy { new.name == band.name and new.rate.units == price }
+    :demand => @demand is some(new) and new.rate.units == price
+    :reactive => @power_factor is some(new) and new.rate.units == price
+    :export => @export is some(new) and new.rate.units == price
+  }
+}
+
+// `own` is the item's price before any change.
+fn price_on(date: time.Date, item: Item, own: Price, changes: [Change]) -> Price {
+  claim is_in_force(result, date, item, own, changes)
+  claim result == own or 0 <= result <= item.highest_price()
+
+  for at, change in reverse changes {
+    invariant are_silent(changes, at, date, item)
+
     if change.from <= date and change.price_of(item) is some(price) { return price }
   }
 
-  own_price(tariff, item)
+  own
+}
+
+// The price was set by the last change that priced the item on or before this date, or else it's
+// the tariff's own.
+spec fn is_in_force(price: Int, date: time.Date, item: Item, own: Int, changes: [Change]) -> Bool {
+  opaque
+
+  (price == own and are_silent(changes, 0, date, item)) or any at, change in changes {
+    change.from <= date and change.sets(item, price) and are_silent(changes, at + 1, date, item)
+  }
+}
+
+// From the change at `first` on, none has priced the item by this date.
+spec fn are_silent(changes: [Change], first: Int, date: time.Date, item: Item) -> Bool {
+  every at, change in changes { at < first or date < change.from or not change.prices(item) }
 }
 
 // Days on which an item has one price.
@@ -156,10 +216,45 @@ pub data Part { dates: Dates, price: Price }
 
 // Cuts the days wherever the item's own price changes, and nowhere else.
 pub fn split(dates: Dates, tariff: Tariff, item: Item) -> List<Part> {
-  var parts = List<Part>(), from = dates.from, price = price_on(dates.from, tariff, item)
+  claim never panics
+  claim if dates.from < dates.to {
+    cover(result, dates) and are_priced(result, item, own_price(tariff, item), tariff.changes)
+  }
+
+  claim result.sum(part => part.dates.days()) == dates.days()
+  claim every part in result { 0 <= part.price <= item.highest_price() }
+
+  cut(dates, item, own_price(tariff, item), tariff.changes)
+}
+
+fn cut(dates: Dates, item: Item, own: Price, changes: [Change]) -> List<Part> {
+  claim never panics
+  claim if dates.from < dates.to {
+    cover(result, dates) and are_priced(result, item, own, changes)
+  }
+
+  claim result.sum(part => part.dates.days()) == dates.days()
+  claim every part in result { part.price == own or 0 <= part.price <= item.highest_price() }
+
+  var parts = List<Part>(), from = dates.from, price = price_on(dates.from, item, own, changes)
   for day in 1..dates.days() {
+    invariant parts.size < day and time.epoch_day(from) < time.epoch_day(dates.from) + day
+    invariant cover(parts, Dates { from: dates.from, to: from })
+    invariant are_priced(parts, item, own, changes)
+    invariant if parts.last() is some(last) { last.price != price }
+    invariant every date: time.Date {
+      if time.epoch_day(from) <= time.epoch_day(date) < time.epoch_day(dates.from) + day {
+        is_in_force(price, date, item, own, changes)
+      }
+    }
+
+    invariant parts.sum(part => part.dates.days())
+      == time.epoch_day(from) - time.epoch_day(dates.from)
+    invariant price == own or 0 <= price <= item.highest_price()
+    invariant every part in parts { part.price == own or 0 <= part.price <= item.highest_price() }
+
     date = dates.from.plus_days(day) else panic("this is before `dates.to`")
-    new_price = price_on(date, tariff, item)
+    new_price = price_on(date, item, own, changes)
     if new_price != price {
       parts.push(Part { dates: Dates { from, to: date }, price })
       (from, price) = (date, new_price)
@@ -168,4 +263,45 @@ pub fn split(dates: Dates, tariff: Tariff, item: Item) -> List<Part> {
 
   parts.push(Part { dates: Dates { from, to: dates.to }, price })
   parts
+}
+
+// The parts lie end to end over just these dates, and none is empty.
+pub spec fn cover(parts: [Part], dates: Dates) -> Bool {
+  if parts.size == 0 { return dates.from == dates.to }
+
+  parts[0].dates.from == dates.from
+    and parts[parts.size - 1].dates.to == dates.to
+    and (every at in 1..parts.size { parts[at - 1].dates.to == parts[at].dates.from })
+    and (every part in parts { dates.from <= part.dates.from < part.dates.to <= dates.to })
+    and every at, part in parts {
+      every earlier in 0..at { parts[earlier].dates.to <= part.dates.from }
+    }
+}
+
+// Each part's price is in force on all its days, and isn't that of the part before.
+spec fn are_priced(parts: [Part], item: Item, own: Int, changes: [Change]) -> Bool {
+  (every at in 1..parts.size { parts[at - 1].price != parts[at].price }) and every part in parts {
+    every date: time.Date {
+      if part.dates.from <= date < part.dates.to {
+        is_in_force(part.price, date, item, own, changes)
+      }
+    }
+  }
+}
+
+// No day of a split is in two parts, and none is left out.
+pub proof fn each_day_is_in_one_part(parts: [Part], dates: Dates, date: time.Date) {
+  require cover(parts, dates)
+  claim parts.count(part => part.dates.from <= date < part.dates.to)
+    == if dates.from <= date < dates.to { 1 } else { 0 }
+
+  if parts.last() is some(last) {
+    the_rest_cover_the_days_before(parts, dates)
+    each_day_is_in_one_part(parts[..parts.size - 1], Dates { ..dates, to: last.dates.from }, date)
+  }
+}
+
+pub proof fn the_rest_cover_the_days_before(parts: [Part], dates: Dates) {
+  require cover(parts, dates), parts.size > 0
+  claim cover(parts[..parts.size - 1], Dates { ..dates, to: parts[parts.size - 1].dates.from })
 }

@@ -47,17 +47,42 @@ pub spec fn Share.comes_to(self, amount: Money, billionths: Int) -> Bool {
     <= 5_000_000 * @out_of
 }
 
-pub fn Share.of_price(self, thousandths: Int, rate: Rate) -> Money {
-  require thousandths >= 0
+internal fn Share.of_price(self, thousandths: Int, rate: Rate) -> Money {
+  proved require @fits(thousandths)
+  claim never panics
   claim @comes_to(result, thousandths * rate.units)
+  claim 0 <= result.units and result.units * @out_of <= (100_000 * thousandths + 45) * @days
 
+  prove 0 <= thousandths * @days * rate.units <= thousandths * @days * 1_000_000_000_000
   cents = (thousandths * @days).mul_div(rate.units, 10_000_000 * @out_of, :half_up)
     else panic("the limits on readings and rates keep every price in range")
   Money.units(cents)
 }
 
-pub fn Share.of_fee(self, fee: Fee) -> Money {
+pub proof fn Share.keeps_the_order(
+  self,
+  amounts: (Money, Money),
+  thousandths: (Int, Int),
+  rate: Rate,
+) {
+  require thousandths.0 <= thousandths.1
+  require @comes_to(amounts.0, thousandths.0 * rate.units)
+  require @comes_to(amounts.1, thousandths.1 * rate.units)
+  claim amounts.0 <= amounts.1
+
+  prove thousandths.0 * rate.units <= thousandths.1 * rate.units
+  prove thousandths.0 * rate.units * @days <= thousandths.1 * rate.units * @days
+}
+
+// This share of the quantity is no more than the longest period can draw.
+pub spec fn Share.fits(self, thousandths: Int) -> Bool {
+  0 <= thousandths and thousandths * @days <= 44_160_000_000_000 * @out_of
+}
+
+internal fn Share.of_fee(self, fee: Fee) -> Money {
+  claim never panics
   claim @comes_to(result, fee.units * 10_000_000)
+  claim 0 <= result.units and result.units * @out_of <= 100_000_000_000_000_045 * @days
 
   Money.units(fee.units.mul_div(@days, @out_of, :half_up) else panic("45 times a fee is in range"))
 }

@@ -135,7 +135,7 @@ test "a caller bills between two dates, and gets each line's figures" {
   expect built.demand.billed == 8 and built.excess_reactive == 2
   expect built.demand_lines[1] == lines.SharedLine { dates, share: of_base, rate: 30, amount: 112 }
   expect built.reactive_lines[1] == lines.SharedLine { dates, share: of_period, rate: 2, amount: 2.8 }
-  expect built.export_lines[1] == lines.ExportLine { dates, kwh: 1, rate: 5, amount: 5 }
+  expect built.export_lines[1] == lines.MeteredLine { dates, kwh: 1, rate: 5, amount: 5 }
   expect built.period.dates.days() == 20 and built.stale_holiday_years.is_empty()
 
   expect bill.build(Tariff { ..tariff, changes: [change, change] }, february, [], [])
