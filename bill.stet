@@ -141,7 +141,7 @@ pub fn build(
     tariff.demand.minimum_kw,
   )
 
-  // The limits in units.stet bound each charge, so no price or sum below can overflow.
+  // The limits in units.stet bound each quantity, so no price or sum below can overflow.
   prove 0 <= billed_demand.measured.kw <= 40_000_000
   prove 0 <= billed_demand.billed <= 40_000_000
   prove energy_lines.sum(line => line.kwh) == usage.imported

@@ -64,7 +64,12 @@ pub fn imported_in(slot: Slot) -> IntervalKwh {
   slot?.imported else 0
 }
 
-pub fn exported_in(slot: Slot) -> IntervalKwh { slot?.exported else 0 }
+pub fn exported_in(slot: Slot) -> IntervalKwh {
+  claim if slot is some(reading) { result == reading.exported } else { result == 0 }
+
+  slot?.exported else 0
+}
+
 fn reactive_in(slot: Slot) -> IntervalKvarh { slot?.reactive else 0 }
 
 fn exporting_reactive_in(slot: Slot) -> IntervalKvarh {

@@ -10,7 +10,11 @@ pub const quarter_hour = 15m
 // The days from `from` up to `to`, which isn't one of them.
 pub data Dates { from: time.Date, to: time.Date }
 
-pub fn Dates.days(self) -> Int { time.days_between(@from, @to) }
+pub fn Dates.days(self) -> Int {
+  claim result == time.epoch_day(@to) - time.epoch_day(@from)
+
+  time.days_between(@from, @to)
+}
 
 // The years that have any of these days, in order.
 pub fn Dates.years(self) -> List<time.Year> {

@@ -41,9 +41,13 @@ pub fn Tariff.whole_charge_days(self, days: DayCount) -> DayCount {
 
 // Every power factor meets a threshold of 0, so a tariff without these terms has no penalty.
 pub fn Tariff.power_factor_terms(self) -> power_factor.Terms {
+  claim if @power_factor is some(terms) { result == terms } else { result.threshold == 0 }
+
   @power_factor else power_factor.Terms { threshold: 0, rate: 0 }
 }
 
 pub fn Tariff.export_terms(self) -> credit.Terms {
+  claim if @export is some(terms) { result == terms } else { result.rate == 0 }
+
   @export else credit.Terms { rate: 0, protected: [] }
 }
