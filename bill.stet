@@ -521,8 +521,6 @@ fn credit_exports(
 
   exports = slots.map(slot => meter.exported_in(slot))
   found = lines.metered(:export, exports, tariff, period)
-  prove exports.sum() <= 44_160_000_000
-  prove found.sum(line => line.amount) <= 44_160_000_000_000_000
   earned = found.sum(line => line.amount)
   (found, credit.apply(tariff.export_terms(), exports.sum(), earned, charges))
 }

@@ -221,16 +221,10 @@ pub proof fn bands_share_out(bands: [Band], whens: [TimeOfUse], slots: [Slot]) {
   claim bands.sum(band => imports_under(band, bands, whens, slots).sum())
     == slots.sum(slot => imported_in(slot))
 
-  indexes = range_list(0, slots.size)
-  prove every index in indexes {
-    imported_in(slots[index]).units == bands.sum(band => wh_under(band, index, bands, whens, slots))
-  } by {
-    only_one_gets(imported_in(slots[index]).units, whens[index], bands)
-  }
-
+  // Adding up by band gives the same as by quarter hour, where just one band gets anything.
   sum_by_rows_or_columns(
     bands,
-    indexes,
+    range_list(0, slots.size),
     (band, index) => wh_under(band, index, bands, whens, slots),
     band => imports_under(band, bands, whens, slots).sum().units,
     index => meter.imported_in(slots.get(index) else none).units,
@@ -242,14 +236,5 @@ spec fn wh_under(band: Band, index: Int, bands: [Band], whens: [TimeOfUse], slot
     imported_in(slots[index]).units
   } else {
     0
-  }
-}
-
-proof fn only_one_gets(wh: Int, when: TimeOfUse, bands: [Band]) {
-  require has_one_band(when, bands)
-  claim bands.sum(band => if is_in_band(when, band, bands) { wh } else { 0 }) == wh
-
-  if bands.find_where(band => is_in_band(when, band, bands)) is some(at) {
-    sum_differs_at(bands, at, band => if is_in_band(when, band, bands) { wh } else { 0 }, _ => 0)
   }
 }

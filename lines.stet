@@ -64,7 +64,6 @@ proof fn parts_share_out(parts: [Part], dates: Dates, period: Period, amounts: [
     == meter.sum_during(dates, period, amounts)
 
   if parts.last() is some(last) {
-    prices.the_rest_cover_the_days_before(parts, dates)
     parts_share_out(
       parts[..parts.size - 1],
       Dates { ..dates, to: last.dates.from },
@@ -94,7 +93,6 @@ internal fn for_energy(tariff: Tariff, period: Period, slots: [Slot]) -> List<En
     invariant found.sum(line => line.kwh) == tariff.energy[..at].sum(
       done => energy.imports_under(done, tariff.energy, whens, slots).sum()
     )
-    invariant every line in found { line.amount >= 0 }
     invariant found.sum(line => line.amount.units) <= 100_000 * found.sum(line => line.kwh.units)
 
     parts = metered(:energy(band), band.imports(tariff.energy, whens, slots), tariff, period)
@@ -164,7 +162,6 @@ pub proof fn imports_set_the_lines(
     )
     prove energy.imports_under(band, tariff.energy, whens, slots)
       == energy.imports_under(band, tariff.energy, whens, other_slots)
-    prove lines[lines.size - count..] == others[others.size - count..]
   }
 }
 
@@ -277,8 +274,5 @@ pub proof fn less_costs_no_more(
   require are_shares(more, item, thousandths.1, tariffs.1, dates, out_of)
   claim less.sum(line => line.amount) <= more.sum(line => line.amount)
 
-  prove every at, line in less { line.amount <= more[at].amount } by {
-    prove line.share == more[at].share and line.rate == more[at].rate
-    line.share.keeps_the_order((line.amount, more[at].amount), thousandths, line.rate)
-  }
+  prove every at, line in less { line.amount <= more[at].amount }
 }

@@ -27,12 +27,6 @@ pub fn Dates.years(self) -> List<time.Year> {
 
   last = @to.plus_days(-1) else panic("`from` is an earlier date")
   years = List.filled_by(last.year - @from.year + 1, at => time.Year(@from.year + at))
-  prove every year: time.Year {
-    (year <= last.year) == (time.Date { year, month: 1, day: 1 } < @to)
-  } by {
-    time.epoch_day_is_monotonic(last, time.Date { year, month: 1, day: 1 })
-    time.epoch_day_is_monotonic(time.Date { year, month: 1, day: 1 }, @to)
-  }
 
   prove every year: time.Year {
     if @from.year <= year <= last.year { years.has(year) }

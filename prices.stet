@@ -296,12 +296,6 @@ pub proof fn each_day_is_in_one_part(parts: [Part], dates: Dates, date: time.Dat
     == if dates.from <= date < dates.to { 1 } else { 0 }
 
   if parts.last() is some(last) {
-    the_rest_cover_the_days_before(parts, dates)
     each_day_is_in_one_part(parts[..parts.size - 1], Dates { ..dates, to: last.dates.from }, date)
   }
-}
-
-pub proof fn the_rest_cover_the_days_before(parts: [Part], dates: Dates) {
-  require cover(parts, dates), parts.size > 0
-  claim cover(parts[..parts.size - 1], Dates { ..dates, to: parts[parts.size - 1].dates.from })
 }

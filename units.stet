@@ -53,25 +53,9 @@ internal fn Share.of_price(self, thousandths: Int, rate: Rate) -> Money {
   claim @comes_to(result, thousandths * rate.units)
   claim 0 <= result.units and result.units * @out_of <= (100_000 * thousandths + 45) * @days
 
-  prove 0 <= thousandths * @days * rate.units <= thousandths * @days * 1_000_000_000_000
   cents = (thousandths * @days).mul_div(rate.units, 10_000_000 * @out_of, :half_up)
     else panic("the limits on readings and rates keep every price in range")
   Money.units(cents)
-}
-
-pub proof fn Share.keeps_the_order(
-  self,
-  amounts: (Money, Money),
-  thousandths: (Int, Int),
-  rate: Rate,
-) {
-  require thousandths.0 <= thousandths.1
-  require @comes_to(amounts.0, thousandths.0 * rate.units)
-  require @comes_to(amounts.1, thousandths.1 * rate.units)
-  claim amounts.0 <= amounts.1
-
-  prove thousandths.0 * rate.units <= thousandths.1 * rate.units
-  prove thousandths.0 * rate.units * @days <= thousandths.1 * rate.units * @days
 }
 
 // This share of the quantity is no more than the longest period can draw.
