@@ -1,8 +1,9 @@
 # Business electricity bill
 
-A library that builds a month's electricity bill from quarter-hour readings, earlier monthly peaks
-and a tariff. It charges for energy, demand and poor power factor, credits exports, and shows every
-figure that you need to check the result. A small command, `power-bill`, drives it.
+A library that builds an electricity bill from quarter-hour readings, earlier monthly peaks and a
+tariff, for a calendar month or from one meter read to the next. It charges for energy, demand and
+poor power factor, credits exports, and shows every figure that you need to check the result. A
+small command, `power-bill`, drives it.
 
 ## Try it
 
@@ -36,6 +37,33 @@ Power factor was 0.913, below 0.950
 It exits with 0 for a complete bill, 1 for a bill that was printed but has missing readings, 2 for
 input that was refused, and 3 if the bill couldn't be written.
 
+## From one meter read to the next
+
+Give both `--from DATE` and `--to DATE` to bill from when the tariff's clocks first reach one date
+until they first reach the other. That period must have 1 to 45 days. The month still names the bill
+and anchors the look-back, and must lie from `--from`'s month through `--to`'s.
+
+With dates or without, a line is split where its own price changes inside the period:
+
+```text
+Plain: bill for 2026-08, in USD
+From 2026-07-15 to 2026-08-14, 30 days
+
+Item                                    Quantity       Rate    Amount
+Fixed charge, from 2026-07-15 (17/30)                    60     34.00
+Fixed charge, from 2026-08-01 (13/30)                    90     39.00
+Energy: All, from 2026-07-15           8,160.000  kWh   0.1    816.00
+Energy: All, from 2026-08-01           6,240.000  kWh  0.12    748.80
+Demand, from 2026-07-15 (17/30)           20.000  kW     10    113.33
+Demand, from 2026-08-01 (13/30)           20.000  kW     13    112.67
+Total                                                        1,863.80
+```
+
+Imports and exports take the price in force when their quarter hour starts. Billed demand and the
+penalized kvarh are found once, for the whole period. For those and the fixed charge, each part pays
+the whole quantity times its price, times its days over the period's. Credit is added up, and
+applied once to the whole bill.
+
 ## The inputs
 
 **Readings** are CSV, with the columns `start`, `import_kwh`, `export_kwh` and `reactive_kvarh`.
@@ -45,7 +73,8 @@ them, and overstate demand: with 15-minute windows, they double it.
 
 **Peaks** are CSV, with the columns `month` and `peak_kw`, and optionally `start`. Give what was
 measured in each month, and not what was billed. With `start`, the bill can name the interval that a
-carried peak came from.
+carried peak came from. A peak has to start in its own month. With dates, it may start up to two
+calendar months before or after that, but one in the look-back has to start before the period.
 
 In both CSV files, write numbers in plain digits, such as `1000` or `342.25`, as `1e3` is refused. A
 file that's cut off inside its last number can't be noticed, so 342.25 could be read as 34.
@@ -55,9 +84,9 @@ file that's cut off inside its last number can't be noticed, so 342.25 could be 
 | Field | Meaning | If it's left out |
 |-|-|-|
 | `name`, `currency` | Shown on the bill | required |
-| `time_zone` | An IANA name, for the month and the bands | required |
-| `holidays` | Dates that count as `holiday`, and not as their weekday. They don't repeat, so a note warns if there are some, but none in the billed year | none |
-| `fixed_charge` | An amount for each month | 0 |
+| `time_zone` | An IANA name, for the period, the bands and the changes | required |
+| `holidays` | Dates that count as `holiday`, and not as their weekday. They don't repeat, so a note warns if there are some, but none in a year of the period's days | none |
+| `fixed_charge` | An amount for each bill | 0 |
 | `energy` | Bands, each with a `name`, a `rate` per kWh and `times` | required |
 | `energy[].times` | Spans, each with any of `months` (1 to 12), `days` (`mon` to `sun`, `holiday`), `from` and `to` (`00:00` to `24:00`) | all the times that no other band names |
 | `demand.rate` | The price per kW | required |
@@ -67,6 +96,18 @@ file that's cut off inside its last number can't be noticed, so 342.25 could be 
 | `power_factor` | A `threshold`, and a `rate` per kvarh beyond what it allows | no penalty |
 | `power_factor.while_exporting` | Whether the reactive energy of a quarter hour that exports more than it imports is `counted` or `ignored` | `counted` |
 | `export` | A `rate` per kWh, and the charges that are `protected` from it: any of `fixed`, `energy`, `demand` and `reactive` | no credit |
+| `changes` | Changes of price, in order of their `from` dates, as below | none |
+| `prorate` | `min_days`, `max_days`, and between them `base_days` (28 to 31). In a period or month that's shorter than `min_days` or longer than `max_days`, the fixed and demand charges divide their days by `base_days` | every bill pays one whole fixed and demand charge |
+
+A change needs only its `from`, and can set just these prices. Each holds until it's changed again.
+A band's name has to be exactly one band's, and `power_factor` or `export` can be priced only if the
+tariff has it.
+
+```json
+{"from": "2026-08-01", "fixed_charge": 90,
+ "energy": [{"name": "All", "rate": 0.12}], "demand": {"rate": 13},
+ "power_factor": {"rate": 0.07}, "export": {"rate": 0.05}}
+```
 
 [NOTES.md](NOTES.md) has the finer rules.
 
@@ -94,52 +135,68 @@ fn summary(month: time.YearMonth, tariff: Str, readings: Str, peaks: Str) -> Tex
 }
 ```
 
+To bill between two dates, pass `period.Dates { from, to }` as `build`'s last argument. A bill's
+`fixed_lines`, `energy`, `demand_lines`, `reactive_lines` and `export_lines` have each line's
+`dates`, price and `amount`, and its `kwh` or its `share` of days. The quantity of every demand line
+is `demand.billed`, and that of every penalty line is `excess_reactive`.
+
 To ignore reactive energy while exporting, set `while_exporting: :ignored` in the tariff's
-`power_factor.Terms`. A bill's `usage.reactive` is always the month's whole reactive energy.
-`ignored_reactive` is the part that was left out, and `counted_reactive()` is the rest.
-`has_stale_holidays` is true if the tariff lists holidays, but none in the billed month's year.
+`power_factor.Terms`. A bill's `usage.reactive` is always the period's whole reactive energy.
+`ignored_reactive` is the part that was left out, and `counted_reactive()` is the rest. If the
+tariff lists holidays, `stale_holiday_years` has each year of the period's days that has none, and
+`has_stale_holidays` says whether there's any such year.
 
 ## What's proved, and what's tested
 
 These are proved of `bill.build`, for any input.
 
 - It always ends, and never overflows or panics.
-- It returns a bill if all of these hold, and only then: the time zone is known; the month is in the
-  years 1 to 9998 and is a whole number of quarter hours, up to 32 days; each time of the year has
-  one band; the month's readings are on different quarter hours; and each past peak is the only one
-  for its month, and starts in it.
+- It returns a bill if all of these hold, and only then: the time zone is known; the period has 1 to
+  45 days, and the month lies from `from`'s month through `to`'s month; those days and the
+  month are in the years 1 to 9998; the period is a whole number of quarter hours, from one up to 46
+  days' worth; each time of the year has one band; the changes are in order, and price only what the
+  tariff has, once each; the period's readings are on different quarter hours; and each past peak is
+  the only one for its month, and starts when it may.
 - The reason that it gives for a refusal is true of the input.
 
 These are proved of every `Bill` that it returns.
 
-- The month starts when the clocks of the tariff's time zone first reach it, and ends where the next
-  one starts. In one time zone, no moment is in two months, and the bills for two months in a row
-  have each of their watt-hours once.
-- The energy lines add up to exactly the watt-hours that were imported in the month. Each line has
-  just the quarter hours that start in its band, by the local month, day, holidays and clock.
+- The period starts when the clocks of the tariff's time zone first reach `from`, or else the month,
+  and ends where the next period would start. In one time zone, no moment is in two periods that
+  share no day, and two bills whose dates meet have each of their watt-hours once.
+- Each charge's lines, and each band's, have each day of the period once, in order. A line's price
+  is the one in force on all its days, and differs from that of the line before.
+- The energy lines add up to exactly the watt-hours that were imported in the period, and the export
+  lines to those that were exported. Each has just the quarter hours that start on its days, counted
+  from when the clocks first reach them. An energy line has just those that start in its band, by
+  the local month, day, holidays and clock.
+- No change of price alters the billed demand or the penalized reactive energy.
+- A line of the fixed charge, demand or the penalty pays for its days out of the period's. Only the
+  first two are ever out of `base_days`, and just when the period is short or long.
 - Billed demand is the greatest of the measured peak, the carried peak and the contract minimum. The
   bill names the first of those three that's as high.
 - The measured peak is the earliest of the highest windows, and has that window's times. Fixed
-  windows lie end to end from the month's start, and leave out no quarter hour. Any part of a window
-  that has no reading, or is past the month's end, counts as no draw.
+  windows lie end to end from the period's start, and leave out no quarter hour. Any part of a
+  window that has no reading, or is past the period's end, counts as no draw.
 - The carried peak is the tariff's percentage of the earliest of the highest peaks in the look-back,
   and never comes from an older month, the billed month or a later one.
 - The total is never below the protected charges, or below zero. Credit goes unused only when
   nothing but protected charges is left.
-- The missing readings are just the month's quarter hours that have none, in order. The gaps that
+- The missing readings are just the period's quarter hours that have none, in order. The gaps that
   `meter.gaps` joins them into cover just those, and no two gaps touch.
-- With `counted`, all the month's reactive energy is counted. With `ignored`, just that of the
+- With `counted`, all the period's reactive energy is counted. With `ignored`, just that of the
   quarter hours that export more than they import is left out.
-- The bill's power factor is that of all the month's imports and the counted reactive energy,
+- The bill's power factor is that of all the period's imports and the counted reactive energy,
   rounded down. If readings are missing, it may not be the site's. The counted reactive energy is
   penalized only below the threshold, and only as much as had to be avoided. There's no penalty if
-  the month's readings meet the threshold with nothing left out.
+  the period's readings meet the threshold with nothing left out.
 - With `ignored`, changing the reactive energy of exporting quarter hours changes no charge and not
   the total, and the penalty is never more than with `counted`.
-- Each priced amount is its quantity times its rate, to the nearest cent, and the total is the
-  charges less the credit that was applied.
-- It lists just the months of the look-back that have no peak, and counts just the readings of other
-  months. It marks the holidays as stale just when there are some, but none in the month's year.
+- Each amount is its quantity times its price and any share of days, to the nearest cent. Each
+  charge and the credit earned is the sum of its lines, and the total is the charges less the credit
+  that was applied.
+- It lists just the months of the look-back that have no peak, and counts just the readings outside
+  the period. If there are holidays, it lists just the years of the period's days that have none.
 
 **Where the proofs stop.** They begin with the records that `bill.build` is given, and end with the
 `Bill`. They rely on Stet's calendar and time zone libraries, and take each zone's offsets from the
@@ -156,13 +213,15 @@ call them yourself with values that it would never pass.
   JSON has generated times, and examples for its other fields and their defaults. All three are
   tried with damage.
 - The printed bill. Generated bills are read back from their text, to check that each amount is its
-  quantity times its rate, that the amounts add up to the total, that the gaps cover just the
-  missing quarter hours, and that the demand, power factor, credit and notes are the bill's. The
-  note on holidays is tested by examples.
+  quantity times its rate and fraction, that a line's parts are in order and count each day once,
+  that the amounts add up to the total, that the gaps cover just the missing quarter hours, and that
+  the demand, power factor, credit and notes are the bill's. The line of dates and the note on
+  holidays are tested by examples.
 - The wording of refusals, and the exit codes.
 - That another project can add the library and call it.
 - That every month from 1980 to 2040 can be billed, in every zone of the database.
 
-The tests also compare whole bills with a separate model, on generated readings, bands, thresholds
-and past peaks, with both values of `while_exporting`. It has nine months in eight time zones, with
-their clock changes written out by hand.
+The tests also compare whole bills with a separate model, on generated readings, dates, bands,
+changes of price, proration, thresholds and past peaks, with both values of `while_exporting`. It
+has nine months in eight time zones, and the days around them, with their clock changes written out
+by hand.
