@@ -231,10 +231,17 @@ test "a bill that can't be written exits with 3" with scenarios {
   })
 }
 
+const changes_and_proration = `
+  "changes": [{"from": "2026-02-10", "fixed_charge": 9, "energy": [{"name": "All day", "rate": 1}]},
+              {"from": "2026-02-20", "demand": {"rate": 2}, "export": {"rate": 3}}],
+  "prorate": {"min_days": 29, "max_days": 33, "base_days": 30},
+  `
+
 // Changes one byte of one of the inputs, or cuts the input off there.
 test "damaged input is billed or refused, and never panics" (position: u16, new_byte: u8?) {
+  written = each(Text(tariff_json), tariff_json.replace(`"GBP",`, `"GBP",` + changes_and_proration))
   var inputs: List<List<u8>> =
-    [tariff_json, heading + one_reading, peaks_csv].map(text => concat([text]))
+    [written, heading + one_reading, peaks_csv].map(text => concat([text]))
   edit input = inputs[each(0..3)]
   index = Int(position) % input.size
   if new_byte is some(byte) { input[index] = byte } else { input.truncate(index) }
