@@ -1,9 +1,12 @@
 # Notes
 
 ## Open questions about the spec
-- With dates, should a peak in the look-back have to give its `start`? Without one, nothing shows
-  that it came before the period, so a peak from the billed days could be carried. For now it's
-  taken on trust, by its month.
+- May credit that's brought forward pay a charge that the tariff protects? The ticket says only that
+  it comes off the total, which is never below zero. It's export credit, so for now rule 4 holds,
+  and it may not.
+- Should `--credit` take every figure that `Credit not usable` can show? That's printed with commas,
+  and at the very largest readings and rates can pass 10^15. For now both are refused, as the ticket
+  says.
 
 ## Rules that must always hold
 1. Every watt-hour that I import is in exactly one month, and bills whose dates meet have it exactly
@@ -11,8 +14,8 @@
 2. My billed demand is the greatest of my measured peak, the carried peak and my contract minimum,
    and the bill names what set it.
 3. A peak that's older than the tariff's look-back, or isn't in the past, never raises my bill.
-4. Export credits never cancel a charge that the tariff protects, and I get all the credit that the
-   other charges leave room for.
+4. Export credits, whether earned now or brought forward, never cancel a charge that the tariff
+   protects or take my total below zero. I get all the credit that the other charges leave room for.
 5. Every quarter hour that has no reading is reported, and no other is.
 6. I pay no reactive penalty if the power factor of the period's readings meets the tariff's
    threshold.
@@ -25,6 +28,9 @@
 11. If my tariff says `counted`, or leaves the field out, all my reactive energy is counted.
 12. A change of price never alters my billed kW or my penalized kvarh.
 13. Each charge that's shared by days counts each day of the period once.
+14. No cent of my credit is lost or counted twice: what I bring forward plus what I earn equals
+    what's used plus what's shown as not usable.
+15. Bringing credit forward changes no charge, and never raises my total.
 
 ## Other rules that a user would notice
 - A bill's period is its calendar month, or else runs between the dates that it's given.
@@ -84,7 +90,10 @@
   starts a new part.
 - The fixed charge has no quantity. Its line is left off only if its price is 0 on every day.
 - A part of a split line always shows its fraction, even if that's 30/30 in a prorated period.
-- Credit that can't be used is shown, and lapses. It isn't paid out or carried to the next month.
+- Credit that can't be used, old or new, is shown as one figure. It isn't paid out, and reaches a
+  later bill only if it's given to that bill. Neither kind is used before the other.
+- `--credit` takes digits, and then perhaps a point and one or two more. So `+5`, `-0`, `1e3`, `.5`,
+  `5.` and `1.500` are refused. Leading zeros are allowed.
 - A bill's notes come in this order: absent peaks, readings outside the period, reactive energy that
   was left out, and holidays.
 - Every currency has two decimal places, so yen are billed in hundredths, and Kuwaiti dinars lose
