@@ -3,7 +3,7 @@ pub module
 
 import time
 import tzdata
-import ./credit { Charges, Credit }
+import ./credit { BroughtForward, Charges, Credit }
 import ./demand { Demand, PastPeak }
 import ./energy
 import ./lines { FixedLine, MeteredLine, SharedLine }
@@ -56,6 +56,7 @@ pub UnknownTimeZone is Shown {
 }
 
 // Bills the calendar month, or if there are `dates`, the period between them.
+// `brought_forward` is export credit from earlier bills, such as the last one's `credit.unused`.
 //
 // Missing readings don't stop a bill, so look at `missing` before you rely on its total.
 pub fn build(
@@ -64,6 +65,7 @@ pub fn build(
   readings: [Reading],
   history: [PastPeak],
   dates: Dates? = none,
+  brought_forward: BroughtForward = 0,
 ) -> Bill
     fails UnknownTimeZone | demand.BadHistory | energy.BadBands | meter.BadReading | period.UnbillableMonth | prices.BadChange {
   // Valid input always gets a bill, and the reason that's given for a refusal is true.
@@ -159,7 +161,7 @@ pub fn build(
   (fixed_lines, demand_lines, reactive_lines) =
     lines_by_days(tariff, period.dates, billed_demand.billed, excess)
   charges = add_up(fixed_lines, energy_lines, demand_lines, reactive_lines)
-  (export_lines, export_credit) = credit_exports(tariff, period, slots, charges)
+  (export_lines, export_credit) = credit_exports(tariff, period, slots, charges, brought_forward)
   stale_holiday_years = stale_years(tariff.holidays, period.dates)
 
   Bill {
@@ -502,6 +504,7 @@ fn credit_exports(
   period: Period,
   slots: [Slot],
   charges: Charges,
+  brought_forward: BroughtForward,
 ) -> (List<MeteredLine>, Credit) {
   require slots.size == period.quarters
   proved require charges.fixed + charges.energy + charges.demand + charges.reactive
@@ -522,7 +525,7 @@ fn credit_exports(
   exports = slots.map(slot => meter.exported_in(slot))
   found = lines.metered(:export, exports, tariff, period)
   earned = found.sum(line => line.amount)
-  (found, credit.apply(tariff.export_terms(), exports.sum(), earned, charges))
+  (found, credit.apply(tariff.export_terms(), exports.sum(), earned, charges, brought_forward))
 }
 
 fn stale_years(holidays: [time.Date], dates: Dates) -> List<time.Year> {

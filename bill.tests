@@ -1,5 +1,5 @@
 import ./samples { flat_tariff, full_tariff, moment_of, month_of, period_of, solar_june, steady }
-import ./samples { between, plain_tariff, steady_bill, summer_reads }
+import ./samples { between, plain_tariff, solar_tariff, steady_bill, summer_reads }
 
 fn february() -> Period { period_of("2026-02", "America/New_York") }
 
@@ -167,4 +167,30 @@ test "a peak is refused if it's too early for its month, or too late for the per
   expect after_a_peak_at("2026-06-20T12:00:00Z", none) fails demand.BadHistory(
     :starts_in_another_month(_)
   )
+}
+
+test "credit that's brought forward is used with the period's own, down to a total of zero" {
+  (brought_forward, total, unused): (BroughtForward, Money, Money) =
+    each((0, 1556, 0), (1555.99, 0.01, 0), (1556, 0, 0), (1556.01, 0, 0.01), (2000, 0, 444))
+  bill = steady_bill(solar_tariff(), exported: 1, brought_forward: brought_forward)
+  expect bill.total == total
+  expect bill.credit
+    == Credit { exported: 2880, earned: 144, brought_forward, applied: 1700 - total, unused }
+}
+
+test "credit that's brought forward never cancels a protected charge" {
+  bill = steady_bill(solar_tariff([:fixed, :demand]), exported: each(0, 1), brought_forward: 2000)
+  expect bill.total == 260 and bill.credit.unused == 560 + bill.credit.earned
+}
+
+test "credit is brought forward without dates, and with no export in the tariff" {
+  expect steady_bill(plain_tariff(), none, brought_forward: 100).total == 1648
+}
+
+test "one bill's unused credit comes off the next" {
+  august = steady_bill(solar_tariff(), exported: 20)
+  expect august.credit.unused == 1180
+
+  dates = between("2026-08-14", "2026-09-13")
+  expect steady_bill(solar_tariff(), dates, "2026-09", 1, august.credit.unused).total == 376
 }

@@ -1,4 +1,5 @@
-// Credits exported energy against the charges that the tariff doesn't protect.
+// Credits exported energy, from this period or earlier ones, against the charges that the tariff
+// doesn't protect.
 pub module
 
 import ./units { Kwh, Money, Rate }
@@ -32,12 +33,28 @@ pub spec fn protected_part(charges: Charges, protected: [Charge]) -> Money {
     + (if protected.has(:reactive) { charges.reactive } else { 0 })
 }
 
-// `applied` comes off the bill, and `unused` is the rest of what was earned.
-pub data Credit { exported: Kwh, earned: Money, applied: Money, unused: Money }
+// The export credit that's left over from earlier bills.
+pub type BroughtForward = Money where 0 <= it <= 1_000_000_000_000_000
 
-pub fn apply(terms: Terms, exported: Kwh, earned: Money, charges: Charges) -> Credit {
+// `applied` comes off the bill, and `unused` is the rest of what was earned or brought forward.
+pub data Credit {
+  exported: Kwh,
+  earned: Money,
+  brought_forward: BroughtForward = 0,
+  applied: Money,
+  unused: Money,
+}
+
+pub fn apply(
+  terms: Terms,
+  exported: Kwh,
+  earned: Money,
+  charges: Charges,
+  brought_forward: BroughtForward = 0,
+) -> Credit {
   require earned >= 0
   claim result.exported == exported and result.earned == earned and result.is_fair(terms, charges)
+  claim result.brought_forward == brought_forward
 
   // The room is at most the total, so it fits wherever that does.
   prove Charge.all.sum(charge => if terms.protected.has(charge) {
@@ -48,8 +65,9 @@ pub fn apply(terms: Terms, exported: Kwh, earned: Money, charges: Charges) -> Cr
 
   room =
     Charge.all.sum(charge => if terms.protected.has(charge) { 0 } else { charges.amount(charge) })
-  applied = min(earned, room)
-  Credit { exported, earned, applied, unused: earned - applied }
+  available = earned + brought_forward
+  applied = min(available, room)
+  Credit { exported, earned, brought_forward, applied, unused: available - applied }
 }
 
 // The protected charges are left whole, and credit goes unused only if nothing else is left.
@@ -57,7 +75,7 @@ pub spec fn Credit.is_fair(self, terms: Terms, charges: Charges) -> Bool {
   left = charges.fixed + charges.energy + charges.demand + charges.reactive - @applied
   @applied >= 0
     and @unused >= 0
-    and @applied + @unused == @earned
+    and @applied + @unused == @earned + @brought_forward
     and left >= protected_part(charges, terms.protected)
     and (@unused == 0 or left == protected_part(charges, terms.protected))
 }

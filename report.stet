@@ -73,6 +73,10 @@ fn charges(bill: Bill) -> Text {
     }
   }
 
+  if credit.brought_forward > 0 {
+    rows.push(flat_row("Credit brought forward", -credit.brought_forward))
+  }
+
   if credit.unused > 0 { rows.push(flat_row("Credit not usable", credit.unused)) }
   rows.push(flat_row("Total", bill.total))
   unicode.format_table(rows, [:left, :right, :left, :right, :right])

@@ -6,7 +6,7 @@ import ./prices { Change, NewRate }
 import ./credit
 import ./samples { flat_tariff, full_tariff, moment_of, month_of, period_of, solar_june, steady }
 import ./samples { between, date_of, plain_tariff, prorated, steady_bill, summer_reads }
-import ./samples { with_the_rise }
+import ./samples { solar_tariff, with_the_rise }
 import ./tariff { Tariff }
 import ./energy
 
@@ -286,5 +286,65 @@ test "the penalty is never prorated, and credit is applied once to the whole bil
     Export credit, from 2026-08-01             32,640.000  kWh    0.05  -1,632.00
     Credit not usable                                                      408.00
     Total                                                                  294.67
+    """)
+}
+
+test "credit that's brought forward follows the charges, even if nothing was exported" {
+  tariff = each(plain_tariff(), solar_tariff())
+  expect itemize(steady_bill(tariff, brought_forward: 250.5)).contains("""
+    Demand                      20.000  kW     10    200.00
+    Credit brought forward                          -250.50
+    Total                                          1,449.50
+    """)
+}
+
+test "credit that's brought forward is never split or prorated" {
+  change = Change { from: date_of("2026-08-01"), export: NewRate { rate: 0.02 } }
+  tariff = Tariff { ..prorated(solar_tariff()), changes: [change] }
+  dates = between("2026-07-15", "2026-08-18")
+  expect itemize(steady_bill(tariff, dates, exported: 1, brought_forward: 100)).contains("""
+    Item                              Quantity       Rate    Amount
+    Fixed charge (34/30)                               60     68.00
+    Energy: All                     16,320.000  kWh   0.1  1,632.00
+    Demand (34/30)                      20.000  kW     10    226.67
+    Export credit, from 2026-07-15   1,632.000  kWh  0.05    -81.60
+    Export credit, from 2026-08-01   1,632.000  kWh  0.02    -32.64
+    Credit brought forward                                  -100.00
+    Total                                                  1,712.43
+    """)
+}
+
+fn itemized_solar(brought_forward: credit.BroughtForward) -> Text {
+  itemize(steady_bill(solar_tariff(), exported: 1, brought_forward: brought_forward))
+}
+
+test "all that's brought forward is shown, and one line has the unused credit of both kinds" {
+  printed = itemized_solar(2000)
+  expect printed.contains("""
+    Export credit            2,880.000  kWh  0.05    -144.00
+    Credit brought forward                         -2,000.00
+    Credit not usable                                 444.00
+    Total                                               0.00
+    """)
+  expect printed.ends_with("""
+    Only 1,700.00 of the export credit could be used
+      Credit can't take a bill below zero.
+
+    """)
+}
+
+test "a line of credit is left off at zero, and shown for one cent" {
+  expect not itemized_solar(0).contains("Credit")
+  expect itemized_solar(0.01).contains("Credit brought forward                            -0.01\n")
+  expect not itemized_solar(1556).contains("Credit not usable")
+  expect itemized_solar(1556.01)
+    .contains("Credit not usable                                   0.01\n")
+}
+
+test "the most credit can be brought forward" {
+  expect itemize(steady_bill(plain_tariff(), brought_forward: 1_000_000_000_000_000)).contains("""
+    Credit brought forward                         -1,000,000,000,000,000.00
+    Credit not usable                                 999,999,999,998,300.00
+    Total                                                               0.00
     """)
 }

@@ -121,6 +121,11 @@ pub fn prorated(take tariff: Tariff) -> Tariff {
   Tariff { ..tariff, prorate: Prorate { min_days: 27, max_days: 33, base_days: 30 } }
 }
 
+// With this tariff, exporting 1 kWh in every quarter hour of 30 days earns 144.00.
+pub fn solar_tariff(take protected: List<credit.Charge> = []) -> Tariff {
+  Tariff { ..plain_tariff(), export: credit.Terms { rate: 0.05, protected } }
+}
+
 // The 30 days between two meter reads, which are billed as August.
 pub fn summer_reads() -> Dates { between("2026-07-15", "2026-08-14") }
 
@@ -129,7 +134,9 @@ pub fn steady_bill(
   take tariff: Tariff,
   dates: Dates? = summer_reads(),
   month: Str = "2026-08",
+  exported: IntervalKwh = 0,
+  brought_forward: credit.BroughtForward = 0,
 ) -> Bill {
-  readings = steady(period_of(month, tariff.time_zone, dates), 5, 0, 0)
-  bill.build(tariff, month_of(month), readings, [], dates)
+  readings = steady(period_of(month, tariff.time_zone, dates), 5, exported, 0)
+  bill.build(tariff, month_of(month), readings, [], dates, brought_forward)
 }
