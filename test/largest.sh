@@ -49,3 +49,12 @@ JSON
 "$PROGRAM" 2026-10 --from 2026-10-01 --to 2026-11-15 --tariff prorated.json \
   --readings readings.csv > bill
 grep -q '^Total  *88,151,428,571,428,571.43$' bill
+
+# The most credit is brought forward, on top of the most that can be earned.
+sed 's/"prorate"/"export": {"rate": 1000000, "protected": ["energy", "reactive"]}, &/' \
+  prorated.json > credited.json
+"$PROGRAM" 2026-10 --from 2026-10-01 --to 2026-11-15 --tariff credited.json \
+  --readings readings.csv --credit 1000000000000000 > bill
+grep -q '^Credit brought forward  *-1,000,000,000,000,000.00$' bill
+grep -q '^Credit not usable  *42,568,571,428,571,428.57$' bill
+grep -q '^Total  *86,480,000,000,000,000.00$' bill

@@ -111,6 +111,14 @@ test "a caller can tell that the holidays have run out" {
   expect bill.build(full_tariff(), next_year, [], []).has_stale_holidays
 }
 
+test "a caller brings credit forward, and reads it back" {
+  built = bill.build(full_tariff(), february, [], [], brought_forward: 25)
+  expect built.credit.brought_forward == 25 and built.credit.applied == 10 and built.total == 5
+
+  left = credit.BroughtForward.of(built.credit.unused) else panic("it's at most 10^15")
+  expect bill.build(full_tariff(), february, [], [], none, left).credit.unused == 5
+}
+
 fn on(day: Int) -> time.Date { february.first_day().with_day(day) }
 
 test "a caller bills between two dates, and gets each line's figures" {

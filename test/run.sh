@@ -28,6 +28,18 @@ grep -qF '2026-07-09 03:00 -04:00 to 2026-07-09 04:00 -04:00 (4 quarter hours)' 
 expect_exit 2 absent.csv
 grep -qF 'no such file or folder' err
 
+# Credit that's brought forward adds a line and lowers the total, and 0 changes nothing.
+"$PROGRAM" 2026-07 --credit 500 --tariff "$example/tariff.json" --readings readings.csv \
+  --peaks "$example/peaks.csv" > bill
+tr -s ' ' < "$example/bill.txt" | sed '/^Total/c\
+Credit brought forward -500.00\
+Total 11,245.24' > credited
+tr -s ' ' < bill | diff credited -
+
+"$PROGRAM" 2026-07 --credit 0 --tariff "$example/tariff.json" --readings readings.csv \
+  --peaks "$example/peaks.csv" > bill
+diff "$example/bill.txt" bill
+
 # A month's own dates add a line under the title, and change nothing else.
 "$PROGRAM" 2026-07 --from 2026-07-01 --to 2026-08-01 --tariff "$example/tariff.json" \
   --readings readings.csv --peaks "$example/peaks.csv" > bill

@@ -223,6 +223,68 @@ test "a second file for one input is refused, and never replaces the first" with
   })
 }
 
+test "credit is brought forward in plain digits, with up to two decimal places" with scenarios {
+  (amount, shown) = each(
+    ("100", "-100.00"),
+    ("250.5", "-250.50"),
+    ("0.01", "-0.01"),
+    ("007.10", "-7.10"),
+    ("1000000000000000", "-1,000,000,000,000,000.00"),
+    ("1000000000000000.00", "-1,000,000,000,000,000.00"),
+  )
+
+  with_tool(() => {
+    write_file("readings.csv", whole_month())
+    result = run_command("{arguments} --credit {amount}")
+    expect result.exit_code == 0
+    expect result.stdout.lines()
+        .filter_map(line => { line.strip_prefix("Credit brought forward")?.trim() })
+      == [shown]
+  })
+}
+
+test "any other amount of credit is refused" with scenarios {
+  with_tool(() => {
+    for amount in [
+      "-1", "1.005", "1,000", "ten", "1000000000000000.01", "99999999999999999999", "+5", "-0",
+      "1e3", "1.e3", "1.500", ".5", "5.", ".", "1.2.3", "",
+    ] {
+      expect run_command("{arguments} --credit={amount}") == refusal(
+        "--credit must be 0 to 10^15, in plain digits with up to two decimal places (see --help)"
+      )
+    }
+
+    expect run_command("{arguments} --credit -1") == run_command("{arguments} --credit=-1")
+    expect run_command("{arguments} --credit 1 --credit 1")
+      == refusal("--credit was given twice (see --help)")
+  })
+}
+
+test "any amount of credit is read back from its text" (money: BroughtForward) {
+  expect Amount.read("{money}") == Amount { money }
+}
+
+test "credit comes off an incomplete bill, which still exits with 1" with scenarios {
+  period = period_of("2026-08", "UTC", samples.summer_reads())
+  rows = List.filled_by(period.quarters - 1, index => "{period.start_of(index + 1)},5,0,0\n")
+  with_tool(() => {
+    write_file("readings.csv", heading + rows.join(""))
+    write_file(
+      "tariff.json",
+      `
+        {"name": "Plain", "currency": "USD", "time_zone": "UTC", "fixed_charge": 60,
+         "energy": [{"name": "All", "rate": 0.10}], "demand": {"rate": 10}}
+        `,
+    )
+    result = run_command(
+      "2026-08 --from 2026-07-15 --to 2026-08-14 --tariff tariff.json --readings readings.csv "
+        + "--credit 100"
+    )
+    expect result.exit_code == 1
+    expect result.stdout.contains("Total                                          1,599.50\n")
+  })
+}
+
 test "a bill that can't be written exits with 3" with scenarios {
   with_tool(() => {
     process = start_command(arguments)
