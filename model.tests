@@ -24,6 +24,7 @@ data Summary {
   excess_varh: Int,
   cents: List<Int>,  // for each kind of charge
   total: Int,
+  unused_credit: Int,
   missing: List<Moment>,
   unknown_peaks: List<time.YearMonth>,
   ignored_readings: Int,
@@ -60,6 +61,7 @@ fn summary_of(bill: Bill) -> Summary {
       charges.reactive.units,
     ],
     total: bill.total.units,
+    unused_credit: bill.credit.unused.units,
     missing: bill.missing,
     unknown_peaks: bill.unknown_peaks,
     ignored_readings: bill.ignored_readings,
@@ -227,8 +229,10 @@ fn model(scene: Scene) -> Summary {
     if scene.protected.has(charge) { protected += cents[at] }
   }
 
+  balance = cents.sum() - exports.sum(line => line.cents) - Int(scene.brought_cents else 0)
   Summary {
-    total: max(cents.sum() - exports.sum(line => line.cents), protected),
+    total: max(balance, protected),
+    unused_credit: max(protected - balance, 0),
     ignored_readings: uses.count((index, _) => index < 0 or index >= wh.size),
     whole_varh: varh + ignored_varh,
     lines: charges + [exports],
@@ -283,6 +287,7 @@ test "at each site, a full period in four bands matches the model" {
     fixed_cents: 5000,
     export_rate: :usual,
     protected: [:fixed],
+    brought_cents: reads.map(_ => u32(12_345)),
   }
 
   expect summary_of(scene.bill()) == model(scene)

@@ -53,7 +53,8 @@ test "each printed amount follows from its line, and they add up to the total" (
       }
       [_, fee, _] if item == "Fixed charge" and fraction is not none => units_of(fee, 9)
       else => {
-        expect row.size == 2 and row[0] is "Fixed charge" | "Credit not usable"
+        expect row.size == 2
+        expect row[0] is "Fixed charge" | "Credit brought forward" | "Credit not usable"
         continue
       }
     }
@@ -193,6 +194,32 @@ test "credit that can't be used is explained, with the charges that are protecte
   for word in ["fixed", "energy", "demand", "reactive"] {
     expect reason.contains(word) == scene.protected.any(charge => charge.name == word)
   }
+}
+
+// The amounts of the rows for an item, in cents.
+fn amounts_of(item: Str, rows: [List<Text>]) -> List<Int> {
+  rows.filter(row => parts_of(row[0]).0 == item).map(row => units_of(row[row.size - 1], 2))
+}
+
+test "credit that's brought forward is printed whole, and changes no other line" (scene: Scene) {
+  rows = section(report.itemize(scene.bill()), "Item")
+  without = section(report.itemize(Scene { ..scene, brought_cents: none }.bill()), "Item")
+  own = without.filter(row => row[0] is not "Credit not usable" | "Total")
+  expect rows[..own.size] == own
+
+  brought = Int(scene.brought_cents else 0)
+  if brought == 0 {
+    expect rows == without
+  } else {
+    expect rows[own.size][0] == "Credit brought forward"
+    expect amounts_of("Credit brought forward", rows) == [-brought]
+  }
+
+  // Each cent of it lowers the total, or is left for the next bill.
+  saved = amounts_of("Total", without).sum() - amounts_of("Total", rows).sum()
+  unused = amounts_of("Credit not usable", rows)
+  expect saved >= 0 and unused.size <= 1
+  expect saved + unused.sum() - amounts_of("Credit not usable", without).sum() == brought
 }
 
 test "the notes name each month that has no peak, and count the other readings" (scene: Scene) {

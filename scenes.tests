@@ -184,6 +184,7 @@ pub data Scene {
   fixed_cents: u16,
   export_rate: ExportRate,
   protected: List<Charge>,
+  brought_cents: u32?,  // the credit from earlier bills
 }
 
 pub fn Scene.first_day(self) -> Int { @reads?.first else 0 }
@@ -290,5 +291,6 @@ pub fn Scene.bill(self) -> Bill {
   history =
     @past_watts.map((age, watts) => PastPeak { month: @site.months_ago(age), kw: Kw.units(watts) })
   dates = @reads.map(reads => Dates { from: @site.date(reads.first), to: @site.date(reads.end) })
-  bill.build(@tariff(), @site.month(), readings, history, dates)
+  brought_forward = Money.units(@brought_cents else 0)
+  bill.build(@tariff(), @site.month(), readings, history, dates, brought_forward)
 }
