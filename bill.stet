@@ -117,7 +117,14 @@ pub fn build(
   claim if succeeds { result.adds_up() }
   claim if succeeds { result.has_true_notes(readings, history) }
 
-  // However much is exported, the utility gets its protected charges, and never owes anything.
+  // Each cent that's brought forward or earned comes off the total, or else is left over.
+  claim if succeeds { result.credit.brought_forward == brought_forward }
+  claim if succeeds {
+    brought_forward + result.export_lines.sum(line => line.amount)
+      == (result.charges.total() - result.total) + result.credit.unused
+  }
+
+  // However much credit there is, the utility gets its protected charges, and never owes anything.
   claim if succeeds {
     result.total
       >= credit.protected_part(result.charges, result.tariff.export_terms().protected)
@@ -215,17 +222,19 @@ pub proof fn bills_meet(
 ) {
   require tariffs.0.time_zone == tariffs.1.time_zone
   require dates_of(months.0, dates.0).to == dates_of(months.1, dates.1).from
-  claim if build(tariffs.0, months.0, readings, histories.0, dates.0) returns first {
-    if build(tariffs.1, months.1, readings, histories.1, dates.1) returns second {
-      (start, end) = (first.period.start, second.period.start_of(second.period.quarters))
-      first.energy.sum(line => line.kwh) + second.energy.sum(line => line.kwh)
-        == meter.imported_between(start, end, readings)
+  claim every credits: (BroughtForward, BroughtForward) {
+    if build(tariffs.0, months.0, readings, histories.0, dates.0, credits.0) returns first {
+      if build(tariffs.1, months.1, readings, histories.1, dates.1, credits.1) returns second {
+        (start, end) = (first.period.start, second.period.start_of(second.period.quarters))
+        first.energy.sum(line => line.kwh) + second.energy.sum(line => line.kwh)
+          == meter.imported_between(start, end, readings)
+      }
     }
-  }
-
-  if build(tariffs.0, months.0, readings, histories.0, dates.0) returns first {
-    if build(tariffs.1, months.1, readings, histories.1, dates.1) returns second {
-      meter.periods_share_out(first.period, second.period, readings)
+  } by {
+    if build(tariffs.0, months.0, readings, histories.0, dates.0, credits.0) returns first {
+      if build(tariffs.1, months.1, readings, histories.1, dates.1, credits.1) returns second {
+        meter.periods_share_out(first.period, second.period, readings)
+      }
     }
   }
 }
@@ -241,21 +250,23 @@ pub proof fn changes_alter_no_quantity(
 ) {
   spec changed = Tariff { ..tariff, changes }
 
-  claim if build(tariff, month, readings, history, dates) returns first {
-    if build(changed, month, readings, history, dates) returns second {
-      first.demand.billed == second.demand.billed
-        and first.excess_reactive == second.excess_reactive
+  claim every brought: BroughtForward {
+    if build(tariff, month, readings, history, dates, brought) returns first {
+      if build(changed, month, readings, history, dates, brought) returns second {
+        first.demand.billed == second.demand.billed
+          and first.excess_reactive == second.excess_reactive
+      }
     }
-  }
-
-  if build(tariff, month, readings, history, dates) returns first {
-    if build(changed, month, readings, history, dates) returns second {
-      prove identical(first.period, second.period)
-      prove first.usage == second.usage and first.ignored_reactive == second.ignored_reactive
-      meter.have_the_same_flows(first.period, readings, readings, first.slots, second.slots)
-      imports_set_the_demand(first, second, history)
-      less_reactive_is_no_worse(first, second)
-      less_reactive_is_no_worse(second, first)
+  } by {
+    if build(tariff, month, readings, history, dates, brought) returns first {
+      if build(changed, month, readings, history, dates, brought) returns second {
+        prove identical(first.period, second.period)
+        prove first.usage == second.usage and first.ignored_reactive == second.ignored_reactive
+        meter.have_the_same_flows(first.period, readings, readings, first.slots, second.slots)
+        imports_set_the_demand(first, second, history)
+        less_reactive_is_no_worse(first, second)
+        less_reactive_is_no_worse(second, first)
+      }
     }
   }
 }
@@ -275,18 +286,20 @@ pub proof fn ignoring_never_costs_more(
     power_factor: power_factor.Terms { ..tariff.power_factor_terms(), while_exporting: :ignored },
   }
 
-  claim if build(ignoring, month, readings, history, dates) returns ignored {
-    if build(tariff, month, readings, history, dates) returns counted {
-      ignored.charges.reactive <= counted.charges.reactive
+  claim every brought: BroughtForward {
+    if build(ignoring, month, readings, history, dates, brought) returns ignored {
+      if build(tariff, month, readings, history, dates, brought) returns counted {
+        ignored.charges.reactive <= counted.charges.reactive
+      }
     }
-  }
-
-  if build(ignoring, month, readings, history, dates) returns ignored {
-    if build(tariff, month, readings, history, dates) returns counted {
-      prove identical(ignored.period, counted.period)
-      prove ignored.usage == counted.usage
-      less_reactive_is_no_worse(ignored, counted)
-      less_excess_costs_no_more(ignored, counted)
+  } by {
+    if build(ignoring, month, readings, history, dates, brought) returns ignored {
+      if build(tariff, month, readings, history, dates, brought) returns counted {
+        prove identical(ignored.period, counted.period)
+        prove ignored.usage == counted.usage
+        less_reactive_is_no_worse(ignored, counted)
+        less_excess_costs_no_more(ignored, counted)
+      }
     }
   }
 }
@@ -302,23 +315,64 @@ pub proof fn ignored_reactive_is_free(
 ) {
   require tariff.power_factor_terms().while_exporting == :ignored
   require meter.differ_only_while_exporting(readings, others)
-  claim if build(tariff, month, readings, history, dates) returns first {
-    if build(tariff, month, others, history, dates) returns second {
-      first.charges == second.charges and first.total == second.total
+  claim every brought: BroughtForward {
+    if build(tariff, month, readings, history, dates, brought) returns first {
+      if build(tariff, month, others, history, dates, brought) returns second {
+        first.charges == second.charges and first.total == second.total
+      }
+    }
+  } by {
+    if build(tariff, month, readings, history, dates, brought) returns first {
+      if build(tariff, month, others, history, dates, brought) returns second {
+        // Both bills have the same imports, exports and counted reactive energy, and those fix
+        // every amount.
+        prove identical(first.period, second.period)
+        meter.have_the_same_totals(first.period, readings, others)
+        meter.have_the_same_flows(first.period, readings, others, first.slots, second.slots)
+        imports_set_the_demand(first, second, history)
+        less_reactive_is_no_worse(first, second)
+        less_reactive_is_no_worse(second, first)
+        flows_set_the_metered_lines(first, second, readings, others)
+        quantities_set_the_shared_lines(first, second)
+        lines_set_the_total(first, second)
+      }
+    }
+  }
+}
+
+// Bringing more credit forward changes no line of a charge or of exports, and never raises the
+// total.
+pub proof fn credit_changes_no_charge(
+  tariff: Tariff,
+  month: time.YearMonth,
+  readings: [Reading],
+  history: [PastPeak],
+  dates: Dates?,
+  less: BroughtForward,
+  more: BroughtForward,
+) {
+  require less <= more
+  claim if build(tariff, month, readings, history, dates, less) returns first {
+    if build(tariff, month, readings, history, dates, more) returns second {
+      first.fixed_lines == second.fixed_lines
+        and first.energy == second.energy
+        and first.demand_lines == second.demand_lines
+        and first.reactive_lines == second.reactive_lines
+        and first.export_lines == second.export_lines
+        and first.charges == second.charges
+        and second.total <= first.total
     }
   }
 
-  if build(tariff, month, readings, history, dates) returns first {
-    if build(tariff, month, others, history, dates) returns second {
-      // Both bills have the same imports, exports and counted reactive energy, and those fix every
-      // amount.
+  if build(tariff, month, readings, history, dates, less) returns first {
+    if build(tariff, month, readings, history, dates, more) returns second {
       prove identical(first.period, second.period)
-      meter.have_the_same_totals(first.period, readings, others)
-      meter.have_the_same_flows(first.period, readings, others, first.slots, second.slots)
+      prove first.usage == second.usage and first.ignored_reactive == second.ignored_reactive
+      meter.have_the_same_flows(first.period, readings, readings, first.slots, second.slots)
       imports_set_the_demand(first, second, history)
       less_reactive_is_no_worse(first, second)
       less_reactive_is_no_worse(second, first)
-      flows_set_the_metered_lines(first, second, readings, others)
+      flows_set_the_metered_lines(first, second, readings, readings)
       quantities_set_the_shared_lines(first, second)
       lines_set_the_total(first, second)
     }
@@ -404,7 +458,14 @@ proof fn lines_set_the_total(first: Bill, second: Bill) {
   require first.fixed_lines == second.fixed_lines, first.energy == second.energy
   require first.demand_lines == second.demand_lines, first.reactive_lines == second.reactive_lines
   require first.export_lines == second.export_lines
-  claim first.charges == second.charges and first.total == second.total
+  claim first.charges == second.charges
+  claim if first.credit.brought_forward == second.credit.brought_forward {
+    first.total == second.total
+  }
+
+  claim if first.credit.brought_forward <= second.credit.brought_forward {
+    first.total >= second.total
+  }
 }
 
 fn reactive_to_ignore(terms: power_factor.Terms, slots: [Slot]) -> Kvarh {
@@ -520,6 +581,7 @@ fn credit_exports(
   claim result.1.exported == slots.sum(slot => meter.exported_in(slot))
   claim result.1.exported == result.0.sum(line => line.kwh)
   claim result.1.earned == result.0.sum(line => line.amount)
+  claim result.1.brought_forward == brought_forward
   claim result.1.is_fair(tariff.export_terms(), charges)
 
   exports = slots.map(slot => meter.exported_in(slot))
