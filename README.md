@@ -64,6 +64,27 @@ penalized kvarh are found once, for the whole period. For those and the fixed ch
 the whole quantity times its price, times its days over the period's. Credit is added up, and
 applied once to the whole bill.
 
+## Credit from earlier bills
+
+`--credit AMOUNT` brings forward the export credit that earlier bills couldn't use. Give the last
+bill's `Credit not usable` figure without its commas: from 0 to 10^15, in plain digits with up to
+two decimal places. With `--credit 2000`:
+
+```text
+Item                      Quantity       Rate     Amount
+Fixed charge                                       60.00
+Energy: All             14,400.000  kWh   0.1   1,440.00
+Demand                      20.000  kW     10     200.00
+Export credit            2,880.000  kWh  0.05    -144.00
+Credit brought forward                         -2,000.00
+Credit not usable                                 444.00
+Total                                               0.00
+```
+
+It's shown whole, and comes off the total along with the period's own credit, even if nothing was
+exported or the tariff has no `export`. Like that credit, it never cancels a `protected` charge or
+takes the total below zero. Whatever is left of both is the one figure to give the next bill.
+
 ## The inputs
 
 **Readings** are CSV, with the columns `start`, `import_kwh`, `export_kwh` and `reactive_kvarh`.
@@ -136,10 +157,14 @@ fn summary(month: time.YearMonth, tariff: Str, readings: Str, peaks: Str) -> Tex
 }
 ```
 
-To bill between two dates, pass `period.Dates { from, to }` as `build`'s last argument. A bill's
+To bill between two dates, pass `period.Dates { from, to }` as `build`'s fifth argument. A bill's
 `fixed_lines`, `energy`, `demand_lines`, `reactive_lines` and `export_lines` have each line's
 `dates`, price and `amount`, and its `kwh` or its `share` of days. The quantity of every demand line
 is `demand.billed`, and that of every penalty line is `excess_reactive`.
+
+To bring credit forward, pass `brought_forward: amount` to `build`. The bill's `credit` has
+`brought_forward` and `earned`, which add up to `applied` and `unused`. An amount outside 0 to 10^15
+panics, so check one with `credit.BroughtForward.of(amount)`, which gives none for those.
 
 To ignore reactive energy while exporting, set `while_exporting: :ignored` in the tariff's
 `power_factor.Terms`. A bill's `usage.reactive` is always the period's whole reactive energy.
@@ -183,6 +208,10 @@ These are proved of every `Bill` that it returns.
   and never comes from an older month, the billed month or a later one.
 - The total is never below the protected charges, or below zero. Credit goes unused only when
   nothing but protected charges is left.
+- The credit that was brought forward is the amount that was given. That and the credit earned add
+  up to exactly what came off the total and what's unused.
+- Bringing credit forward, or more of it, changes no charge and no line of a charge or of exports,
+  and never raises the total.
 - The missing readings are just the period's quarter hours that have none, in order. The gaps that
   `meter.gaps` joins them into cover just those, and no two gaps touch.
 - With `counted`, all the period's reactive energy is counted. With `ignored`, just that of the
@@ -216,13 +245,15 @@ call them yourself with values that it would never pass.
 - The printed bill. Generated bills are read back from their text, to check that each amount is its
   quantity times its rate and fraction, that a line's parts are in order and count each day once,
   that the amounts add up to the total, that the gaps cover just the missing quarter hours, and that
-  the demand, power factor, credit and notes are the bill's. The line of dates and the note on
-  holidays are tested by examples.
+  the demand, power factor, credit and notes are the bill's. Each is also printed without its credit
+  brought forward, to check that every cent of that lowers the total or is shown as not usable. The
+  line of dates and the note on holidays are tested by examples.
+- Reading the amount of `--credit`.
 - The wording of refusals, and the exit codes.
 - That another project can add the library and call it.
 - That every month from 1980 to 2040 can be billed, in every zone of the database.
 
 The tests also compare whole bills with a separate model, on generated readings, dates, bands,
-changes of price, proration, thresholds and past peaks, with both values of `while_exporting`. It
-has nine months in eight time zones, and the days around them, with their clock changes written out
-by hand.
+changes of price, proration, thresholds, past peaks and credit brought forward, with both values of
+`while_exporting`. It has nine months in eight time zones, and the days around them, with their
+clock changes written out by hand.
