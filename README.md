@@ -174,68 +174,90 @@ tariff lists holidays, `stale_holiday_years` has each year of the period's days 
 
 ## What's proved, and what's tested
 
-These are proved of `bill.build`, for any input.
+These are proved of `bill.build`, for any input whose values are within their limits.
 
 - It always ends, and never overflows or panics.
-- It returns a bill if all of these hold, and only then: the time zone is known; the period has 1 to
-  45 days, and the month lies from `from`'s month through `to`'s month; those days and the
-  month are in the years 1 to 9998; the period is a whole number of quarter hours, from one up to 46
-  days' worth; each time of the year has one band; the changes are in order, and price only what the
-  tariff has, once each; the period's readings are on different quarter hours; and each past peak is
-  the only one for its month, and starts when it may.
 - The reason that it gives for a refusal is true of the input.
+- It returns a bill if all of these hold, and only then:
+  - The time zone is known.
+  - The period has 1 to 45 days, and the month lies from `from`'s month through `to`'s. Those days
+    and the month are in the years 1 to 9998.
+  - By the zone's clocks, the period is a whole number of quarter hours, from one up to 46 days'
+    worth.
+  - Each time of the year has one energy band.
+  - The changes of price are in order, and price only what the tariff has, once each.
+  - Each of the period's readings starts on a quarter hour, and no two on the same one.
+  - No month has two past peaks, and each `start` is one that [The inputs](#the-inputs) allows.
 
 These are proved of every `Bill` that it returns.
 
-- The period starts when the clocks of the tariff's time zone first reach `from`, or else the month,
-  and ends where the next period would start. In one time zone, no moment is in two periods that
-  share no day, and two bills whose dates meet have each of their watt-hours once.
-- Each charge's lines, and each band's, have each day of the period once, in order. A line's price
-  is the one in force on all its days, and differs from that of the line before.
-- The energy lines add up to exactly the watt-hours that were imported in the period, and the export
-  lines to those that were exported. Each has just the quarter hours that start on its days, counted
-  from when the clocks first reach them. An energy line has just those that start in its band, by
-  the local month, day, holidays and clock.
-- No change of price alters the billed demand or the penalized reactive energy.
-- A line of the fixed charge, demand or the penalty pays for its days out of the period's. Only the
-  first two are ever out of `base_days`, and just when the period is short or long.
-- Billed demand is the greatest of the measured peak, the carried peak and the contract minimum. The
-  bill names the first of those three that's as high.
-- The measured peak is the earliest of the highest windows, and has that window's times. Fixed
-  windows lie end to end from the period's start, and leave out no quarter hour. Any part of a
-  window that has no reading, or is past the period's end, counts as no draw.
-- The carried peak is the tariff's percentage of the earliest of the highest peaks in the look-back,
-  and never comes from an older month, the billed month or a later one.
-- The total is never below the protected charges, or below zero. Credit goes unused only when
-  nothing but protected charges is left.
-- The credit that was brought forward is the amount that was given. That and the credit earned add
-  up to exactly what came off the total and what's unused.
-- Bringing credit forward, or more of it, changes no charge and no line of a charge or of exports,
-  and never raises the total.
+**The period and its readings**
+
+- The period runs from when the tariff's clocks first reach its first day until they first reach the
+  day after its last. In one time zone, no moment is in two periods that share no day, and two bills
+  whose dates meet have each of their watt-hours once.
 - The missing readings are just the period's quarter hours that have none, in order. The gaps that
   `meter.gaps` joins them into cover just those, and no two gaps touch.
+- The bill lists just the months of the look-back that have no peak, and counts the readings that it
+  left out as outside the period. If the tariff has holidays, the bill lists just the years of the
+  period's days that have none.
+
+**Lines and amounts**
+
+- The lines of each charge, and of each band, cover each day of the period once, in order. A line's
+  price is the one in force on all its days, and differs from that of the line before.
+- The energy lines add up to exactly the watt-hours that were imported in the period, and the export
+  lines to those that were exported. Each line has just the quarter hours that start on its days. An
+  energy line has just those that start in its band, by the local month, day, holidays and clock.
+- A line of the fixed charge, demand or the penalty pays for its days out of the period's. If the
+  tariff prorates a short or long period, the fixed charge and demand are out of `base_days`
+  instead. The penalty is never prorated.
+- Each amount is its quantity times its price and any share of days, to the nearest cent. Each
+  charge is the sum of its lines, as is the credit earned. The total is the charges less the credit
+  that was used.
+- No change of price alters the billed demand or the penalized reactive energy.
+
+**Demand**
+
+- Billed demand is the greatest of the measured peak, the carried peak and the contract minimum. The
+  bill names the one that set it, or in a tie, the first in that order.
+- The measured peak is the highest window, or the earliest of those that tie, and has that window's
+  times. Fixed windows lie end to end from the period's start, and leave out no quarter hour. Any
+  part of a window that has no reading, or is past the period's end, counts as no draw.
+- The carried peak is the tariff's percentage of the highest peak in the look-back, or the earliest
+  of those that tie. It's never one that you gave for an older month, the billed month or a later
+  one. This goes by the peak's `month`: with dates, its `start` may be outside the look-back.
+
+**Power factor**
+
 - With `counted`, all the period's reactive energy is counted. With `ignored`, just that of the
   quarter hours that export more than they import is left out.
 - The bill's power factor is that of all the period's imports and the counted reactive energy,
-  rounded down. If readings are missing, it may not be the site's. The counted reactive energy is
-  penalized only below the threshold, and only as much as had to be avoided. There's no penalty if
-  the period's readings meet the threshold with nothing left out.
+  rounded down. If readings are missing, it may not be the site's.
+- There's a penalty only below the threshold, and only on the reactive energy that had to be avoided
+  to meet it. There's none if the period's readings meet the threshold with nothing left out.
 - With `ignored`, changing the reactive energy of exporting quarter hours changes no charge and not
   the total, and the penalty is never more than with `counted`.
-- Each amount is its quantity times its price and any share of days, to the nearest cent. Each
-  charge and the credit earned is the sum of its lines, and the total is the charges less the credit
-  that was applied.
-- It lists just the months of the look-back that have no peak, and counts just the readings outside
-  the period. If there are holidays, it lists just the years of the period's days that have none.
+
+**Credit**
+
+- The total is never below the protected charges, or below zero. Credit goes unused only when
+  nothing but protected charges is left. That a tariff with no `export` protects no charge is only
+  tested.
+- The credit that was brought forward is the amount that was given. That and the credit earned add
+  up to exactly what came off the total and what's unused.
+- Bringing credit forward, or more of it, never raises the total. It changes no charge, and no line
+  of a charge or of exports.
 
 **Where the proofs stop.** They begin with the records that `bill.build` is given, and end with the
 `Bill`. They rely on Stet's calendar and time zone libraries, and take each zone's offsets from the
 built-in tz database, right or wrong. They don't cover running out of memory, or a `Bill` that you
 make or change yourself.
 
-**Checked at run time.** The limits on readings, rates and other fields are checked as each value is
-read or made. The functions below `bill.build` check their `require` lines, and can panic if you
-call them yourself with values that it would never pass.
+**Checked at run time.** The limits on readings, rates, credit and other values are checked as each
+is read or made. `formats` and the command refuse a value that's outside them, but one that your own
+code makes or passes is a panic. The functions that `bill.build` calls can also panic, if you call
+them yourself with values that it would never pass.
 
 **Only tested:**
 
@@ -248,7 +270,8 @@ call them yourself with values that it would never pass.
   the demand, power factor, credit and notes are the bill's. Each is also printed without its credit
   brought forward, to check that every cent of that lowers the total or is shown as not usable. The
   line of dates and the note on holidays are tested by examples.
-- Reading the amount of `--credit`.
+- Reading the command's options, such as the dates and the amount of `--credit`, and passing them to
+  `bill.build`.
 - The wording of refusals, and the exit codes.
 - That another project can add the library and call it.
 - That every month from 1980 to 2040 can be billed, in every zone of the database.
