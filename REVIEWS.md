@@ -50,3 +50,51 @@ These do warn:
 - Half-hourly readings double the demand charge, to 400.00. The bill says INCOMPLETE.
 - Missing readings can bring a penalty (109.13, where the whole period had none), or shrink the
   credit for the next bill (1,132.00 for 1,180.00, with a day missing). The bill says INCOMPLETE.
+
+## 2027-01-07, of cca4201
+
+A second review of the same code, which looked where the one above didn't. **No bug found.**
+
+### What I tried
+- The text below the table: the measured and carried peaks, the power factor, the gaps and the
+  notes, with each hourly band's kWh. I compared 5,382 bills with a new model in Python, in 598
+  zones and nine years from 1996 to 2051, around a clock change where the year had one.
+  All but 37 agreed. Those were from 2025 on, in Morocco, Western Sahara, Moldova, Cuba and parts of
+  Canada. They look like changes between the model's tz data (2025b) and the program's (2026f), but
+  I had no other copy to confirm that.
+- Times and numbers as other programs write them, such as `+0530`, `24:00`, a leap second, epoch
+  seconds, `"1,234"`, `N/A` and numbers that would wrap in 64 bits. Also repeated, blank and 2,000
+  extra columns, a row of totals, and values of the wrong type in the tariff. Each was read rightly
+  or refused.
+- Names that are empty, in other scripts, or look like a line of the bill. Rates of 0, no readings
+  at all, and a look-back of 2^63 - 1 months.
+- Ten years of daily prices for 96 bands, and 100,000 holidays, each in under 1 s. A band with
+  20,000 spans took 4 s.
+- README.md's example in a fresh clone, and under another `TZ`. In another project, generated
+  tariffs were written as JSON and read back unchanged, and a caller passed `stet release`.
+
+### For the owner to decide
+The three questions above are still open. These are new, and follow README.md or NOTES.md. Unless it
+says otherwise, each is the same plain bill of 1,700.00, and gives exit code 0 and no note.
+
+1. **A peak from before the period is dropped if its month is the bill's own.** Take a ratchet, 20 kW
+   for 2026-06, and 100 kW for 2026-07 that starts on 10 July. The bill from 15 July is 2,300.00
+   when it's named 2026-08, and 1,700.00 when it's named 2026-07. Both names are allowed. A site
+   with two bills in one month, as after an extra meter read, can meet this. Should a note name such
+   a peak?
+2. **A holiday on a weekend loses the weekend's rate.** Add a band at 0.05 for `sat` and `sun`, and
+   the bill is 1,508.00. List Saturday 18 July as a holiday, and it's 1,532.00, as that day falls to
+   the band that has no `times`. Should a note say when a tariff lists holidays, but no span's `days`
+   names `holiday`?
+3. **`Etc/GMT-4` is four hours ahead of UTC, and not behind.** Take the example's tariff and peaks
+   for July, with readings that run past both ends of the month, of 50 kWh from 16:00 to 23:00 UTC
+   and otherwise 5. That zone gives 9,128.32, where `America/New_York` gives 13,198.43. It's the tz
+   database's rule, but NOTES.md warns only of `EST` and `MST`.
+4. **A ratchet's `"percent": 0.8` is 0.8%,** though the power factor's `threshold` is a fraction.
+   With a past peak of 100 kW the bill is 1,700.00, and not 2,300.00. It does print `0.8% of`.
+
+These two cost nothing:
+- A peak's time as the bill prints it, `2026-06-23 15:00 -04:00`, is refused as a `start` in the
+  peaks, because it has no seconds.
+- With no readings at all, the measured peak says `nothing was imported`, which isn't known. The
+  bill does say INCOMPLETE.
