@@ -264,24 +264,80 @@ test "any amount of credit is read back from its text" (money: BroughtForward) {
   expect Amount.read("{money}") == Amount { money }
 }
 
-test "credit comes off an incomplete bill, which still exits with 1" with scenarios {
+const plain_json = `
+  {"name": "Plain", "currency": "USD", "time_zone": "UTC", "fixed_charge": 60,
+   "energy": [{"name": "All", "rate": 0.10}], "demand": {"rate": 10}}
+  `
+
+fn with_a_ratchet() -> Text {
+  plain_json.replace(`"rate": 10`, `"rate": 10, "ratchet": {"percent": 80, "months": 1}`)
+}
+
+// The same values in each quarter hour from 15 July to 14 August, but for the first few.
+fn summer_readings(values: Str = "5,0,0", left_out: Size = 0) -> Text {
   period = period_of("2026-08", "UTC", samples.summer_reads())
-  rows = List.filled_by(period.quarters - 1, index => "{period.start_of(index + 1)},5,0,0\n")
+  rows = List.filled_by(period.quarters, index => "{period.start_of(index)},{values}\n")
+  heading + rows[left_out..].join("")
+}
+
+// With the plain tariff and these defaults, the bill is 1,700.00.
+fn run_summer(
+  tariff: Str,
+  peaks: Str = "month,peak_kw\n",
+  month: Str = "2026-08",
+  readings: Text? = none,
+) -> CommandResult {
+  write_file("tariff.json", tariff)
+  write_file("peaks.csv", peaks)
+  write_file("readings.csv", readings else summer_readings())
+  run_command("{arguments.replace("2026-02", month)} --from 2026-07-15 --to 2026-08-14")
+}
+
+// The exit code, the total and the notes.
+fn outcome(result: CommandResult) -> (Int, Text, List<Text>) {
+  total = result.stdout.lines().filter_map(line => line.strip_prefix("Total")?.trim()).join("")
+  notes = result.stdout.cut_text("\nNotes\n").1 else ""
+  (result.exit_code, total, notes.lines().map(line => Text(line.trim())))
+}
+
+test "credit comes off an incomplete bill, which still exits with 1" with scenarios {
   with_tool(() => {
-    write_file("readings.csv", heading + rows.join(""))
-    write_file(
-      "tariff.json",
-      `
-        {"name": "Plain", "currency": "USD", "time_zone": "UTC", "fixed_charge": 60,
-         "energy": [{"name": "All", "rate": 0.10}], "demand": {"rate": 10}}
-        `,
-    )
+    write_file("readings.csv", summer_readings(left_out: 1))
+    write_file("tariff.json", plain_json)
     result = run_command(
       "2026-08 --from 2026-07-15 --to 2026-08-14 --tariff tariff.json --readings readings.csv "
         + "--credit 100"
     )
     expect result.exit_code == 1
     expect result.stdout.contains("Total                                          1,599.50\n")
+  })
+}
+
+test "peaks with no start column are refused if they have any other" with scenarios {
+  other = each("Start", "start_time", "note", "")
+  tariff = each(with_a_ratchet(), Text(plain_json))
+  with_tool(() => {
+    expect run_summer(tariff, "month,peak_kw,{other}\n2026-07,100,2026-08-20T12:00:00Z\n")
+      == refusal(
+        "peaks: start: there's no column with this name, so only month and peak_kw are allowed "
+          + "(not \"{other}\"), on line 1"
+      )
+  })
+}
+
+test "peaks need no start column, and may have others beside one" with scenarios {
+  (peaks, source) = each(
+    ("month,peak_kw\n2026-07,100\n", "in 2026-07"),
+    (
+      "month,peak_kw,start,note\n2026-07,100,2026-07-10T12:00:00Z,chiller\n",
+      "at 2026-07-10 12:00 +00:00",
+    ),
+  )
+
+  with_tool(() => {
+    result = run_summer(with_a_ratchet(), peaks)
+    expect outcome(result) == (0, "2,300.00", [])
+    expect result.stdout.contains("80% of 100.000 kW {source}\n")
   })
 }
 
