@@ -288,3 +288,32 @@ test "any past peaks are read as they were written" (rows: List<(time.YearMonth,
   lines = peaks.map(past => "{past.month},{past.kw},{past.start.map(start => "{start}") else ""}\n")
   expect read_peaks("month,peak_kw,start\n" + lines.join("")) == peaks
 }
+
+// Most of these can't be seen in a spreadsheet, and the CSV reader trims only some of them.
+const strays: List<Text> = ["", " ", "\t", "\n", "\r", "\u{c}", "\u{a0}", "\u{feff}", "\"", "s"]
+
+type Stray = Int where 0 <= it < 10
+type Column = Int where 0 <= it <= 2
+
+test "whatever their heading, peaks' starts are read or refused, and never dropped" (
+  before: Stray,
+  word: Text?,
+  after: Stray,
+  column: Column,
+) {
+  name = strays[before] + (word else "start") + strays[after]
+  start = moment_of("2026-07-10T12:00:00Z")
+  var names: List<Text> = ["month", "peak_kw"], cells: List<Text> = ["2026-07", "100"]
+  names.insert(column, name)
+  cells.insert(column, "{start}")
+
+  var file = csv.Writer.for_programs(',')
+  file.write_row(names)
+  file.write_row(cells)
+  peaks = read_peaks(file.take_text()) catch _ {
+    expect name.trim_chars(ascii_set(" \t")) != "start"
+    return
+  }
+
+  expect peaks == [PastPeak { month: month_of("2026-07"), kw: 100, start }]
+}
