@@ -31,6 +31,7 @@
 14. No cent of my credit is lost or counted twice: what I bring forward plus what I earn equals
     what's used plus what's shown as not usable.
 15. Bringing credit forward changes no charge, and never raises my total.
+16. However I misspell the `start` heading, my peaks' starts are never silently dropped.
 
 ## Other rules that a user would notice
 - A bill's period is its calendar month, or else runs between the dates that it's given.

@@ -96,7 +96,9 @@ them, and overstate demand: with 15-minute windows, they double it.
 measured in each month, and not what was billed. With `start`, the bill can name the interval that a
 carried peak came from. A peak has to start in its own month. With dates, it may start up to two
 calendar months before or after that, but one in the look-back has to start before the period.
-A peak that gives no `start` is taken on trust, by its month, as nothing shows when it came.
+A peak that gives no `start` is taken on trust, by its month, as nothing shows when it came. So a
+file with no `start` column may have no other column either, even one with a blank heading, in case
+that's `start` misspelled. A file that has `start` may have others, and so may the readings.
 
 In both CSV files, write numbers in plain digits, such as `1000` or `342.25`, as `1e3` is refused. A
 file that's cut off inside its last number can't be noticed, so 342.25 could be read as 34.

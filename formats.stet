@@ -41,7 +41,29 @@ data PeakRow { month: time.YearMonth, peak_kw: PeakKw, start: Moment? }
 PeakRow is csv.Csv
 
 pub fn read_peaks(text: Str) -> List<PastPeak> fails csv.ParseError | csv.RecordError {
+  check_peak_headings(text)
   options = csv.RecordOptions { allow_missing: ["start"], trim_cells: true }
   rows = csv.decode<PeakRow>(text, ',', options)
   rows.map(row => PastPeak { month: row.month, kw: row.peak_kw, start: row.start })
+}
+
+// What `trim_cells` takes off a heading. `trim` would take line breaks too.
+const padding = ascii_set(" \t")
+
+// With no `start`, any other column could be that one misspelled. Its peaks would then be taken on
+// trust, even one that came after the period.
+fn check_peak_headings(text: Str) fails csv.ParseError | csv.RecordError {
+  var file = csv.reader(text, ',')
+  if not file.next() { return }
+
+  headings = file.row.map(cell => cell.trim_chars(padding))
+  others = headings.filter(heading => heading is not "month" | "peak_kw")
+  if others.is_empty() or others.has("start") { return }
+
+  fail csv.RecordError {
+    column: "start",
+    line: file.line,
+    message: "there's no column with this name, so only month and peak_kw are allowed",
+    hint: "not " + others.map(heading => "\"{heading}\"").join(" or "),
+  }
 }

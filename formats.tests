@@ -289,6 +289,17 @@ test "any past peaks are read as they were written" (rows: List<(time.YearMonth,
   expect read_peaks("month,peak_kw,start\n" + lines.join("")) == peaks
 }
 
+fn peaks_error(text: Str) -> Text {
+  _ = read_peaks(text) catch e { return "{e}" }
+  "it was accepted"
+}
+
+test "each heading that could be a misspelled start is quoted, whatever the rows have" {
+  expect peaks_error("\u{feff}\nnote, month ,peak_kw, Start,\n" + each("", "2026-07,100\n"))
+    == "start: there's no column with this name, so only month and peak_kw are allowed "
+      + `(not "note" or "Start" or ""), on line 2`
+}
+
 // Most of these can't be seen in a spreadsheet, and the CSV reader trims only some of them.
 const strays: List<Text> = ["", " ", "\t", "\n", "\r", "\u{c}", "\u{a0}", "\u{feff}", "\"", "s"]
 
