@@ -341,6 +341,44 @@ test "peaks need no start column, and may have others beside one" with scenarios
   })
 }
 
+fn uncarried(month: Str) -> Text {
+  "The peak for {month} came before the period, but wasn't carried, "
+    + "as its month isn't before the bill's."
+}
+
+fn june_and_july(july_start: Str, first_row: Str = "") -> Text {
+  "month,peak_kw,start\n{first_row}2026-06,20,\n2026-07,100,{july_start}\n"
+}
+
+test "an earlier peak is carried or gets a note, whichever month names the bill" with scenarios {
+  peaks = june_and_july(each("2026-07-10T12:00:00Z", "2026-07-14T23:45:00Z"))
+  with_tool(() => {
+    expect outcome(run_summer(with_a_ratchet(), peaks, "2026-08")) == (0, "2,300.00", [])
+    expect outcome(run_summer(with_a_ratchet(), peaks, "2026-07"))
+      == (0, "1,700.00", [uncarried("2026-07")])
+  })
+}
+
+test "a peak gets no note without a ratchet, or a start that's before the period" with scenarios {
+  (tariff, start): (Text, Str) = each(
+    (with_a_ratchet(), "2026-07-15T00:00:00Z"),
+    (with_a_ratchet(), ""),
+    (plain_json, "2026-07-10T12:00:00Z"),
+  )
+
+  with_tool(() => {
+    expect outcome(run_summer(tariff, june_and_july(start), "2026-07")) == (0, "1,700.00", [])
+  })
+}
+
+test "the notes on peaks that weren't carried are in order of month" with scenarios {
+  peaks = june_and_july("2026-07-10T12:00:00Z", first_row: "2026-08,5,2026-07-01T00:00:00Z\n")
+  with_tool(() => {
+    expect outcome(run_summer(with_a_ratchet(), peaks, "2026-07"))
+      == (0, "1,700.00", [uncarried("2026-07"), uncarried("2026-08")])
+  })
+}
+
 test "a bill that can't be written exits with 3" with scenarios {
   with_tool(() => {
     process = start_command(arguments)
