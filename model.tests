@@ -278,6 +278,7 @@ test "at each site, a full period in four bands matches the model" {
     background: :uneven,
     samples: [],
     past_watts: Map.of_pairs([(scenes.Age(1), u16(9000)), (12, 9000), (13, 20_000)]),
+    past_starts: [none; 16],
     minutes: 60,
     alignment: each(:rolling, :fixed),
     ratchet: (8000, 12),

@@ -1,8 +1,8 @@
 // Reads generated bills back from their printed text, and checks them as a user would.
 import zone
+import ./bill { Bill }
 import ./report
 import ./scenes { Scene }
-import ./samples
 
 // A printed figure in units of its last place, as 1,234.5 is 123,450 to two places.
 fn units_of(figure: Str, places: Int) -> Int {
@@ -129,9 +129,15 @@ test "the printed demand is the greatest of those shown, and its source is named
   carried = sources.first_where(row => row[0] == "Carried peak")
   expect (carried is none) == (bill.demand.carried is none)
   if carried is some(row) {
-    [percent, "of", kw, "kW", "in", month] = row[2].words().list() else panic("a share of a peak")
-    age = samples.month_of(month).months_until(scene.site.month())
-    expect scene.past_watts.any((other, past) => other == age and past == units_of(kw, 3))
+    (share, some(when)) = row[2].cut_text(" kW ") else panic("a share of a peak, and its time")
+    [percent, "of", kw] = share.words().list() else panic("a share of a peak")
+    expect scene.past_watts.any((age, past) => {
+      past == units_of(kw, 3) and match scene.peak_start(age) {
+        some(start) => when.strip_prefix("at ").map(time => moment_of(time)) == start
+        none => when == "in {scene.site.months_ago(age)}"
+      }
+    })
+
     exact = units_of(percent.trim_suffix("%"), 2) * units_of(kw, 3)
     expect units_of(row[1].trim_suffix(" kW"), 3) == (exact + 5000) / 10_000
   }
@@ -222,8 +228,30 @@ test "credit that's brought forward is printed whole, and changes no other line"
   expect saved + unused.sum() - amounts_of("Credit not usable", without).sum() == brought
 }
 
+fn notes_of(bill: Bill) -> List<Text> { section(report.itemize(bill), "Notes").map(row => row[0]) }
+
+fn is_on_a_peak(note: Str) -> Bool { note.starts_with("The peak for ") }
+
+test "a peak from before the period is in the look-back, older, or in a note" (scene: Scene) {
+  noted = notes_of(scene.bill()).filter(note => is_on_a_peak(note))
+  (_, months) = scene.ratchet else {
+    expect noted.is_empty()
+    return
+  }
+
+  for age, _ in scene.past_watts {
+    start = scene.peak_start(age) else continue
+    in_notes = noted.count(note => note.contains("{scene.site.months_ago(age)}"))
+    if start < scene.start() {
+      expect [1 <= age <= months, age > months, in_notes == 1].count(holds => holds) == 1
+    } else {
+      expect in_notes == 0
+    }
+  }
+}
+
 test "the notes name each month that has no peak, and count the other readings" (scene: Scene) {
-  notes = section(report.itemize(scene.bill()), "Notes").map(row => row[0]).join("\n")
+  notes = notes_of(scene.bill()).filter(note => not is_on_a_peak(note)).join("\n")
   months = scene.ratchet.map(ratchet => ratchet.1) else 0
   for age in -1..=14 {
     is_absent = 1 <= age <= months and not scene.past_watts.has(age)

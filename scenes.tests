@@ -174,7 +174,8 @@ pub data Scene {
   holiday: DayIndex,
   background: Background,
   samples: List<Sample>,
-  past_watts: Map<Age, u16>,  // by the number of months before the site's
+  past_watts: Map<Age, u16>,   // by the number of months before the site's
+  past_starts: [Nearby?; 16],  // by age, from -1
   minutes: Minutes,
   alignment: Alignment,
   ratchet: (Share, LookBack)?,
@@ -222,6 +223,15 @@ pub fn Scene.uses(self) -> Map<Int, Use> {
   }
 
   uses
+}
+
+// With dates, the peaks of the site's month and the next start on either side of the period's
+// start. The others start early in their own months.
+pub fn Scene.peak_start(self, age: Age) -> Moment? {
+  offset = 15m * try @past_starts[age + 1]
+  if @reads is not none and age <= 0 { return @start() + offset }
+
+  @site.months_ago(age).first_day().with_day(3).start_of_day() + offset
 }
 
 fn new_rate(multiple: Multiple?, millionths: Int) -> NewRate? {
@@ -288,8 +298,12 @@ pub fn Scene.bill(self) -> Bill {
     reactive: Kvarh.units(use.varh),
   })
 
-  history =
-    @past_watts.map((age, watts) => PastPeak { month: @site.months_ago(age), kw: Kw.units(watts) })
+  history = @past_watts.map((age, watts) => PastPeak {
+    month: @site.months_ago(age),
+    kw: Kw.units(watts),
+    start: @peak_start(age),
+  })
+
   dates = @reads.map(reads => Dates { from: @site.date(reads.first), to: @site.date(reads.end) })
   brought_forward = Money.units(@brought_cents else 0)
   bill.build(@tariff(), @site.month(), readings, history, dates, brought_forward)
