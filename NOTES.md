@@ -32,6 +32,8 @@
     what's used plus what's shown as not usable.
 15. Bringing credit forward changes no charge, and never raises my total.
 16. However I misspell the `start` heading, my peaks' starts are never silently dropped.
+17. With a ratchet, every peak that started before the period is in the look-back, older than it, or
+    named in a note.
 
 ## Other rules that a user would notice
 - A bill's period is its calendar month, or else runs between the dates that it's given.
@@ -96,7 +98,7 @@
 - `--credit` takes digits, and then perhaps a point and one or two more. So `+5`, `-0`, `1e3`, `.5`,
   `5.` and `1.500` are refused. Leading zeros are allowed.
 - A bill's notes come in this order: absent peaks, readings outside the period, reactive energy that
-  was left out, and holidays.
+  was left out, years with no holidays, and earlier peaks that weren't carried.
 - Every currency has two decimal places, so yen are billed in hundredths, and Kuwaiti dinars lose
   their third place.
 - Each line is rounded once, after any fraction, and half a cent rounds up. So is each part of a

@@ -100,6 +100,10 @@ A peak that gives no `start` is taken on trust, by its month, as nothing shows w
 file with no `start` column may have no other column either, even one with a blank heading, in case
 that's `start` misspelled. A file that has `start` may have others, and so may the readings.
 
+The look-back goes by `month`, so a peak that starts before the period isn't carried if its month is
+the bill's or a later one. With a ratchet, each such peak gets a note, in order of month. That
+changes no amount and no exit code.
+
 In both CSV files, write numbers in plain digits, such as `1000` or `342.25`, as `1e3` is refused. A
 file that's cut off inside its last number can't be noticed, so 342.25 could be read as 34.
 
@@ -172,7 +176,8 @@ To ignore reactive energy while exporting, set `while_exporting: :ignored` in th
 `power_factor.Terms`. A bill's `usage.reactive` is always the period's whole reactive energy.
 `ignored_reactive` is the part that was left out, and `counted_reactive()` is the rest. If the
 tariff lists holidays, `stale_holiday_years` has each year of the period's days that has none, and
-`has_stale_holidays` says whether there's any such year.
+`has_stale_holidays` says whether there's any such year. `uncarried_peaks` has the months of the
+earlier peaks that get a note.
 
 ## What's proved, and what's tested
 
@@ -229,6 +234,9 @@ These are proved of every `Bill` that it returns.
 - The carried peak is the tariff's percentage of the highest peak in the look-back, or the earliest
   of those that tie. It's never one that you gave for an older month, the billed month or a later
   one. This goes by the peak's `month`: with dates, its `start` may be outside the look-back.
+- With a ratchet, each peak whose `start` is before the period is in the look-back, older than it, or
+  in `uncarried_peaks`. That lists just those whose month is the bill's or a later one, in order,
+  and without a ratchet it's empty.
 
 **Power factor**
 

@@ -42,6 +42,8 @@ pub data Bill {
   // If the tariff lists holidays, the years of the period's days that have none, in order.
   stale_holiday_years: List<time.Year>,
   has_stale_holidays: Bool,  // Whether there's any such year.
+  // With a ratchet, the months from the bill's on whose peaks started before the period, in order.
+  uncarried_peaks: List<time.YearMonth>,
 }
 
 // The reactive energy that the power factor and the penalty are worked out from.
@@ -116,6 +118,7 @@ pub fn build(
   claim if succeeds { result.shares_by_days() }
   claim if succeeds { result.adds_up() }
   claim if succeeds { result.has_true_notes(readings, history) }
+  claim if succeeds { result.drops_no_earlier_peak(history) }
 
   // Each cent that's brought forward or earned comes off the total, or else is left over.
   claim if succeeds { result.credit.brought_forward == brought_forward }
@@ -189,6 +192,7 @@ pub fn build(
     ignored_readings: readings.count(reading => not period.contains(reading.start)),
     has_stale_holidays: not stale_holiday_years.is_empty(),
     stale_holiday_years,
+    uncarried_peaks: if ratchet is none { [] } else { demand.uncarried_months(period, history) },
     usage,
     slots,
     period,
@@ -703,6 +707,20 @@ spec fn Bill.has_true_notes(self, readings: [Reading], history: [PastPeak]) -> B
     and @has_stale_holidays == (@stale_holiday_years.size > 0)
     and match @tariff.demand.ratchet {
       some(ratchet) => ratchet.lists_unknown(@unknown_peaks, @period.month, history)
-      none => @unknown_peaks.size == 0
+        and demand.lists_uncarried(@uncarried_peaks, @period, history)
+      none => @unknown_peaks.size == 0 and @uncarried_peaks.size == 0
     }
+}
+
+// With a ratchet, a peak from before the period is in the look-back, older than it, or listed.
+spec fn Bill.drops_no_earlier_peak(self, history: [PastPeak]) -> Bool {
+  if @tariff.demand.ratchet is some(ratchet) {
+    every past in history {
+      if past.started_before(@period) {
+        ratchet.reaches(@period.month, past.month)
+          or past.month.months_until(@period.month) > ratchet.months
+          or @uncarried_peaks.has(past.month)
+      }
+    }
+  }
 }

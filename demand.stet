@@ -209,6 +209,34 @@ pub spec fn Ratchet.lists_unknown(
   }
 }
 
+// The months of the peaks that started before the period, but are too late for any look-back.
+pub fn uncarried_months(period: Period, history: [PastPeak]) -> List<time.YearMonth> {
+  claim lists_uncarried(result, period, history)
+
+  history
+    .filter(past => {
+      past.month >= period.month and past.start is some(start) and start < period.start
+    })
+    .map(past => past.month)
+    .sorted()
+}
+
+pub spec fn lists_uncarried(months: [time.YearMonth], period: Period, history: [PastPeak]) -> Bool {
+  uncarried = history.filter(past => {
+    past.started_before(period) and period.month.months_until(past.month) >= 0
+  })
+
+  months.size == uncarried.size
+    and (every at in 1..months.size { months[at - 1] <= months[at] })
+    and every month: time.YearMonth {
+      months.has(month) == any past in uncarried { past.month == month }
+    }
+}
+
+pub spec fn PastPeak.started_before(self, period: Period) -> Bool {
+  @start is some(start) and start < period.clocks.start_of_day(period.dates.from)
+}
+
 // The contract or the past is blamed only if it raised the bill, so a tie goes to the measured
 // peak, and then to the carried one.
 pub fn decide(measured: Peak, carried: Carried?, minimum: Kw) -> Demand {

@@ -27,6 +27,7 @@ data Summary {
   unused_credit: Int,
   missing: List<Moment>,
   unknown_peaks: List<time.YearMonth>,
+  uncarried_peaks: List<time.YearMonth>,
   ignored_readings: Int,
 }
 
@@ -64,6 +65,7 @@ fn summary_of(bill: Bill) -> Summary {
     unused_credit: bill.credit.unused.units,
     missing: bill.missing,
     unknown_peaks: bill.unknown_peaks,
+    uncarried_peaks: bill.uncarried_peaks,
     ignored_readings: bill.ignored_readings,
   }
 }
@@ -164,6 +166,19 @@ fn look_back(scene: Scene) -> ((Int, time.YearMonth)?, List<time.YearMonth>) {
   (carried, unknown)
 }
 
+// No scene has a peak that's more than one month after the site's.
+fn uncarried(scene: Scene) -> List<time.YearMonth> {
+  var months = List<time.YearMonth>()
+  for age in [0, -1] {
+    if scene.ratchet is none or not scene.past_watts.has(age) { continue }
+
+    start = scene.peak_start(age) else continue
+    if start < scene.start() { months.push(scene.site.months_ago(age)) }
+  }
+
+  months
+}
+
 // By Pythagoras, a power factor of t allows sqrt(1 - t²) / t var-hours for each watt-hour.
 fn excess_of(threshold: Int, wh: Int, varh: Int) -> Int {
   if threshold == 0 { return 0 }
@@ -234,6 +249,7 @@ fn model(scene: Scene) -> Summary {
     total: max(balance, protected),
     unused_credit: max(protected - balance, 0),
     ignored_readings: uses.count((index, _) => index < 0 or index >= wh.size),
+    uncarried_peaks: uncarried(scene),
     whole_varh: varh + ignored_varh,
     lines: charges + [exports],
     energy_wh,

@@ -213,6 +213,13 @@ fn notes(bill: Bill) -> Text {
     lines.push("The tariff lists no holidays in {year}, so it may be out of date.")
   }
 
+  for month in bill.uncarried_peaks {
+    lines.push(
+      "The peak for {month} came before the period, but wasn't carried, "
+        + "as its month isn't before the bill's."
+    )
+  }
+
   section("Notes", lines)
 }
 

@@ -121,6 +121,12 @@ test "a caller brings credit forward, and reads it back" {
 
 fn on(day: Int) -> time.Date { february.first_day().with_day(day) }
 
+test "a caller gets the months of the earlier peaks that weren't carried" {
+  past = demand.PastPeak { month: february, kw: 20, start: on(2).start_of_day() }
+  built = bill.build(full_tariff(), february, [], [past], period.Dates { from: on(5), to: on(25) })
+  expect built.uncarried_peaks == [february] and built.demand.carried is none
+}
+
 test "a caller bills between two dates, and gets each line's figures" {
   change = prices.Change {
     from: on(11),
