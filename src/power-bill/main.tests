@@ -1,4 +1,5 @@
 // These tests run the real main on a simulated machine.
+import json
 import server/scenarios { CommandResult, run_command, start_command, write_file }
 import /samples { period_of }
 
@@ -377,6 +378,33 @@ test "the notes on peaks that weren't carried are in order of month" with scenar
     expect outcome(run_summer(with_a_ratchet(), peaks, "2026-07"))
       == (0, "1,700.00", [uncarried("2026-07"), uncarried("2026-08")])
   })
+}
+
+// `days` are those of a band at half price, if there's one.
+fn with_holidays(dates: List<Text>, days: Str? = `"sat", "sun"`) -> Text {
+  tariff = plain_json.replace(`"energy"`, "\"holidays\": {json.encode(dates)}, \"energy\"")
+  band = `{"name": "Weekend", "rate": 0.05, "times": [{"days": [DAYS]}]}`
+  tariff.replace("0.10}", "0.10}, " + band.replace("DAYS", days else return tariff))
+}
+
+test "each holiday that loses a weekend's rate gets one note, in order" with scenarios {
+  saturday = "2026-07-18 was priced as a holiday, and not as a Saturday."
+  sunday = "2026-07-19 was priced as a holiday, and not as a Sunday."
+  with_tool(() => {
+    expect outcome(run_summer(with_holidays(["2026-07-18"]))) == (0, "1,532.00", [saturday])
+    expect outcome(run_summer(with_holidays(["2026-07-19", "2026-07-18", "2026-07-18"])))
+      == (0, "1,556.00", [saturday, sunday])
+  })
+}
+
+test "a holiday that loses no weekend's rate gets no note" with scenarios {
+  (tariff, total) = each(
+    (with_holidays(["2026-07-18"], `"sat", "sun", "holiday"`), "1,508.00"),
+    (with_holidays(["2026-07-18"], none), "1,700.00"),
+    (with_holidays(["2026-07-17", "2026-08-15"]), "1,508.00"),
+  )
+
+  with_tool(() => { expect outcome(run_summer(tariff)) == (0, total, []) })
 }
 
 test "a bill that can't be written exits with 3" with scenarios {
