@@ -1,8 +1,10 @@
 // Reads generated bills back from their printed text, and checks them as a user would.
 import zone
-import ./bill { Bill }
+import ./bill { Bill, build }
 import ./report
 import ./scenes { Scene }
+import ./tariff { Tariff }
+import ./units { Kwh }
 
 // A printed figure in units of its last place, as 1,234.5 is 123,450 to two places.
 fn units_of(figure: Str, places: Int) -> Int {
@@ -250,8 +252,37 @@ test "a peak from before the period is in the look-back, older, or in a note" (s
   }
 }
 
+fn is_on_a_holiday(note: Str) -> Bool { note.contains(" was priced as a holiday") }
+
+fn kwh_in(band: Str, bill: Bill) -> Kwh {
+  bill.energy.filter(line => line.band == band).sum(line => line.kwh)
+}
+
+test "no holiday takes a weekend's energy from a band that names it, without a note" (
+  scene: Scene,
+) {
+  listed = scene.bill()
+  (tariff, period) = (listed.tariff, listed.period)
+  readings = listed.slots.filter_map(slot => slot)
+  unlisted = build(Tariff { ..tariff, holidays: [] }, period.month, readings, [], period.dates)
+  is_taken = tariff.energy.any(band => {
+    band.times is not none and kwh_in(band.name, listed) < kwh_in(band.name, unlisted)
+  })
+
+  noted = notes_of(listed).filter(note => is_on_a_holiday(note))
+  date = scene.site.date(scene.holiday)
+  if date.weekday() <= 5 {
+    expect noted.is_empty()
+  } else if is_taken {
+    day = if date.weekday() == 6 { "Saturday" } else { "Sunday" }
+    expect noted == ["{date} was priced as a holiday, and not as a {day}."]
+  }
+}
+
 test "the notes name each month that has no peak, and count the other readings" (scene: Scene) {
-  notes = notes_of(scene.bill()).filter(note => not is_on_a_peak(note)).join("\n")
+  notes = notes_of(scene.bill())
+    .filter(note => not is_on_a_peak(note) and not is_on_a_holiday(note))
+    .join("\n")
   months = scene.ratchet.map(ratchet => ratchet.1) else 0
   for age in -1..=14 {
     is_absent = 1 <= age <= months and not scene.past_watts.has(age)
