@@ -47,6 +47,8 @@
 - A quarter hour is in the band that applies when it starts, by the local clock.
 - Each holiday is one date, and doesn't repeat. If a tariff lists some, each year of the period's
   days that has none gets its own note, in order. That changes no amount and no exit code.
+- The note on a weekend holiday goes by spans' `days` alone. So it's given even if the span is for
+  other months, or another span gives the holiday the same rate.
 - Two readings for one quarter hour of the period are refused, even if they agree. So is one that
   starts between quarter hours.
 - Readings may come in any order. Those outside the period are left out, and the bill counts them.
@@ -98,7 +100,7 @@
 - `--credit` takes digits, and then perhaps a point and one or two more. So `+5`, `-0`, `1e3`, `.5`,
   `5.` and `1.500` are refused. Leading zeros are allowed.
 - A bill's notes come in this order: absent peaks, readings outside the period, reactive energy that
-  was left out, years with no holidays, and earlier peaks that weren't carried.
+  was left out, years with no holidays, earlier peaks that weren't carried, and weekend holidays.
 - Every currency has two decimal places, so yen are billed in hundredths, and Kuwaiti dinars lose
   their third place.
 - Each line is rounded once, after any fraction, and half a cent rounds up. So is each part of a

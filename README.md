@@ -127,6 +127,10 @@ file that's cut off inside its last number can't be noticed, so 342.25 could be 
 | `changes` | Changes of price, in order of their `from` dates, as below | none |
 | `prorate` | `min_days`, `max_days`, and between them `base_days` (28 to 31). In a period or month that's shorter than `min_days` or longer than `max_days`, the fixed and demand charges divide their days by `base_days` | every bill pays one whole fixed and demand charge |
 
+A weekend span should name `holiday` too, as in `["sat", "sun", "holiday"]`, or else a holiday on a
+weekend loses the weekend's rate. Each of the period's holidays on a Saturday or a Sunday gets a note
+if some span's `days` names that day but not `holiday`. That changes no amount and no exit code.
+
 A change needs only its `from`, and can set just these prices. Each holds until it's changed again.
 A band's name has to be exactly one band's, and `power_factor` or `export` can be priced only if the
 tariff has it.
@@ -177,7 +181,7 @@ To ignore reactive energy while exporting, set `while_exporting: :ignored` in th
 `ignored_reactive` is the part that was left out, and `counted_reactive()` is the rest. If the
 tariff lists holidays, `stale_holiday_years` has each year of the period's days that has none, and
 `has_stale_holidays` says whether there's any such year. `uncarried_peaks` has the months of the
-earlier peaks that get a note.
+earlier peaks that get a note, and `weekend_holidays` has the dates of the holidays that do.
 
 ## What's proved, and what's tested
 
@@ -208,6 +212,8 @@ These are proved of every `Bill` that it returns.
 - The bill lists just the months of the look-back that have no peak, and counts the readings that it
   left out as outside the period. If the tariff has holidays, the bill lists just the years of the
   period's days that have none.
+- The bill lists just the period's holidays on a Saturday or a Sunday that some span names without
+  `holiday`, once each and in order.
 
 **Lines and amounts**
 

@@ -44,6 +44,8 @@ pub data Bill {
   has_stale_holidays: Bool,  // Whether there's any such year.
   // With a ratchet, the months from the bill's on whose peaks started before the period, in order.
   uncarried_peaks: List<time.YearMonth>,
+  // The period's holidays on a Saturday or a Sunday that a span names without `holiday`, in order.
+  weekend_holidays: List<time.Date>,
 }
 
 // The reactive energy that the power factor and the penalty are worked out from.
@@ -193,6 +195,7 @@ pub fn build(
     has_stale_holidays: not stale_holiday_years.is_empty(),
     stale_holiday_years,
     uncarried_peaks: if ratchet is none { [] } else { demand.uncarried_months(period, history) },
+    weekend_holidays: energy.weekend_holidays(tariff.energy, tariff.holidays, period.dates),
     usage,
     slots,
     period,
@@ -705,6 +708,9 @@ spec fn Bill.has_true_notes(self, readings: [Reading], history: [PastPeak]) -> B
       == readings.count(reading => not is_during(reading.start, @period.dates, @period.clocks))
     and lists_stale_years(@stale_holiday_years, @tariff.holidays, @period.dates)
     and @has_stale_holidays == (@stale_holiday_years.size > 0)
+    and energy.lists_weekend_holidays(
+      @weekend_holidays, @tariff.energy, @tariff.holidays, @period.dates,
+    )
     and match @tariff.demand.ratchet {
       some(ratchet) => ratchet.lists_unknown(@unknown_peaks, @period.month, history)
         and demand.lists_uncarried(@uncarried_peaks, @period, history)

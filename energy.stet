@@ -5,7 +5,7 @@ import json { Json }
 import time
 import zone
 import ./meter { Slot, imported_in }
-import ./period { Period }
+import ./period { Dates, Period }
 import ./times { Day, Span, TimeOfUse, is_in_span, time_of_use_at }
 import ./units { IntervalKwh, Rate }
 
@@ -171,6 +171,55 @@ pub proof fn cover_every_period(bands: [Band], holidays: [time.Date], period: Pe
     } by {
       cover_every_moment(bands, holidays, period.start_of(index), period.clocks)
     }
+  }
+}
+
+// The holidays among these days that are on a Saturday or a Sunday which some span names without
+// `holiday`. A holiday isn't its weekday, so such a span leaves them out.
+pub fn weekend_holidays(bands: [Band], holidays: [time.Date], dates: Dates) -> List<time.Date> {
+  claim lists_weekend_holidays(result, bands, holidays, dates)
+
+  dates.from.through(dates.to).filter(date => {
+    date < dates.to and holidays.has(date) and match date.weekday() {
+      6 => omit_holidays_on(:sat, bands)
+      7 => omit_holidays_on(:sun, bands)
+      else => false
+    }
+  })
+}
+
+fn omit_holidays_on(day: Day, bands: [Band]) -> Bool {
+  claim result == is_named_without_holidays(day, bands)
+
+  bands.any(band => {
+    band.times is some(spans)
+      and spans.any(span => span.days.has(day) and not span.days.has(:holiday))
+  })
+}
+
+spec fn is_named_without_holidays(day: Day, bands: [Band]) -> Bool {
+  any band in bands {
+    band.times is some(spans) and any span in spans {
+      (any named in span.days { named == day }) and every named in span.days { named != :holiday }
+    }
+  }
+}
+
+pub spec fn lists_weekend_holidays(
+  listed: [time.Date],
+  bands: [Band],
+  holidays: [time.Date],
+  dates: Dates,
+) -> Bool {
+  (every at in 1..listed.size { listed[at - 1] < listed[at] }) and every date: time.Date {
+    // 1 January 1970 was a Thursday.
+    is_left_out = match time.epoch_day(date).floor_mod(7) {
+      2 => is_named_without_holidays(:sat, bands)
+      3 => is_named_without_holidays(:sun, bands)
+      else => false
+    }
+
+    listed.has(date) == (holidays.has(date) and dates.from <= date < dates.to and is_left_out)
   }
 }
 

@@ -1,5 +1,5 @@
 import ./meter { Reading }
-import ./samples { moment_of, period_of }
+import ./samples { between, date_of, moment_of, period_of }
 import ./times { ClockTime }
 
 fn weekdays(from_hour: Int, to_hour: Int) -> Span {
@@ -62,4 +62,18 @@ test "holidays need a band only if there are some" {
     day: :holiday,
     minute: 0,
   })
+}
+
+test "a weekend holiday is listed from the period's first day through its last" {
+  bands = [band("Other"), band("Weekends", [Span { days: [:sat, :sun] }])]
+  holidays = ["2026-07-26", "2026-07-25", "2026-07-19", "2026-07-18"].map(day => date_of(day))
+  expect weekend_holidays(bands, holidays, between("2026-07-19", "2026-07-26"))
+    == [date_of("2026-07-19"), date_of("2026-07-25")]
+}
+
+test "one span that names a weekend day without holidays is enough, whatever its months" {
+  spans: Spans = [Span { days: [:sat, :sun, :holiday] }, Span { months: [1], days: [:sun] }]
+  holidays = [date_of("2026-07-18"), date_of("2026-07-19")]
+  expect weekend_holidays([band("Weekends", spans)], holidays, between("2026-07-01", "2026-08-01"))
+    == [date_of("2026-07-19")]
 }

@@ -28,6 +28,7 @@ data Summary {
   missing: List<Moment>,
   unknown_peaks: List<time.YearMonth>,
   uncarried_peaks: List<time.YearMonth>,
+  weekend_holidays: List<time.Date>,
   ignored_readings: Int,
 }
 
@@ -66,6 +67,7 @@ fn summary_of(bill: Bill) -> Summary {
     missing: bill.missing,
     unknown_peaks: bill.unknown_peaks,
     uncarried_peaks: bill.uncarried_peaks,
+    weekend_holidays: bill.weekend_holidays,
     ignored_readings: bill.ignored_readings,
   }
 }
@@ -131,6 +133,25 @@ fn band_of(scene: Scene, month: time.Month, index: Int) -> Int {
     bands.working_days.has(kind),
     [bands.morning, bands.evening].count(cut => cut <= quarter),
   )
+}
+
+// Each cell that has any time is a span, unless it's in the band that has no times. A span's days
+// are all the working days, or all the others.
+fn weekend_holidays(scene: Scene) -> List<time.Date> {
+  (bands, day) = (scene.bands, Day.all[(Int(scene.site.first_day) + scene.holiday) % 7])
+  is_working_day = bands.working_days.has(day)
+  if scene.holiday < scene.first_day() or scene.holiday >= scene.end_day() { return [] }
+  if day is not :sat | :sun or bands.working_days.has(:holiday) == is_working_day { return [] }
+
+  for month in 1..=12 {
+    for part in 0..3 {
+      owner = bands.owner(bands.season.has(month), is_working_day, part)
+      if bands.last_has_no_times and owner == bands.count - 1 { continue }
+      if bands.cuts()[part] < bands.cuts()[part + 1] { return [scene.site.date(scene.holiday)] }
+    }
+  }
+
+  []
 }
 
 // Returns the watts of the first of the highest windows, with its start and end.
@@ -250,6 +271,7 @@ fn model(scene: Scene) -> Summary {
     unused_credit: max(protected - balance, 0),
     ignored_readings: uses.count((index, _) => index < 0 or index >= wh.size),
     uncarried_peaks: uncarried(scene),
+    weekend_holidays: weekend_holidays(scene),
     whole_varh: varh + ignored_varh,
     lines: charges + [exports],
     energy_wh,

@@ -220,6 +220,11 @@ fn notes(bill: Bill) -> Text {
     )
   }
 
+  for date in bill.weekend_holidays {
+    day = if date.weekday() == 6 { "Saturday" } else { "Sunday" }
+    lines.push("{date} was priced as a holiday, and not as a {day}.")
+  }
+
   section("Notes", lines)
 }
 

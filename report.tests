@@ -8,6 +8,7 @@ import ./samples { flat_tariff, full_tariff, moment_of, month_of, period_of, sol
 import ./samples { between, date_of, plain_tariff, prorated, steady_bill, summer_reads }
 import ./samples { solar_tariff, with_the_rise }
 import ./tariff { Tariff }
+import ./times { Span }
 import ./energy
 
 fn february() -> period.Period { period_of("2026-02", "America/New_York") }
@@ -182,6 +183,21 @@ test "the notes are on peaks, other months, reactive energy and holidays, in tha
       Left out 1 reading from other months.
       Left out 2,688.000 kvarh drawn while exporting.
       The tariff lists no holidays in 2027, so it may be out of date.
+
+    """)
+}
+
+test "the notes on earlier peaks and then on weekend holidays follow the others" {
+  var tariff = Tariff { ..full_tariff(), holidays: [date_of("2026-12-26")] }
+  tariff.energy.push(energy.Band { name: "Saturday", rate: 0.05, times: [Span { days: [:sat] }] })
+  past = PastPeak { month: month_of("2026-12"), kw: 1, start: moment_of("2026-12-10T15:00:00Z") }
+  built = bill.build(tariff, month_of("2026-12"), [], [past], between("2026-12-15", "2027-01-14"))
+  expect itemize(built).ends_with("""
+    Notes
+      The carried peak may be too low, as no peak was given for 2026-10, 2026-11.
+      The tariff lists no holidays in 2027, so it may be out of date.
+      The peak for 2026-12 came before the period, but wasn't carried, as its month isn't before the bill's.
+      2026-12-26 was priced as a holiday, and not as a Saturday.
 
     """)
 }

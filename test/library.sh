@@ -127,6 +127,12 @@ test "a caller gets the months of the earlier peaks that weren't carried" {
   expect built.uncarried_peaks == [february] and built.demand.carried is none
 }
 
+test "a caller gets the holidays that weren't priced as weekends" {
+  var tariff = Tariff { ..full_tariff(), holidays: [on(14), on(16)] }
+  tariff.energy.push(energy.Band { name: "Saturday", rate: 1, times: [times.Span { days: [:sat] }] })
+  expect bill.build(tariff, february, [], []).weekend_holidays == [on(14)]
+}
+
 test "a caller bills between two dates, and gets each line's figures" {
   change = prices.Change {
     from: on(11),
