@@ -407,6 +407,21 @@ test "a holiday that loses no weekend's rate gets no note" with scenarios {
   with_tool(() => { expect outcome(run_summer(tariff)) == (0, total, []) })
 }
 
+test "a bill says that nothing was imported only if it has every reading" with scenarios {
+  (readings, exit_code, words): (Text, Int, Str) = each(
+    (heading, 1, "no reading shows an import"),
+    (summer_readings("0,0,0", left_out: 1), 1, "no reading shows an import"),
+    (summer_readings("0,0,0"), 0, "nothing was imported"),
+  )
+
+  with_tool(() => {
+    result = run_summer(plain_json, readings: readings)
+    expect outcome(result) == (exit_code, "60.00", [])
+    expect result.stdout.lines().first_where(line => line.contains("Measured peak"))
+      == "  Measured peak  0.000 kW  {words}"
+  })
+}
+
 test "a bill that can't be written exits with 3" with scenarios {
   with_tool(() => {
     process = start_command(arguments)
