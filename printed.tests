@@ -117,7 +117,10 @@ test "the printed demand is the greatest of those shown, and its source is named
   watts = units_of(sources[0][1].trim_suffix(" kW"), 3)
   expect sources[0][0] == "Measured peak" and watts == bill.demand.measured.kw.units
   if watts == 0 {
-    expect sources[0][2] == "nothing was imported" and bill.usage.imported == 0
+    is_complete = bill.missing.is_empty()
+    expect sources[0][2]
+      == if is_complete { "nothing was imported" } else { "no reading shows an import" }
+    expect bill.usage.imported == 0
   } else {
     (start, end) = interval_of(sources[0][2])
     (first, last) = ((start - scene.start()) / 15m, (end - scene.start()) / 15m)
@@ -143,6 +146,14 @@ test "the printed demand is the greatest of those shown, and its source is named
     exact = units_of(percent.trim_suffix("%"), 2) * units_of(kw, 3)
     expect units_of(row[1].trim_suffix(" kW"), 3) == (exact + 5000) / 10_000
   }
+}
+
+test "losing readings never makes a bill say that nothing was imported" (scene: Scene) {
+  whole = scene.bill()
+  (tariff, period) = (whole.tariff, whole.period)
+  idle = whole.slots.filter_map(slot => slot).filter(reading => reading.imported == 0)
+  printed = report.itemize(build(tariff, period.month, idle, [], period.dates))
+  expect printed.contains("nothing was imported") == (idle.size == scene.quarters())
 }
 
 test "the printed gaps cover just the quarter hours that have no reading" (scene: Scene) {
