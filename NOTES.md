@@ -70,6 +70,8 @@
   incomplete. The total can then be too low or too high: missing exports lose their credit, and the
   readings that are left can have a poor power factor when the whole period's was good.
 - A missing reading counts as no draw in a demand window.
+- A measured peak of zero says `nothing was imported`, or if any reading is missing,
+  `no reading shows an import`.
 - A demand window doesn't cross a period's end. So with 30-minute rolling windows, 400 kW from 23:45
   to 00:15 there counts as 200 kW on each bill. It does cross a change of price.
 - Fixed windows lie end to end from the period's first midnight, and don't follow the clock. Where

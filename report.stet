@@ -122,7 +122,7 @@ fn figure<D: Decimal>(number: D) -> Text { number.text().with_commas() }
 fn demand_details(bill: Bill) -> Text {
   (demand, period) = (bill.demand, bill.period)
   interval = if demand.measured.kw == 0 {
-    "nothing was imported"
+    if bill.missing.is_empty() { "nothing was imported" } else { "no reading shows an import" }
   } else {
     "{period.show(demand.measured.start)} to {period.show(demand.measured.end)}"
   }
