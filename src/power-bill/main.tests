@@ -422,6 +422,24 @@ test "a bill says that nothing was imported only if it has every reading" with s
   })
 }
 
+test "a peak may start at a time as a bill prints it, with the usual checks" with scenarios {
+  row = "month,peak_kw,start\n2026-07,100,"
+  with_tool(() => {
+    result = run_summer(with_a_ratchet(), row + "2026-07-10 15:00 -04:00")
+    expect outcome(result) == (0, "2,300.00", [])
+    expect result.stdout.contains("80% of 100.000 kW at 2026-07-10 19:00 +00:00\n")
+
+    expect run_summer(with_a_ratchet(), row + "2026-07-14 20:00 -04:00") == refusal(
+      "peaks: the peak for 2026-07 is in the look-back, but doesn't start before the period"
+    )
+
+    for start in ["2026-07-10 15:00", "2026-07-10 25:00 -04:00"] {
+      expect run_summer(with_a_ratchet(), row + start)
+        == refusal("peaks: start: must be a date and time, such as 2026-01-02T03:04:05Z, on line 2")
+    }
+  })
+}
+
 test "a bill that can't be written exits with 3" with scenarios {
   with_tool(() => {
     process = start_command(arguments)
