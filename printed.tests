@@ -1,6 +1,7 @@
 // Reads generated bills back from their printed text, and checks them as a user would.
 import zone
 import ./bill { Bill, build }
+import ./formats
 import ./report
 import ./scenes { Scene }
 import ./tariff { Tariff }
@@ -146,6 +147,15 @@ test "the printed demand is the greatest of those shown, and its source is named
     exact = units_of(percent.trim_suffix("%"), 2) * units_of(kw, 3)
     expect units_of(row[1].trim_suffix(" kW"), 3) == (exact + 5000) / 10_000
   }
+}
+
+test "a measured peak's printed time can be copied into the peaks" (scene: Scene) {
+  bill = scene.bill()
+  interval = section(report.itemize(bill), "Demand was set")[1][2]
+  (start, some(_)) = interval.cut_text(" to ") else return
+
+  peaks = formats.read_peaks("month,peak_kw,start\n{bill.period.month},1,{start}\n")
+  expect peaks.map(past => past.start) == [bill.demand.measured.start]
 }
 
 test "losing readings never makes a bill say that nothing was imported" (scene: Scene) {
