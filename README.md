@@ -94,7 +94,8 @@ them, and overstate demand: with 15-minute windows, they double it.
 
 **Peaks** are CSV, with the columns `month` and `peak_kw`, and optionally `start`. Give what was
 measured in each month, and not what was billed. With `start`, the bill can name the interval that a
-carried peak came from. A peak has to start in its own month. With dates, it may start up to two
+carried peak came from. Write it as a reading's, or just as the bill prints it, as in
+`2026-07-10 15:00 -04:00`. A peak has to start in its own month. With dates, it may start up to two
 calendar months before or after that, but one in the look-back has to start before the period.
 A peak that gives no `start` is taken on trust, by its month, as nothing shows when it came. So a
 file with no `start` column may have no other column either, even one with a blank heading, in case

@@ -3,6 +3,7 @@ pub module
 
 import csv
 import json
+import scalars
 import time
 import ./demand { PastPeak }
 import ./meter { Reading }
@@ -36,7 +37,27 @@ pub fn read_readings(text: Str) -> List<Reading> fails csv.ParseError | csv.Reco
   })
 }
 
-data PeakRow { month: time.YearMonth, peak_kw: PeakKw, start: Moment? }
+// A time in any form that a reading's may have, or as `Period.show` prints it on a bill.
+data PeakStart { moment: Moment }
+
+PeakStart is Shown, FromText {
+  misfit = "must be a date and time, such as 2026-01-02T03:04:05Z"
+
+  fn text(self) -> Text { "{time.Timestamp.of(@moment)}" }
+
+  // `scalars.moment` is how the CSV reader reads a Moment. After a space, it needs the seconds.
+  fn read(text: Str) -> PeakStart? {
+    whole: Text = if is_as_printed(text) { "{text[..16]}:00{text[16..]}" } else { text }
+    PeakStart { moment: try scalars.moment(whole) }
+  }
+}
+
+fn is_as_printed(text: Str) -> Bool {
+  shape = text.bytes.map(byte => if byte.is_digit() { '0' } else { byte })
+  shape == "0000-00-00 00:00 +00:00" or shape == "0000-00-00 00:00 -00:00"
+}
+
+data PeakRow { month: time.YearMonth, peak_kw: PeakKw, start: PeakStart? }
 
 PeakRow is csv.Csv
 
@@ -44,7 +65,7 @@ pub fn read_peaks(text: Str) -> List<PastPeak> fails csv.ParseError | csv.Record
   check_peak_headings(text)
   options = csv.RecordOptions { allow_missing: ["start"], trim_cells: true }
   rows = csv.decode<PeakRow>(text, ',', options)
-  rows.map(row => PastPeak { month: row.month, kw: row.peak_kw, start: row.start })
+  rows.map(row => PastPeak { month: row.month, kw: row.peak_kw, start: row.start?.moment })
 }
 
 // What `trim_cells` takes off a heading. `trim` would take line breaks too.

@@ -294,6 +294,51 @@ fn peaks_error(text: Str) -> Text {
   "it was accepted"
 }
 
+fn peak_start(text: Str) -> Moment? {
+  read_peaks("month,peak_kw,start\n2026-07,1,{text}\n")[0].start
+}
+
+test "a peak's start may be written in any way that a reading's may" {
+  text = each(
+    "2026-07-10T15:00:00-04:00",
+    "2026-07-10t19:00:00.0000001z",
+    "2026-07-10T15:00-04:00",
+    "2026-07-10 15:00:00 -0400",
+    "2026-07-10 15:00:00-04",
+    "2026-07-10 19:00:00 UTC",
+  )
+
+  expect read_readings("{heading}{text},1,0,0\n")[0].start == moment_of("2026-07-10T19:00:00Z")
+  expect peak_start(text) == moment_of("2026-07-10T19:00:00Z")
+}
+
+test "a peak's start may be written as a bill prints it, but a reading's may not" {
+  text = each("2026-07-10 15:00 -04:00", "2026-07-11 00:45 +05:45", "2026-07-10 19:00 -00:00")
+  expect peak_start(text) == moment_of("2026-07-10T19:00:00Z")
+  expect read_readings("{heading}{text},1,0,0\n") fails csv.RecordError { column: "start", .. }
+}
+
+test "a start that's only nearly as a bill prints it is refused" {
+  text = each(
+    "2026-07-10 15:00",
+    "2026-07-10 15:00 Z",
+    "2026-07-10 15:00 UTC",
+    "2026-07-10 15:00 -0400",
+    "2026-07-10 15:00-04:00",
+    "2026-07-10 15:00 \u{2212}04:00",
+    "2026-07-10  15:00 -04:00",
+    "2026-07-10 15:00\t-04:00",
+    "2026-07-10 5:00 -04:00",
+    "2026-02-30 15:00 -04:00",
+    "2026-07-10 24:00 -04:00",
+    "2026-07-10 15:60 -04:00",
+    "2026-07-10 15:00 -04:60",
+    "2026-07-10 15:00 -04:00 to 2026-07-10 15:15 -04:00",
+  )
+
+  expect peak_start(text) fails csv.RecordError { column: "start", line: 2, .. }
+}
+
 test "each heading that could be a misspelled start is quoted, whatever the rows have" {
   expect peaks_error("\u{feff}\nnote, month ,peak_kw, Start,\n" + each("", "2026-07,100\n"))
     == "start: there's no column with this name, so only month and peak_kw are allowed "
