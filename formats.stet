@@ -78,6 +78,10 @@ fn check_peak_headings(text: Str) fails csv.ParseError | csv.RecordError {
   if not file.next() { return }
 
   headings = file.row.map(cell => cell.trim_chars(padding))
+
+  // `decode` refuses a file that lacks one of these, and says which.
+  if not headings.has("month") or not headings.has("peak_kw") { return }
+
   others = headings.filter(heading => heading is not "month" | "peak_kw")
   if others.is_empty() or others.has("start") { return }
 

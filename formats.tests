@@ -345,6 +345,13 @@ test "each heading that could be a misspelled start is quoted, whatever the rows
       + `(not "note" or "Start" or ""), on line 2`
 }
 
+test "peaks that lack a required column are told which, and not that they have no start" {
+  expect peaks_error("Month,peak_kw\n")
+    == "month: there's no column with this name (no field matches 'Month'), on line 1"
+  expect peaks_error("month,kw,Start\n")
+    == "peak_kw: there's no column with this name (no field matches 'kw' or 'Start'), on line 1"
+}
+
 // Most of these can't be seen in a spreadsheet, and the CSV reader trims only some of them.
 const strays: List<Text> = ["", " ", "\t", "\n", "\r", "\u{c}", "\u{a0}", "\u{feff}", "\"", "s"]
 
