@@ -1,12 +1,7 @@
 # Notes
 
 ## Open questions about the spec
-- May credit that's brought forward pay a charge that the tariff protects? The ticket says only that
-  it comes off the total, which is never below zero. It's export credit, so for now rule 4 holds,
-  and it may not.
-- Should `--credit` take every figure that `Credit not usable` can show? That's printed with commas,
-  and at the very largest readings and rates can pass 10^15. For now both are refused, as the ticket
-  says.
+None.
 
 ## Rules that must always hold
 1. Every watt-hour that I import is in exactly one month, and bills whose dates meet have it exactly
@@ -43,6 +38,7 @@
 - A tariff is refused if any time of the year has no energy band, or has two. So is an unknown
   field.
 - A band's `times`, and a span's `months` and `days`, may be left out, but an empty list is refused.
+- A null `ratchet` is no ratchet.
 - A span includes its start and not its end, and can't cross midnight. Write a night as two spans.
 - A quarter hour is in the band that applies when it starts, by the local clock.
 - Each holiday is one date, and doesn't repeat. If a tariff lists some, each year of the period's
@@ -57,6 +53,8 @@
   hour's values. A row with only some blank is refused.
 - A file's last line needs no line ending.
 - Times are read to the microsecond, and further digits are dropped.
+- A bill prints offsets to the minute. So where one had seconds, as in Liberia until 1972, a time
+  that's copied from a bill is out by those seconds.
 - Imports and exports are never netted, even within a quarter hour.
 - Reactive energy is lagging only.
 - Poor power factor is charged by each kvarh of the period beyond what the threshold allows. It
@@ -100,7 +98,8 @@
 - Credit that can't be used, old or new, is shown as one figure. It isn't paid out, and reaches a
   later bill only if it's given to that bill. Neither kind is used before the other.
 - `--credit` takes digits, and then perhaps a point and one or two more. So `+5`, `-0`, `1e3`, `.5`,
-  `5.` and `1.500` are refused. Leading zeros are allowed.
+  `5.`, `1.500` and `1,000` are refused. Leading zeros are allowed. An amount over 10^15 is refused,
+  even if it was a bill's `Credit not usable`.
 - A bill's notes come in this order: absent peaks, readings outside the period, reactive energy that
   was left out, years with no holidays, earlier peaks that weren't carried, and weekend holidays.
 - Every currency has two decimal places, so yen are billed in hundredths, and Kuwaiti dinars lose

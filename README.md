@@ -113,16 +113,16 @@ file that's cut off inside its last number can't be noticed, so 342.25 could be 
 | Field | Meaning | If it's left out |
 |-|-|-|
 | `name`, `currency` | Shown on the bill | required |
-| `time_zone` | An IANA name, for the period, the bands and the changes | required |
+| `time_zone` | An IANA name, for the period, the bands and the changes. `Etc/GMT-4` is four hours ahead of UTC, and not behind | required |
 | `holidays` | Dates that count as `holiday`, and not as their weekday. They don't repeat, so a note warns if there are some, but none in a year of the period's days | none |
 | `fixed_charge` | An amount for each bill | 0 |
 | `energy` | Bands, each with a `name`, a `rate` per kWh and `times` | required |
 | `energy[].times` | Spans, each with any of `months` (1 to 12), `days` (`mon` to `sun`, `holiday`), `from` and `to` (`00:00` to `24:00`) | all the times that no other band names |
 | `demand.rate` | The price per kW | required |
 | `demand.window` | The `minutes` (15, 30 or 60) that a draw is averaged over, and an `alignment` of `rolling` or `fixed` | 15, rolling |
-| `demand.ratchet` | The `percent` that's carried of the highest peak in the previous `months` | nothing is carried |
+| `demand.ratchet` | The `percent` that's carried of the highest peak in the previous `months`. `percent` runs to 100, so 80% is `80`, and `0.8` is 0.8% | nothing is carried |
 | `demand.minimum_kw` | The contract minimum | 0 |
-| `power_factor` | A `threshold`, and a `rate` per kvarh beyond what it allows | no penalty |
+| `power_factor` | A `threshold`, which is a fraction such as `0.95`, and a `rate` per kvarh beyond what it allows | no penalty |
 | `power_factor.while_exporting` | Whether the reactive energy of a quarter hour that exports more than it imports is `counted` or `ignored` | `counted` |
 | `export` | A `rate` per kWh, and the charges that are `protected` from it: any of `fixed`, `energy`, `demand` and `reactive` | no credit |
 | `changes` | Changes of price, in order of their `from` dates, as below | none |
