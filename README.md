@@ -94,7 +94,7 @@ them, and overstate demand: with 15-minute windows, they double it.
 
 **Peaks** are CSV, with the columns `month` and `peak_kw`, and optionally `start`. Give what was
 measured in each month, and not what was billed. With `start`, the bill can name the interval that a
-carried peak came from. Write it as a reading's, or just as the bill prints it, as in
+carried peak came from. Write it like a reading's `start`, or just as the bill prints it, as in
 `2026-07-10 15:00 -04:00`. A peak has to start in its own month. With dates, it may start up to two
 calendar months before or after that, but one in the look-back has to start before the period.
 A peak that gives no `start` is taken on trust, by its month, as nothing shows when it came. So a
@@ -129,8 +129,8 @@ file that's cut off inside its last number can't be noticed, so 342.25 could be 
 | `prorate` | `min_days`, `max_days`, and between them `base_days` (28 to 31). In a period or month that's shorter than `min_days` or longer than `max_days`, the fixed and demand charges divide their days by `base_days` | every bill pays one whole fixed and demand charge |
 
 A weekend span should name `holiday` too, as in `["sat", "sun", "holiday"]`, or else a holiday on a
-weekend loses the weekend's rate. Each of the period's holidays on a Saturday or a Sunday gets a note
-if some span's `days` names that day but not `holiday`. That changes no amount and no exit code.
+weekend loses the weekend's rate. Each of the period's holidays on a Saturday or a Sunday gets a
+note if some span's `days` names that day but not `holiday`. That changes no amount or exit code.
 
 A change needs only its `from`, and can set just these prices. Each holds until it's changed again.
 A band's name has to be exactly one band's, and `power_factor` or `export` can be priced only if the
@@ -241,8 +241,8 @@ These are proved of every `Bill` that it returns.
 - The carried peak is the tariff's percentage of the highest peak in the look-back, or the earliest
   of those that tie. It's never one that you gave for an older month, the billed month or a later
   one. This goes by the peak's `month`: with dates, its `start` may be outside the look-back.
-- With a ratchet, each peak whose `start` is before the period is in the look-back, older than it, or
-  in `uncarried_peaks`. That lists just those whose month is the bill's or a later one, in order,
+- With a ratchet, each peak whose `start` is before the period is in the look-back, older than it,
+  or in `uncarried_peaks`. That lists just those whose month is the bill's or a later one, in order,
   and without a ratchet it's empty.
 
 **Power factor**
@@ -280,13 +280,16 @@ them yourself with values that it would never pass.
 
 - Reading the files. Generated readings and peaks are written as CSV and read back. The tariff's
   JSON has generated times, and examples for its other fields and their defaults. All three are
-  tried with damage.
+  tried with damage. Generated headings check that peaks' starts are read or refused, and generated
+  bills that a measured peak's printed time is read back.
 - The printed bill. Generated bills are read back from their text, to check that each amount is its
   quantity times its rate and fraction, that a line's parts are in order and count each day once,
   that the amounts add up to the total, that the gaps cover just the missing quarter hours, and that
   the demand, power factor, credit and notes are the bill's. Each is also printed without its credit
-  brought forward, to check that every cent of that lowers the total or is shown as not usable. The
-  line of dates and the note on holidays are tested by examples.
+  brought forward, to check that every cent of that lowers the total or is shown as not usable. It's
+  printed without its imports, to check when it says that nothing was imported, and built without
+  its holiday, to check that a weekend's loss gets a note. The line of dates, the note on years with
+  no holidays and the order of the notes are tested by examples.
 - Reading the command's options, such as the dates and the amount of `--credit`, and passing them to
   `bill.build`.
 - The wording of refusals, and the exit codes.
