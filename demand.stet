@@ -209,7 +209,7 @@ pub spec fn Ratchet.lists_unknown(
   }
 }
 
-// The months of the peaks that started before the period, but are too late for any look-back.
+// The months of the peaks that started before the period, but aren't before the bill's month.
 pub fn uncarried_months(period: Period, history: [PastPeak]) -> List<time.YearMonth> {
   claim lists_uncarried(result, period, history)
 

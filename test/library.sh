@@ -129,7 +129,8 @@ test "a caller gets the months of the earlier peaks that weren't carried" {
 
 test "a caller gets the holidays that weren't priced as weekends" {
   var tariff = Tariff { ..full_tariff(), holidays: [on(14), on(16)] }
-  tariff.energy.push(energy.Band { name: "Saturday", rate: 1, times: [times.Span { days: [:sat] }] })
+  saturdays = times.Span { days: [:sat] }
+  tariff.energy.push(energy.Band { name: "Saturday", rate: 1, times: [saturdays] })
   expect bill.build(tariff, february, [], []).weekend_holidays == [on(14)]
 }
 
