@@ -2,9 +2,10 @@
 pub module
 
 import csv
+import format
 import json
-import scalars
 import time
+import zone
 import ./demand { PastPeak }
 import ./meter { Reading }
 import ./tariff { Tariff }
@@ -40,21 +41,26 @@ pub fn read_readings(text: Str) -> List<Reading> fails csv.ParseError | csv.Reco
 // A time in any form that a reading's may have, or as `Period.show` prints it on a bill.
 data PeakStart { moment: Moment }
 
-PeakStart is Shown, FromText {
-  misfit = "must be a date and time, such as 2026-01-02T03:04:05Z"
+PeakStart is csv.Csv {
+  fn put_to(self, edit out: csv.Out, depth: format.Levels) {
+    csv.Csv.put_to(@moment, edit out, depth)
+  }
 
-  fn text(self) -> Text { "{time.Timestamp.of(@moment)}" }
+  fn get_from<I: format.Reader of csv.In>(edit input: I, depth: format.Levels) -> PeakStart? {
+    if printed_time(try input.text_to_read()) is some(moment) { return PeakStart { moment } }
 
-  // `scalars.moment` is how the CSV reader reads a Moment. After a space, it needs the seconds.
-  fn read(text: Str) -> PeakStart? {
-    whole: Text = if is_as_printed(text) { "{text[..16]}:00{text[16..]}" } else { text }
-    PeakStart { moment: try scalars.moment(whole) }
+    // Any other cell is read again, as a reading's start is.
+    moment: Moment? = csv.Csv.get_from(edit input, depth)
+    PeakStart { moment: try moment }
   }
 }
 
-fn is_as_printed(text: Str) -> Bool {
+fn printed_time(text: Str) -> Moment? {
+  // The pattern alone would also take other spacing, and numbers that have lost a zero.
   shape = text.bytes.map(byte => if byte.is_digit() { '0' } else { byte })
-  shape == "0000-00-00 00:00 +00:00" or shape == "0000-00-00 00:00 -00:00"
+  if shape != "0000-00-00 00:00 +00:00" and shape != "0000-00-00 00:00 -00:00" { return none }
+
+  zone.parse("%F %H:%M %:z", text)?.moment()
 }
 
 data PeakRow { month: time.YearMonth, peak_kw: PeakKw, start: PeakStart? }
