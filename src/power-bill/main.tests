@@ -1,37 +1,97 @@
 // These tests run the real main on a simulated machine.
 import json
 import server/scenarios { CommandResult, run_command, start_command, write_file }
-import /samples { period_of }
+import /samples { period_of, summer_reads }
 
-const tariff_json = `
+// Flat has a ratchet, a penalty and a credit. Plain has none, and tests add what they need to it.
+const flat_json = `
   {"name": "Flat", "currency": "GBP", "time_zone": "Europe/London",
    "energy": [{"name": "All day", "rate": 0.25}],
    "demand": {"rate": 10, "ratchet": {"percent": 50, "months": 1}},
    "power_factor": {"threshold": 0.9, "rate": 1}, "export": {"rate": 1, "protected": ["demand"]}}
   `
+const plain_json = `
+  {"name": "Plain", "currency": "USD", "time_zone": "UTC", "fixed_charge": 60,
+   "energy": [{"name": "All", "rate": 0.10}], "demand": {"rate": 10}}
+  `
+const changes_and_proration = `
+  "changes": [{"from": "2026-02-10", "fixed_charge": 9, "energy": [{"name": "All day", "rate": 1}]},
+              {"from": "2026-02-20", "demand": {"rate": 2}, "export": {"rate": 3}}],
+  "prorate": {"min_days": 29, "max_days": 33, "base_days": 30},
+  `
+
 const heading = "start,import_kwh,export_kwh,reactive_kvarh\n"
 const one_reading = "2026-02-10T09:00:00Z,1,2,3\n"
 const peaks_csv = "month,peak_kw,start\n2026-01,30,2026-01-20T17:00:00Z\n"
-const arguments = "2026-02 --tariff tariff.json --readings readings.csv --peaks peaks.csv"
+const files = "--tariff tariff.json --readings readings.csv --peaks peaks.csv"
+const february = "2026-02 " + files
 
+// The files start with the flat tariff, January's peak and no readings.
 fn with_tool(scene: fn()) {
-  files = [("tariff.json", tariff_json), ("readings.csv", heading), ("peaks.csv", peaks_csv)]
-  scenarios.run(main, autostart: false, files: files.map(x => (x.0, x.1.bytes)), scene)
+  contents = [("tariff.json", flat_json), ("readings.csv", heading), ("peaks.csv", peaks_csv)]
+  scenarios.run(main, autostart: false, files: contents.map(x => (x.0, x.1.bytes)), scene)
 }
 
-fn whole_month() -> Text {
-  february = period_of("2026-02")
-  heading
-    + List.filled_by(february.quarters, index => "{february.start_of(index)},1,0,0\n").join("")
+fn with_a_ratchet() -> Text {
+  plain_json.replace(`"rate": 10`, `"rate": 10, "ratchet": {"percent": 80, "months": 1}`)
+}
+
+// `days` are those of a band at half price, if there's one.
+fn with_holidays(dates: List<Text>, days: Str? = `"sat", "sun"`) -> Text {
+  tariff = plain_json.replace(`"energy"`, "\"holidays\": {json.encode(dates)}, \"energy\"")
+  band = `{"name": "Weekend", "rate": 0.05, "times": [{"days": [DAYS]}]}`
+  tariff.replace("0.10}", "0.10}, " + band.replace("DAYS", days else return tariff))
+}
+
+// The same values in each of a period's quarter hours, but for the first few.
+fn steady_readings(billed: period.Period, values: Str, left_out: Size = 0) -> Text {
+  rows = List.filled_by(billed.quarters, index => "{billed.start_of(index)},{values}\n")
+  heading + rows[left_out..].join("")
+}
+
+fn february_readings() -> Text { steady_readings(period_of("2026-02"), "1,0,0") }
+
+fn summer_readings(values: Str = "5,0,0", left_out: Size = 0) -> Text {
+  steady_readings(period_of("2026-08", "UTC", summer_reads()), values, left_out)
+}
+
+fn june_and_july(july_start: Str, first_row: Str = "") -> Text {
+  "month,peak_kw,start\n{first_row}2026-06,20,\n2026-07,100,{july_start}\n"
+}
+
+// Bills 15 July to 14 August. With the plain tariff and these defaults, that's 1,700.00.
+fn run_summer(
+  tariff: Str,
+  peaks: Str = "month,peak_kw\n",
+  month: Str = "2026-08",
+  readings: Text? = none,
+  options: Str = "",
+) -> CommandResult {
+  write_file("tariff.json", tariff)
+  write_file("peaks.csv", peaks)
+  write_file("readings.csv", readings else summer_readings())
+  run_command("{month} {files} --from 2026-07-15 --to 2026-08-14 {options}")
+}
+
+// The exit code, the total and the notes.
+fn outcome(result: CommandResult) -> (Int, Text, List<Text>) {
+  total = result.stdout.lines().filter_map(line => line.strip_prefix("Total")?.trim()).join("")
+  notes = result.stdout.cut_text("\nNotes\n").1 else ""
+  (result.exit_code, total, notes.lines().map(line => Text(line.trim())))
 }
 
 fn refusal(message: Str) -> CommandResult {
   CommandResult { exit_code: 2, stderr: "power-bill: {message}\n" }
 }
 
+fn uncarried(month: Str) -> Text {
+  "The peak for {month} came before the period, but wasn't carried, "
+    + "as its month isn't before the bill's."
+}
+
 test "a whole month is billed" with scenarios {
   with_tool(() => {
-    write_file("readings.csv", whole_month())
+    write_file("readings.csv", february_readings())
     stdout = """
       Flat: bill for 2026-02, in GBP
 
@@ -49,7 +109,7 @@ test "a whole month is billed" with scenarios {
         0.000 kvarh with 2,688.000 kWh
 
       """
-    expect run_command(arguments) == CommandResult { stdout }
+    expect run_command(february) == CommandResult { stdout }
 
     without_peaks = run_command("2026-02 --tariff tariff.json --readings readings.csv")
     expect without_peaks.exit_code == 0
@@ -60,7 +120,7 @@ test "a whole month is billed" with scenarios {
 test "a bill with missing readings is printed, and exits with 1" with scenarios {
   with_tool(() => {
     write_file("readings.csv", heading + one_reading)
-    result = run_command(arguments)
+    result = run_command(february)
     expect result.exit_code == 1
     expect result.stdout.contains("INCOMPLETE: no reading for 2,687 of 2,688 quarter hours")
     expect result.stderr == "power-bill: the bill is incomplete, because readings are missing\n"
@@ -70,8 +130,11 @@ test "a bill with missing readings is printed, and exits with 1" with scenarios 
 test "one missing reading is enough to exit with 1" with scenarios {
   with_tool(() => {
     row = "{period_of("2026-02").start_of(2687)},1,0,0\n"
-    write_file("readings.csv", whole_month().replace(row, each("", row.replace("1,0,0", ",,"))))
-    result = run_command(arguments)
+    write_file(
+      "readings.csv",
+      february_readings().replace(row, each("", row.replace("1,0,0", ",,"))),
+    )
+    result = run_command(february)
     expect result.exit_code == 1
     expect result.stdout.contains("INCOMPLETE: no reading for 1 of 2,688 quarter hours")
   })
@@ -81,27 +144,27 @@ test "a refusal names the input that's at fault, and prints no bill" with scenar
   (file, contents, message) = each(
     (
       "tariff.json",
-      tariff_json.replace("London", "Leeds"),
+      flat_json.replace("London", "Leeds"),
       `tariff: "Europe/Leeds" isn't a time zone's name, such as Europe/London`,
     ),
     (
       "tariff.json",
-      tariff_json.replace("0.25", `0.25, "times": [{"from": "06:00"}]`),
+      flat_json.replace("0.25", `0.25, "times": [{"from": "06:00"}]`),
       "tariff: no energy band covers mon 00:00 in January",
     ),
     (
       "tariff.json",
-      tariff_json.replace("0.25}", `0.25}, {"name": "Also", "rate": 1}`),
+      flat_json.replace("0.25}", `0.25}, {"name": "Also", "rate": 1}`),
       `tariff: the energy bands "All day" and "Also" both cover mon 00:00 in January`,
     ),
     (
       "tariff.json",
-      tariff_json.replace("50", "101"),
+      flat_json.replace("50", "101"),
       `tariff: "demand.ratchet.percent": must be 0 to 100`,
     ),
     (
       "tariff.json",
-      tariff_json.replace("0.9,", `0.9, "while_exporting": "no",`),
+      flat_json.replace("0.9,", `0.9, "while_exporting": "no",`),
       `tariff: "power_factor.while_exporting": must be counted or ignored`,
     ),
     (
@@ -129,7 +192,7 @@ test "a refusal names the input that's at fault, and prints no bill" with scenar
 
   with_tool(() => {
     write_file(file, contents)
-    expect run_command(arguments) == refusal(message)
+    expect run_command(february) == refusal(message)
   })
 }
 
@@ -156,23 +219,23 @@ test "a bad change of price is refused, even if it's after the period" with scen
          "changes": [{"from": "2026-08-01"PRICES}]}
         `.replace("PRICES", prices),
     )
-    expect run_command(arguments) == refusal("tariff: the change from 2026-08-01 {reason}")
+    expect run_command(february) == refusal("tariff: the change from 2026-08-01 {reason}")
   })
 }
 
 test "a wrong command line is refused" with scenarios {
   with_tool(() => {
-    expect run_command(arguments.replace("peaks.csv", "x"))
+    expect run_command(february.replace("peaks.csv", "x"))
       == refusal(`peaks: "x": no such file or folder`)
     for month in ["0000-06", "9999-01", "9999-12"] {
-      expect run_command(arguments.replace("2026-02", month))
+      expect run_command("{month} {files}")
         == refusal("month: {month} isn't in the years 1 to 9998")
     }
 
     // London's clocks moved by 75 seconds.
-    expect run_command(arguments.replace("2026-02", "1847-12"))
+    expect run_command("1847-12 {files}")
       == refusal("month: 1847-12 can't be divided into quarter hours in the tariff's time zone")
-    expect run_command(arguments.replace("2026-02", "February")).exit_code == 2
+    expect run_command("February {files}").exit_code == 2
     expect run_command("--help").stdout.contains("usage")
   })
 }
@@ -186,7 +249,7 @@ test "dates that make no period for the month are refused" with scenarios {
   )
 
   with_tool(() => {
-    expect run_command("{arguments.replace("2026-02", month)} --from 2026-07-15 --to {to}")
+    expect run_command("{month} {files} --from 2026-07-15 --to {to}")
       == refusal("dates: {month}, from 2026-07-15 to {to}, {reason}")
   })
 }
@@ -194,7 +257,7 @@ test "dates that make no period for the month are refused" with scenarios {
 test "one date is refused without the other" with scenarios {
   with_tool(() => {
     for option in ["from", "to"] {
-      expect run_command("{arguments} --{option} 2026-02-10")
+      expect run_command("{february} --{option} 2026-02-10")
         == refusal("give both --from and --to, or neither (see --help)")
     }
   })
@@ -208,18 +271,18 @@ test "with dates, a peak that starts at the wrong time is refused" with scenario
 
   with_tool(() => {
     write_file("peaks.csv", peaks_csv.replace("2026-01-20", start))
-    expect run_command("{arguments} --from 2026-01-20 --to 2026-02-20")
+    expect run_command("{february} --from 2026-01-20 --to 2026-02-20")
       == refusal("peaks: the peak for 2026-01 {reason}")
   })
 }
 
 test "a second file for one input is refused, and never replaces the first" with scenarios {
   (option, contents) =
-    each(("peaks", "month,peak_kw\n2025-12,5\n"), ("readings", heading), ("tariff", tariff_json))
+    each(("peaks", "month,peak_kw\n2025-12,5\n"), ("readings", heading), ("tariff", flat_json))
   with_tool(() => {
-    write_file("readings.csv", whole_month())
+    write_file("readings.csv", february_readings())
     write_file("other", contents)
-    expect run_command("{arguments} --{option} other")
+    expect run_command("{february} --{option} other")
       == refusal("--{option} was given twice (see --help)")
   })
 }
@@ -235,8 +298,8 @@ test "credit is brought forward in plain digits, with up to two decimal places" 
   )
 
   with_tool(() => {
-    write_file("readings.csv", whole_month())
-    result = run_command("{arguments} --credit {amount}")
+    write_file("readings.csv", february_readings())
+    result = run_command("{february} --credit {amount}")
     expect result.exit_code == 0
     expect result.stdout.lines()
         .filter_map(line => { line.strip_prefix("Credit brought forward")?.trim() })
@@ -250,13 +313,13 @@ test "any other amount of credit is refused" with scenarios {
       "-1", "1.005", "1,000", "ten", "1000000000000000.01", "99999999999999999999", "+5", "-0",
       "1e3", "1.e3", "1.500", ".5", "5.", ".", "1.2.3", "",
     ] {
-      expect run_command("{arguments} --credit={amount}") == refusal(
+      expect run_command("{february} --credit={amount}") == refusal(
         "--credit must be 0 to 10^15, in plain digits with up to two decimal places (see --help)"
       )
     }
 
-    expect run_command("{arguments} --credit -1") == run_command("{arguments} --credit=-1")
-    expect run_command("{arguments} --credit 1 --credit 1")
+    expect run_command("{february} --credit -1") == run_command("{february} --credit=-1")
+    expect run_command("{february} --credit 1 --credit 1")
       == refusal("--credit was given twice (see --help)")
   })
 }
@@ -265,50 +328,9 @@ test "any amount of credit is read back from its text" (money: BroughtForward) {
   expect Amount.read("{money}") == Amount { money }
 }
 
-const plain_json = `
-  {"name": "Plain", "currency": "USD", "time_zone": "UTC", "fixed_charge": 60,
-   "energy": [{"name": "All", "rate": 0.10}], "demand": {"rate": 10}}
-  `
-
-fn with_a_ratchet() -> Text {
-  plain_json.replace(`"rate": 10`, `"rate": 10, "ratchet": {"percent": 80, "months": 1}`)
-}
-
-// The same values in each quarter hour from 15 July to 14 August, but for the first few.
-fn summer_readings(values: Str = "5,0,0", left_out: Size = 0) -> Text {
-  period = period_of("2026-08", "UTC", samples.summer_reads())
-  rows = List.filled_by(period.quarters, index => "{period.start_of(index)},{values}\n")
-  heading + rows[left_out..].join("")
-}
-
-// With the plain tariff and these defaults, the bill is 1,700.00.
-fn run_summer(
-  tariff: Str,
-  peaks: Str = "month,peak_kw\n",
-  month: Str = "2026-08",
-  readings: Text? = none,
-) -> CommandResult {
-  write_file("tariff.json", tariff)
-  write_file("peaks.csv", peaks)
-  write_file("readings.csv", readings else summer_readings())
-  run_command("{arguments.replace("2026-02", month)} --from 2026-07-15 --to 2026-08-14")
-}
-
-// The exit code, the total and the notes.
-fn outcome(result: CommandResult) -> (Int, Text, List<Text>) {
-  total = result.stdout.lines().filter_map(line => line.strip_prefix("Total")?.trim()).join("")
-  notes = result.stdout.cut_text("\nNotes\n").1 else ""
-  (result.exit_code, total, notes.lines().map(line => Text(line.trim())))
-}
-
 test "credit comes off an incomplete bill, which still exits with 1" with scenarios {
   with_tool(() => {
-    write_file("readings.csv", summer_readings(left_out: 1))
-    write_file("tariff.json", plain_json)
-    result = run_command(
-      "2026-08 --from 2026-07-15 --to 2026-08-14 --tariff tariff.json --readings readings.csv "
-        + "--credit 100"
-    )
+    result = run_summer(plain_json, readings: summer_readings(left_out: 1), options: "--credit 100")
     expect result.exit_code == 1
     expect result.stdout.contains("Total                                          1,599.50\n")
   })
@@ -342,15 +364,6 @@ test "peaks need no start column, and may have others beside one" with scenarios
   })
 }
 
-fn uncarried(month: Str) -> Text {
-  "The peak for {month} came before the period, but wasn't carried, "
-    + "as its month isn't before the bill's."
-}
-
-fn june_and_july(july_start: Str, first_row: Str = "") -> Text {
-  "month,peak_kw,start\n{first_row}2026-06,20,\n2026-07,100,{july_start}\n"
-}
-
 test "an earlier peak is carried or gets a note, whichever month names the bill" with scenarios {
   peaks = june_and_july(each("2026-07-10T12:00:00Z", "2026-07-14T23:45:00Z"))
   with_tool(() => {
@@ -378,13 +391,6 @@ test "the notes on peaks that weren't carried are in order of month" with scenar
     expect outcome(run_summer(with_a_ratchet(), peaks, "2026-07"))
       == (0, "1,700.00", [uncarried("2026-07"), uncarried("2026-08")])
   })
-}
-
-// `days` are those of a band at half price, if there's one.
-fn with_holidays(dates: List<Text>, days: Str? = `"sat", "sun"`) -> Text {
-  tariff = plain_json.replace(`"energy"`, "\"holidays\": {json.encode(dates)}, \"energy\"")
-  band = `{"name": "Weekend", "rate": 0.05, "times": [{"days": [DAYS]}]}`
-  tariff.replace("0.10}", "0.10}, " + band.replace("DAYS", days else return tariff))
 }
 
 test "each holiday that loses a weekend's rate gets one note, in order" with scenarios {
@@ -442,21 +448,15 @@ test "a peak may start at a time as a bill prints it, with the usual checks" wit
 
 test "a bill that can't be written exits with 3" with scenarios {
   with_tool(() => {
-    process = start_command(arguments)
+    process = start_command(february)
     process.close_output()
     expect process.wait_for_exit(1m) == 3
   })
 }
 
-const changes_and_proration = `
-  "changes": [{"from": "2026-02-10", "fixed_charge": 9, "energy": [{"name": "All day", "rate": 1}]},
-              {"from": "2026-02-20", "demand": {"rate": 2}, "export": {"rate": 3}}],
-  "prorate": {"min_days": 29, "max_days": 33, "base_days": 30},
-  `
-
 // Changes one byte of one of the inputs, or cuts the input off there.
 test "damaged input is billed or refused, and never panics" (position: u16, new_byte: u8?) {
-  written = each(Text(tariff_json), tariff_json.replace(`"GBP",`, `"GBP",` + changes_and_proration))
+  written = each(Text(flat_json), flat_json.replace(`"GBP",`, `"GBP",` + changes_and_proration))
   var inputs: List<List<u8>> =
     [written, heading + one_reading, peaks_csv].map(text => concat([text]))
   edit input = inputs[each(0..3)]
