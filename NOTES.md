@@ -55,7 +55,8 @@ None.
 
 ### Energy bands and holidays
 - An energy band is a time of use, such as weekday afternoons, and never a block of volume, such as
-  the first 1,000 kWh. A quarter hour is in the band that applies when it starts, by the local clock.
+  the first 1,000 kWh. A quarter hour is in the band that applies when it starts, by the local
+  clock.
 - A tariff is refused if any time of the year has no energy band, or has two.
 - A span includes its start and not its end, and can't cross midnight. Write a night as two spans.
 - A band's `times`, and a span's `months` and `days`, may be left out, but an empty list is refused.

@@ -1,7 +1,7 @@
 // These tests run the real main on a simulated machine.
 import json
 import server/scenarios { CommandResult, run_command, start_command, write_file }
-import /samples { period_of, summer_reads }
+import /samples { between, moment_of, period_of, summer_reads }
 
 // Flat has a ratchet, a penalty and a credit. Plain has none, and tests add what they need to it.
 const flat_json = `
@@ -23,6 +23,7 @@ const changes_and_proration = `
 const heading = "start,import_kwh,export_kwh,reactive_kvarh\n"
 const one_reading = "2026-02-10T09:00:00Z,1,2,3\n"
 const peaks_csv = "month,peak_kw,start\n2026-01,30,2026-01-20T17:00:00Z\n"
+const no_peaks = "month,peak_kw\n"
 const files = "--tariff tariff.json --readings readings.csv --peaks peaks.csv"
 const february = "2026-02 " + files
 
@@ -32,13 +33,21 @@ fn with_tool(scene: fn()) {
   scenarios.run(main, autostart: false, files: contents.map(x => (x.0, x.1.bytes)), scene)
 }
 
-fn with_a_ratchet() -> Text {
-  plain_json.replace(`"rate": 10`, `"rate": 10, "ratchet": {"percent": 80, "months": 1}`)
+fn with_field(field: Str, tariff: Str = plain_json) -> Text {
+  tariff.replace(`"currency"`, field + `, "currency"`)
+}
+
+fn with_demand(field: Str, tariff: Str = plain_json) -> Text {
+  tariff.replace(`"rate": 10`, `"rate": 10, ` + field)
+}
+
+fn with_a_ratchet(tariff: Str = plain_json) -> Text {
+  with_demand(`"ratchet": {"percent": 80, "months": 1}`, tariff)
 }
 
 // `days` are those of a band at half price, if there's one.
 fn with_holidays(dates: List<Text>, days: Str? = `"sat", "sun"`) -> Text {
-  tariff = plain_json.replace(`"energy"`, "\"holidays\": {json.encode(dates)}, \"energy\"")
+  tariff = with_field(`"holidays": ` + json.encode(dates))
   band = `{"name": "Weekend", "rate": 0.05, "times": [{"days": [DAYS]}]}`
   tariff.replace("0.10}", "0.10}, " + band.replace("DAYS", days else return tariff))
 }
@@ -59,18 +68,29 @@ fn june_and_july(july_start: Str, first_row: Str = "") -> Text {
   "month,peak_kw,start\n{first_row}2026-06,20,\n2026-07,100,{july_start}\n"
 }
 
-// Bills 15 July to 14 August. With the plain tariff and these defaults, that's 1,700.00.
-fn run_summer(
+fn run_between(
+  dates: period.Dates,
+  month: Str,
   tariff: Str,
-  peaks: Str = "month,peak_kw\n",
-  month: Str = "2026-08",
-  readings: Text? = none,
+  readings: Str,
+  peaks: Str = no_peaks,
   options: Str = "",
 ) -> CommandResult {
   write_file("tariff.json", tariff)
   write_file("peaks.csv", peaks)
-  write_file("readings.csv", readings else summer_readings())
-  run_command("{month} {files} --from 2026-07-15 --to 2026-08-14 {options}")
+  write_file("readings.csv", readings)
+  run_command("{month} {files} --from {dates.from} --to {dates.to} {options}")
+}
+
+// Bills 15 July to 14 August. With the plain tariff and these defaults, that's 1,700.00.
+fn run_summer(
+  tariff: Str,
+  peaks: Str = no_peaks,
+  month: Str = "2026-08",
+  readings: Text? = none,
+  options: Str = "",
+) -> CommandResult {
+  run_between(summer_reads(), month, tariff, readings else summer_readings(), peaks, options)
 }
 
 // The exit code, the total and the notes.
@@ -78,6 +98,13 @@ fn outcome(result: CommandResult) -> (Int, Text, List<Text>) {
   total = result.stdout.lines().filter_map(line => line.strip_prefix("Total")?.trim()).join("")
   notes = result.stdout.cut_text("\nNotes\n").1 else ""
   (result.exit_code, total, notes.lines().map(line => Text(line.trim())))
+}
+
+// The printed lines that have these words, with single spaces between their columns.
+fn lines_with(words: Str, result: CommandResult) -> List<Text> {
+  result.stdout.lines()
+    .filter(line => line.contains(words))
+    .map(line => line.words().list().join(" "))
 }
 
 fn refusal(message: Str) -> CommandResult {
@@ -193,6 +220,36 @@ test "a refusal names the input that's at fault, and prints no bill" with scenar
   with_tool(() => {
     write_file(file, contents)
     expect run_command(february) == refusal(message)
+  })
+}
+
+test "of several faults, the first in a fixed order is the reason" with scenarios {
+  reasons: List<Text> = [
+    `tariff: "Europe/Leeds" isn't a time zone's name, such as Europe/London`,
+    "dates: 2026-06, from 2026-07-15 to 2026-08-14, "
+      + "isn't the month of either date, or one between them",
+    `tariff: the energy bands "All" and "Also" both cover mon 00:00 in January`,
+    "tariff: the change from 2026-08-01 prices export, which the tariff doesn't have",
+    "peaks: there's more than one peak for 2026-05",
+    "readings: there's more than one reading at 2026-07-15T00:00:00Z",
+  ]
+
+  // Each fault is put in ahead of those that the input already has.
+  with_tool(() => {
+    var tariff: Text = plain_json, peaks: Text = no_peaks, month: Str = "2026-08"
+    readings = summer_readings() + "2026-07-15T00:00:00Z,5,0,0\n"
+    for fault, reason in reverse reasons {
+      match fault {
+        0 => tariff = tariff.replace("UTC", "Europe/Leeds")
+        1 => month = "2026-06"
+        2 => tariff = tariff.replace("0.10}", `0.10}, {"name": "Also", "rate": 1}`)
+        3 => tariff = with_field(`"changes": [{"from": "2026-08-01", "export": {"rate": 1}}]`)
+        4 => peaks += "2026-05,1\n2026-05,2\n"
+        else => {}
+      }
+
+      expect run_summer(tariff, peaks, month, readings) == refusal(reason)
+    }
   })
 }
 
@@ -443,6 +500,115 @@ test "a peak may start at a time as a bill prints it, with the usual checks" wit
       expect run_summer(with_a_ratchet(), row + start)
         == refusal("peaks: start: must be a date and time, such as 2026-01-02T03:04:05Z, on line 2")
     }
+  })
+}
+
+test "one bill can have all six notes, and shows exports that earn nothing" with scenarios {
+  tariff = with_field(
+    `"power_factor": {"threshold": 0.95, "rate": 0.05, "while_exporting": "ignored"}`,
+    with_a_ratchet(with_holidays(["2026-12-26"])),
+  )
+  dates = between("2026-12-15", "2027-01-14")
+  readings =
+    steady_readings(period_of("2026-12", "UTC", dates), "5,6,1") + "2027-01-14T00:00:00Z,5,6,1\n"
+  peaks = "month,peak_kw,start\n2026-12,100,2026-12-10T12:00:00Z\n"
+  notes: List<Text> = [
+    "The carried peak may be too low, as no peak was given for 2026-11.",
+    "Left out 1 reading from outside the period.",
+    "Left out 2,880.000 kvarh drawn while exporting.",
+    "The tariff lists no holidays in 2027, so it may be out of date.",
+    uncarried("2026-12"),
+    "2026-12-26 was priced as a holiday, and not as a Saturday.",
+  ]
+
+  with_tool(() => {
+    result = run_between(dates, "2026-12", tariff, readings, peaks)
+    expect outcome(result) == (0, "1,532.00", notes)
+    expect lines_with("Export credit", result) == ["Export credit 17,280.000 kWh 0 0.00"]
+  })
+}
+
+test "a draw that crosses a period's end counts for half on each bill" with scenarios {
+  (month, dates, window) = each(
+    ("2026-08", summer_reads(), "2026-08-13 23:30 +00:00 to 2026-08-14 00:00 +00:00"),
+    (
+      "2026-09",
+      between("2026-08-14", "2026-09-13"),
+      "2026-08-14 00:00 +00:00 to 2026-08-14 00:30 +00:00",
+    ),
+  )
+
+  tariff = with_demand(`"window": {"minutes": 30, "alignment": "rolling"}`)
+  var readings = steady_readings(period_of(month, "UTC", dates), "0,0,0")
+  for start in [moment_of("2026-08-13T23:45:00Z"), moment_of("2026-08-14T00:00:00Z")] {
+    readings = readings.replace("{start},0,0,0\n", "") + "{start},100,0,0\n"
+  }
+
+  with_tool(() => {
+    result = run_between(dates, month, tariff, readings)
+    expect outcome(result) == (0, "2,070.00", ["Left out 1 reading from outside the period."])
+    expect lines_with("Measured peak", result) == ["Measured peak 200.000 kW {window}"]
+  })
+}
+
+test "a blank row hides no reading, and a row outside the period only has to be readable"
+    with scenarios {
+  row = "2026-09-01T00:00:00Z,5,0,0\n"
+  outside = row + row + row.replace("00:00:00", "00:05:00")
+  with_tool(() => {
+    expect outcome(
+      run_summer(plain_json, readings: summer_readings() + "2026-07-15T00:00:00Z,,,\n")
+    ) == (0, "1,700.00", [])
+    expect outcome(run_summer(plain_json, readings: summer_readings() + outside))
+      == (0, "1,700.00", ["Left out 3 readings from outside the period."])
+    expect run_summer(plain_json, readings: summer_readings() + "2026-09-01T00:00:00Z,x,0,0\n")
+      == refusal(
+        "readings: import_kwh: must be a number with at most 3 decimal places, on line 2882"
+      )
+  })
+}
+
+test "two bands with one name each get their own line" with scenarios {
+  with_tool(() => {
+    result = run_summer(with_holidays([]).replace("Weekend", "All"))
+    expect outcome(result) == (0, "1,508.00", [])
+    expect lines_with("Energy", result)
+      == ["Energy: All 10,560.000 kWh 0.1 1,056.00", "Energy: All 3,840.000 kWh 0.05 192.00"]
+  })
+}
+
+test "EST has no daylight saving time, and Etc/GMT-4 is ahead of UTC" with scenarios {
+  (time_zone, offset) =
+    each(("EST", "-05:00"), ("America/New_York", "-04:00"), ("Etc/GMT-4", "+04:00"))
+  readings = steady_readings(period_of("2026-08", time_zone, summer_reads()), "5,0,0")
+  with_tool(() => {
+    result = run_summer(plain_json.replace("UTC", time_zone), readings: readings)
+    expect outcome(result) == (0, "1,700.00", [])
+    expect lines_with("Measured peak", result)
+      == ["Measured peak 20.000 kW 2026-07-15 00:00 {offset} to 2026-07-15 00:15 {offset}"]
+  })
+}
+
+test "a peak is written in plain digits, though the bill prints it with a comma" with scenarios {
+  with_tool(() => {
+    result = run_summer(with_a_ratchet(), no_peaks + "2026-07,1000\n")
+    expect outcome(result) == (0, "9,500.00", [])
+    expect lines_with("Carried peak", result)
+      == ["Carried peak 800.000 kW 80% of 1,000.000 kW in 2026-07"]
+
+    for kw in [`"1,000"`, "1e3"] {
+      expect run_summer(with_a_ratchet(), no_peaks + "2026-07,{kw}\n")
+        == refusal("peaks: peak_kw: must be a number with at most 3 decimal places, on line 2")
+    }
+  })
+}
+
+test "a ratchet's percent of 0.8 is 0.8%, and not 80%" with scenarios {
+  with_tool(() => {
+    result = run_summer(with_a_ratchet().replace("80", "0.8"), no_peaks + "2026-07,100\n")
+    expect outcome(result) == (0, "1,700.00", [])
+    expect lines_with("Carried peak", result)
+      == ["Carried peak 0.800 kW 0.8% of 100.000 kW in 2026-07"]
   })
 }
 
