@@ -1,7 +1,6 @@
-import ./samples { flat_tariff, full_tariff, moment_of, month_of, period_of, solar_june, steady }
-import ./samples { between, plain_tariff, solar_tariff, steady_bill, summer_reads }
-
-fn february() -> Period { period_of("2026-02", "America/New_York") }
+import ./samples { between, february, june, moment_of, month_of, period_of, summer_reads }
+import ./samples { flat_tariff, full_tariff, plain_tariff, solar_tariff }
+import ./samples { june_bill, solar_june, steady, steady_bill }
 
 // February 2026 has 2,688 quarter hours. Of those, 48 on each of 19 working days are peak.
 test "a bill that was worked out by hand" {
@@ -61,43 +60,39 @@ test "a time zone that doesn't exist is refused" {
   expect build(tariff, month_of("2026-02"), [], []) fails UnknownTimeZone { .. }
 }
 
-fn june_bill(while_exporting: power_factor.WhileExporting, readings: [Reading]) -> Bill {
-  build(flat_tariff(while_exporting), month_of("2026-06"), readings, [])
-}
-
 test "a solar site is penalized only if its tariff counts what it draws while exporting" {
-  ignored = june_bill(:ignored, solar_june())
+  ignored = june_bill(flat_tariff(:ignored), solar_june())
   expect ignored.charges.reactive == 0 and ignored.total == 1160 and ignored.power_factor == 0.995
   expect ignored.counted_reactive() == 960 and ignored.ignored_reactive == 4800
   expect ignored.usage.reactive == 5760
 
-  counted = june_bill(:counted, solar_june())
+  counted = june_bill(flat_tariff(:counted), solar_june())
   expect counted.excess_reactive == 2604.633 and counted.charges.reactive == 130.23
   expect counted.total == 1290.23 and counted.ignored_reactive == 0
 }
 
 test "a quarter hour that exports as much as it imports isn't exporting, even at zero" {
-  even = june_bill(:ignored, steady(period_of("2026-06"), 5, 5, 5))
+  even = june_bill(flat_tariff(:ignored), steady(june(), 5, 5, 5))
   expect even.excess_reactive == 9666.949 and even.charges.reactive == 483.35
   expect even.total == 2123.35 and even.ignored_reactive == 0
 
-  idle = june_bill(:ignored, steady(period_of("2026-06"), 0, 0, 1))
+  idle = june_bill(flat_tariff(:ignored), steady(june(), 0, 0, 1))
   expect idle.charges.reactive == 144 and idle.total == 144 and idle.ignored_reactive == 0
 }
 
 test "a quarter hour that exports one watt-hour more than it imports is exporting" {
-  bill = june_bill(:ignored, steady(period_of("2026-06"), 5, 5.001, 5))
+  bill = june_bill(flat_tariff(:ignored), steady(june(), 5, 5.001, 5))
   expect bill.charges.reactive == 0 and bill.total == 1640
   expect bill.power_factor == 1 and bill.ignored_reactive == 14_400
 }
 
 test "a site that only exports has no power factor if its reactive energy is ignored" {
-  bill = june_bill(:ignored, steady(period_of("2026-06"), 0, 50, 5))
+  bill = june_bill(flat_tariff(:ignored), steady(june(), 0, 50, 5))
   expect bill.total == 0 and bill.power_factor is none and bill.ignored_reactive == 14_400
 }
 
 test "the imports of an exporting quarter hour still earn free kvarh" {
-  bill = june_bill(:ignored, [
+  bill = june_bill(flat_tariff(:ignored), [
     Reading { start: moment_of("2026-06-01T12:00:00Z"), imported: 100, exported: 101, reactive: 7 },
     Reading { start: moment_of("2026-06-01T23:00:00Z"), imported: 0, reactive: 50 },
   ])

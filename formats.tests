@@ -45,9 +45,14 @@ test "what a tariff leaves out has the value that README.md gives" {
     == long
 }
 
-fn tariff_error(good: Str, bad: Str) -> Text {
-  _ = read_tariff(tariff_json.replace(good, bad)) catch e { return "{e}" }
+// The reason that a reader gives for refusing a text.
+fn refusal<T, E: Shown>(reader: fn(Str) -> T fails E, text: Str) -> Text {
+  _ = reader(text) catch e { return "{e}" }
   "it was accepted"
+}
+
+fn tariff_error(good: Str, bad: Str) -> Text {
+  refusal(read_tariff, tariff_json.replace(good, bad))
 }
 
 test "a slip in a tariff is refused, and its place is named" {
@@ -239,21 +244,16 @@ test "any readings are read as they were written, at any offset" (
   expect read_readings(text) == expected
 }
 
-fn readings_error(text: Str) -> Text {
-  _ = read_readings(text) catch e { return "{e}" }
-  "it was accepted"
-}
-
 test "a reading that would have to be guessed at is refused" {
-  expect readings_error(heading + "2026-02-01T00:00:00Z," + each("1,,0", ",0,0", "1,0,"))
+  expect refusal(read_readings, heading + "2026-02-01T00:00:00Z," + each("1,,0", ",0,0", "1,0,"))
     == "give all three values, or leave them all blank for a missing reading, on line 2"
-  expect readings_error(heading + "2026-02-01T00:00:00,1,0,0")
+  expect refusal(read_readings, heading + "2026-02-01T00:00:00,1,0,0")
     == "start: must be a date and time, such as 2026-01-02T03:04:05Z, on line 2"
-  expect readings_error(heading + "2026-02-01T00:00:00Z,-1,0,0")
+  expect refusal(read_readings, heading + "2026-02-01T00:00:00Z,-1,0,0")
     == "import_kwh: must be 0 to 10000000, on line 2"
-  expect readings_error(heading + "2026-02-01T00:00:00Z,1.2345,0,0")
+  expect refusal(read_readings, heading + "2026-02-01T00:00:00Z,1.2345,0,0")
     == "import_kwh: must be a number with at most 3 decimal places, on line 2"
-  expect readings_error(heading + "2026-02-01T00:00:00Z,1,234,0,0")
+  expect refusal(read_readings, heading + "2026-02-01T00:00:00Z,1,234,0,0")
     == "a row has a different number of cells than the header, on line 2"
 }
 
@@ -287,11 +287,6 @@ test "any past peaks are read as they were written" (rows: List<(time.YearMonth,
 
   lines = peaks.map(past => "{past.month},{past.kw},{past.start.map(start => "{start}") else ""}\n")
   expect read_peaks("month,peak_kw,start\n" + lines.join("")) == peaks
-}
-
-fn peaks_error(text: Str) -> Text {
-  _ = read_peaks(text) catch e { return "{e}" }
-  "it was accepted"
 }
 
 fn peak_start(text: Str) -> Moment? {
@@ -340,15 +335,15 @@ test "a start that's only nearly as a bill prints it is refused" {
 }
 
 test "each heading that could be a misspelled start is quoted, whatever the rows have" {
-  expect peaks_error("\u{feff}\nnote, month ,peak_kw, Start,\n" + each("", "2026-07,100\n"))
+  expect refusal(read_peaks, "\u{feff}\nnote, month ,peak_kw, Start,\n" + each("", "2026-07,100\n"))
     == "start: there's no column with this name, so only month and peak_kw are allowed "
       + `(not "note" or "Start" or ""), on line 2`
 }
 
 test "peaks that lack a required column are told which, and not that they have no start" {
-  expect peaks_error("Month,peak_kw\n")
+  expect refusal(read_peaks, "Month,peak_kw\n")
     == "month: there's no column with this name (no field matches 'Month'), on line 1"
-  expect peaks_error("month,kw,Start\n")
+  expect refusal(read_peaks, "month,kw,Start\n")
     == "peak_kw: there's no column with this name (no field matches 'kw' or 'Start'), on line 1"
 }
 

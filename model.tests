@@ -170,7 +170,7 @@ fn highest_window(scene: Scene, wh: [Int]) -> (Int, Moment, Moment) {
 
 // Returns what's carried, and the months that have no peak.
 fn look_back(scene: Scene) -> ((Int, time.YearMonth)?, List<time.YearMonth>) {
-  (share, months) = scene.ratchet else return (none, [])
+  (points, months) = scene.ratchet else return (none, [])
   var highest = -1, carried: (Int, time.YearMonth)? = none, unknown = List<time.YearMonth>()
   for age in reverse 1..=months {
     month = scene.site.months_ago(age)
@@ -180,7 +180,7 @@ fn look_back(scene: Scene) -> ((Int, time.YearMonth)?, List<time.YearMonth>) {
     }
 
     if watts > highest {
-      (highest, carried) = (Int(watts), (rounded(share * watts, 10_000), month))
+      (highest, carried) = (Int(watts), (rounded(points * watts, 10_000), month))
     }
   }
 

@@ -24,13 +24,13 @@ fn section(printed: Str, title: Str) -> List<List<Text>> {
 }
 
 // A time is printed with its offset, so it can be read without knowing the zone.
-fn moment_of(printed: Str) -> Moment {
+fn printed_moment(printed: Str) -> Moment {
   zone.parse("%F %H:%M %:z", printed)?.moment() else panic("a time")
 }
 
-fn interval_of(printed: Str) -> (Moment, Moment) {
+fn printed_interval(printed: Str) -> (Moment, Moment) {
   (start, some(end)) = printed.cut_text(" to ") else panic("an interval")
-  (moment_of(start), moment_of(end))
+  (printed_moment(start), printed_moment(end))
 }
 
 // Takes apart a label such as "Demand, from 2026-07-15 (17/30)".
@@ -123,7 +123,7 @@ test "the printed demand is the greatest of those shown, and its source is named
       == if is_complete { "nothing was imported" } else { "no reading shows an import" }
     expect bill.usage.imported == 0
   } else {
-    (start, end) = interval_of(sources[0][2])
+    (start, end) = printed_interval(sources[0][2])
     (first, last) = ((start - scene.start()) / 15m, (end - scene.start()) / 15m)
     expect last == min(first + scene.minutes / 15, scene.quarters())
     uses = scene.uses()
@@ -139,7 +139,7 @@ test "the printed demand is the greatest of those shown, and its source is named
     [percent, "of", kw] = share.words().list() else panic("a share of a peak")
     expect scene.past_watts.any((age, past) => {
       past == units_of(kw, 3) and match scene.peak_start(age) {
-        some(start) => when.strip_prefix("at ").map(time => moment_of(time)) == start
+        some(start) => when.strip_prefix("at ").map(time => printed_moment(time)) == start
         none => when == "in {scene.site.months_ago(age)}"
       }
     })
@@ -173,7 +173,7 @@ test "the printed gaps cover just the quarter hours that have no reading" (scene
     if at == 0 { continue }
 
     (interval, some(length)) = row[0].cut_text(" (") else panic("a gap and its length")
-    (start, end) = interval_of(interval)
+    (start, end) = printed_interval(interval)
     (first, last) = ((start - scene.start()) / 15m, (end - scene.start()) / 15m)
     expect start == scene.start() + 15m * first and end == start + 15m * (last - first)
     expect first < last and units_of(length.cut(' ').0, 0) == last - first

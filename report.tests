@@ -1,17 +1,14 @@
+import ./credit
 import ./demand { PastPeak }
+import ./energy
 import ./meter { Reading }
-import ./period
 import ./power_factor
 import ./prices { Change, NewRate }
-import ./credit
-import ./samples { flat_tariff, full_tariff, moment_of, month_of, period_of, solar_june, steady }
-import ./samples { between, date_of, plain_tariff, prorated, steady_bill, summer_reads }
-import ./samples { solar_tariff, with_the_rise }
+import ./samples { between, date_of, february, june, moment_of, month_of, period_of, summer_reads }
+import ./samples { flat_tariff, full_tariff, plain_tariff, prorated, solar_tariff, with_the_rise }
+import ./samples { june_bill, solar_june, steady, steady_bill }
 import ./tariff { Tariff }
 import ./times { Span }
-import ./energy
-
-fn february() -> period.Period { period_of("2026-02", "America/New_York") }
 
 fn itemized(readings: [Reading], history: [PastPeak], take tariff: Tariff = full_tariff()) -> Text {
   itemize(bill.build(tariff, month_of("2026-02"), readings, history))
@@ -118,14 +115,8 @@ test "what a tariff doesn't have is left off, and its names can't forge a line" 
     """
 }
 
-fn june() -> period.Period { period_of("2026-06") }
-
-fn itemized_june(take tariff: Tariff, readings: [Reading]) -> Text {
-  itemize(bill.build(tariff, month_of("2026-06"), readings, []))
-}
-
 test "ignored reactive energy is in the notes, and not under the power factor" {
-  expect itemized_june(flat_tariff(:ignored), solar_june()).ends_with("""
+  expect itemize(june_bill(flat_tariff(:ignored), solar_june())).ends_with("""
     Power factor was 0.995, which meets 0.950
       960.000 kvarh with 9,600.000 kWh
 
@@ -137,10 +128,10 @@ test "ignored reactive energy is in the notes, and not under the power factor" {
 
 test "if all reactive energy is left out, the power factor is 1, or absent with no imports" {
   note = "\nNotes\n  Left out 14,400.000 kvarh drawn while exporting.\n"
-  with_imports = itemized_june(flat_tariff(:ignored), steady(june(), 5, 5.001, 5))
+  with_imports = itemize(june_bill(flat_tariff(:ignored), steady(june(), 5, 5.001, 5)))
   expect with_imports.contains("Power factor was 1.000") and with_imports.ends_with(note)
 
-  without_imports = itemized_june(flat_tariff(:ignored), steady(june(), 0, 50, 5))
+  without_imports = itemize(june_bill(flat_tariff(:ignored), steady(june(), 0, 50, 5)))
   expect not without_imports.contains("Power factor") and without_imports.ends_with(note)
 }
 
@@ -159,7 +150,7 @@ test "there's no note on reactive energy if none was left out, or the threshold 
     (no_threshold, solar_june()),
   )
 
-  expect not itemized_june(tariff, readings).contains("Notes")
+  expect not itemize(june_bill(tariff, readings)).contains("Notes")
 }
 
 test "the notes are on peaks, other months, reactive energy and holidays, in that order" {

@@ -26,6 +26,10 @@ pub fn period_of(month: Str, time_zone: Str = "UTC", dates: Dates? = none) -> Pe
   Period(month_of(month), tzdata.load(time_zone) else panic("a time zone"), dates)
 }
 
+// February 2026 by the full tariff's clocks, and June 2026 by the flat one's.
+pub fn february() -> Period { period_of("2026-02", "America/New_York") }
+pub fn june() -> Period { period_of("2026-06") }
+
 // The same reading in each of a period's quarter hours.
 pub fn steady(
   period: Period,
@@ -84,13 +88,12 @@ pub fn flat_tariff(while_exporting: WhileExporting) -> Tariff {
 // June 2026 at a site that exports from 08:00 to 16:00 UTC. Each quarter hour's power factor is
 // 0.995.
 pub fn solar_june() -> List<Reading> {
-  june = period_of("2026-06")
-  (day, night) = (steady(june, 0, 50, 5), steady(june, 5, 0, 0.5))
-  List.filled_by(june.quarters, index => if 32 <= index % 96 < 64 {
-    day[index]
-  } else {
-    night[index]
-  })
+  (day, night) = (steady(june(), 0, 50, 5), steady(june(), 5, 0, 0.5))
+  List.filled_by(day.size, index => if 32 <= index % 96 < 64 { day[index] } else { night[index] })
+}
+
+pub fn june_bill(take tariff: Tariff, readings: [Reading]) -> Bill {
+  bill.build(tariff, june().month, readings, [])
 }
 
 // One band in UTC, with no penalty and no credit.

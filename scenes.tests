@@ -140,7 +140,7 @@ pub data Sample { edge: Edge, offset: Nearby, use: Use? }
 
 pub type Age = Int where -1 <= it <= 14
 pub type LookBack = Int where 1 <= it <= 13
-pub type Share = Int where 0 <= it <= 10_000  // in hundredths of a percent
+pub type BasisPoints = Int where 0 <= it <= 10_000  // hundredths of a percent
 pub type Threshold = Int where 0 <= it <= 1000
 
 // No site's clocks change a second time between these days.
@@ -178,7 +178,7 @@ pub data Scene {
   past_starts: [Nearby?; 16],  // by age, from -1
   minutes: Minutes,
   alignment: Alignment,
-  ratchet: (Share, LookBack)?,
+  ratchet: (BasisPoints, LookBack)?,
   minimum_watts: u16,
   threshold: Threshold,
   while_exporting: WhileExporting,
@@ -268,8 +268,8 @@ fn Scene.tariff(self) -> Tariff {
     demand: demand.Terms {
       rate: PerUnit.units(demand_rate),
       window: Window { minutes: @minutes, alignment: @alignment },
-      ratchet: @ratchet.map(((share, months)) => Ratchet {
-        percent: demand.Hundredths.units(share),
+      ratchet: @ratchet.map(((points, months)) => Ratchet {
+        percent: demand.Hundredths.units(points),
         months,
       }),
       minimum_kw: Kw.units(@minimum_watts),
