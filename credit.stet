@@ -26,6 +26,11 @@ fn Charges.amount(self, charge: Charge) -> Money {
   }
 }
 
+// The most that credit can take off these charges.
+fn Charges.unprotected(self, protected: [Charge]) -> Money {
+  Charge.all.sum(charge => if protected.has(charge) { 0 } else { @amount(charge) })
+}
+
 pub spec fn protected_part(charges: Charges, protected: [Charge]) -> Money {
   (if protected.has(:fixed) { charges.fixed } else { 0 })
     + (if protected.has(:energy) { charges.energy } else { 0 })
@@ -56,15 +61,7 @@ pub fn apply(
   claim result.exported == exported and result.earned == earned and result.is_fair(terms, charges)
   claim result.brought_forward == brought_forward
 
-  // The room is at most the total, so it fits wherever that does.
-  prove Charge.all.sum(charge => if terms.protected.has(charge) {
-    0
-  } else {
-    charges.amount(charge)
-  }) <= charges.fixed + charges.energy + charges.demand + charges.reactive
-
-  room =
-    Charge.all.sum(charge => if terms.protected.has(charge) { 0 } else { charges.amount(charge) })
+  room = charges.unprotected(terms.protected)
   available = earned + brought_forward
   applied = min(available, room)
   Credit { exported, earned, brought_forward, applied, unused: available - applied }

@@ -180,11 +180,8 @@ pub fn weekend_holidays(bands: [Band], holidays: [time.Date], dates: Dates) -> L
   claim lists_weekend_holidays(result, bands, holidays, dates)
 
   dates.from.through(dates.to).filter(date => {
-    date < dates.to and holidays.has(date) and match date.weekday() {
-      6 => omit_holidays_on(:sat, bands)
-      7 => omit_holidays_on(:sun, bands)
-      else => false
-    }
+    day = times.weekday_of(date)
+    date < dates.to and day is :sat | :sun and holidays.has(date) and omit_holidays_on(day, bands)
   })
 }
 

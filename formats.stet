@@ -5,9 +5,9 @@ import csv
 import format
 import json
 import time
-import zone
 import ./demand { PastPeak }
 import ./meter { Reading }
+import ./period
 import ./tariff { Tariff }
 import ./units { IntervalKvarh, IntervalKwh, PeakKw }
 
@@ -47,20 +47,12 @@ PeakStart is csv.Csv {
   }
 
   fn get_from<I: format.Reader of csv.In>(edit input: I, depth: format.Levels) -> PeakStart? {
-    if printed_time(try input.text_to_read()) is some(moment) { return PeakStart { moment } }
+    if period.read_shown(try input.text_to_read()) is some(moment) { return PeakStart { moment } }
 
     // Any other cell is read again, as a reading's start is.
     moment: Moment? = csv.Csv.get_from(edit input, depth)
     PeakStart { moment: try moment }
   }
-}
-
-fn printed_time(text: Str) -> Moment? {
-  // The pattern alone would also take other spacing, and numbers that have lost a zero.
-  shape = text.bytes.map(byte => if byte.is_digit() { '0' } else { byte })
-  if shape != "0000-00-00 00:00 +00:00" and shape != "0000-00-00 00:00 -00:00" { return none }
-
-  zone.parse("%F %H:%M %:z", text)?.moment()
 }
 
 data PeakRow { month: time.YearMonth, peak_kw: PeakKw, start: PeakStart? }

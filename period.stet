@@ -156,27 +156,26 @@ pub fn Period.new(month: time.YearMonth, take clocks: zone.Zone, given: Dates? =
   claim succeeds == is_billable(month, dates_of(month, given), old clocks)
   claim if fails refusal { refusal.is_true_of(month, given, old clocks) }
 
-  if month.year is 0 | 9999 { fail UnbillableMonth { month, dates: given, problem: :year } }
+  Period.lay_out(month, clocks, given) catch problem {
+    fail UnbillableMonth { month, dates: given, problem }
+  }
+}
+
+fn Period.lay_out(month: time.YearMonth, take clocks: zone.Zone, given: Dates?) -> Period
+    fails MonthProblem {
+  if month.year is 0 | 9999 { fail :year }
 
   next = month.plus_months(1) else panic("only the year 9999 has a last month")
   dates = given else Dates { from: month.first_day(), to: next.first_day() }
-  if not (1 <= dates.days() <= 45) { fail UnbillableMonth { month, dates: given, problem: :days } }
-  if dates.from < first_date or dates.to > last_end {
-    fail UnbillableMonth { month, dates: given, problem: :year }
-  }
-
-  if month < dates.from.year_month() or month > dates.to.year_month() {
-    fail UnbillableMonth { month, dates: given, problem: :outside_its_dates }
-  }
+  if not (1 <= dates.days() <= 45) { fail :days }
+  if dates.from < first_date or dates.to > last_end { fail :year }
+  if month < dates.from.year_month() or month > dates.to.year_month() { fail :outside_its_dates }
 
   start = clocks.start_of_day(dates.from)
   length = clocks.start_of_day(dates.to) - start
-  if length % quarter_hour != 0s {
-    fail UnbillableMonth { month, dates: given, problem: :uneven }
-  }
+  if length % quarter_hour != 0s { fail :uneven }
 
-  quarters = QuarterCount.of(length / quarter_hour)
-    else fail UnbillableMonth { month, dates: given, problem: :length }
+  quarters = QuarterCount.of(length / quarter_hour) else fail :length
   Period { month, has_given_dates: given is not none, dates, start, quarters, clocks }
 }
 
@@ -224,8 +223,20 @@ pub fn Period.falls_near(self, moment: Moment, month: time.YearMonth) -> Bool {
   moment < @clocks.start_of_day(next.first_day())
 }
 
-// Writes a moment in local time. The offset tells apart the two hours on which clocks go back.
-pub fn Period.show(self, moment: Moment) -> Text { @clocks.format("%F %H:%M %:z", moment) }
+// The offset tells apart the two hours on which clocks go back.
+const printed_pattern = "%F %H:%M %:z"
+
+// Writes a moment in local time, as a bill prints it.
+pub fn Period.show(self, moment: Moment) -> Text { @clocks.format(printed_pattern, moment) }
+
+// Reads a moment back from just the form that `Period.show` writes.
+internal fn read_shown(text: Str) -> Moment? {
+  // The pattern alone would also take other spacing, and numbers that have lost a zero.
+  shape = text.bytes.map(byte => if byte.is_digit() { '0' } else { byte })
+  if shape != "0000-00-00 00:00 +00:00" and shape != "0000-00-00 00:00 -00:00" { return none }
+
+  zone.parse(printed_pattern, text)?.moment()
+}
 
 // A period starts at the first moment when its clocks show its first date, or have skipped past it.
 pub proof fn starts_when_the_clocks_reach_its_date(period: Period, earlier: Moment) {

@@ -9,6 +9,7 @@ import ./demand { Carried }
 import ./lines { FixedLine }
 import ./meter
 import ./period { Dates }
+import ./times
 import ./units { Money, Rate, Share }
 
 pub fn itemize(bill: Bill) -> Text {
@@ -221,7 +222,7 @@ fn notes(bill: Bill) -> Text {
   }
 
   for date in bill.weekend_holidays {
-    day = if date.weekday() == 6 { "Saturday" } else { "Sunday" }
+    day = if times.weekday_of(date) == :sat { "Saturday" } else { "Sunday" }
     lines.push("{date} was priced as a holiday, and not as a {day}.")
   }
 

@@ -7,14 +7,19 @@ import zone
 // A holiday is a kind of day by itself, so a span that lists only weekdays leaves it out.
 pub type Day = mon | tue | wed | thu | fri | sat | sun | holiday
 
+// A date's day of the week, even if it's a holiday.
+internal fn weekday_of(date: time.Date) -> Day { Day.all[date.weekday() - 1] }
+
 // Minutes since midnight, up to 24:00. A reading can't be split, so it's on a quarter hour.
 pub type Minute = Int where 0 <= it <= 1440 and it % 15 == 0
 pub data ClockTime { minute: Minute }
 
+fn clock_text(minute: Int) -> Text { "{(minute / 60).zero_pad(2)}:{(minute % 60).zero_pad(2)}" }
+
 pub ClockTime is Shown, FromText {
   misfit = "must be a quarter hour from 00:00 to 24:00"
 
-  fn text(self) -> Text { "{(@minute / 60).zero_pad(2)}:{(@minute % 60).zero_pad(2)}" }
+  fn text(self) -> Text { clock_text(@minute) }
 
   fn read(text: Str) -> ClockTime? {
     if text == "24:00" { return ClockTime { minute: 1440 } }
@@ -30,15 +35,14 @@ pub data TimeOfUse { month: time.Month, day: Day, minute: Int }
 
 pub TimeOfUse is Shown {
   fn text(self) -> Text {
-    clock = "{(@minute / 60).zero_pad(2)}:{(@minute % 60).zero_pad(2)}"
-    "{@day.name} {clock} in {time.month_names[@month - 1]}"
+    "{@day.name} {clock_text(@minute)} in {time.month_names[@month - 1]}"
   }
 }
 
 pub fn TimeOfUse.of(local: zone.LocalTime, holidays: [time.Date]) -> TimeOfUse {
   TimeOfUse {
     month: local.date.month,
-    day: if holidays.has(local.date) { :holiday } else { Day.all[local.date.weekday() - 1] },
+    day: if holidays.has(local.date) { :holiday } else { weekday_of(local.date) },
     minute: local.time.hour * 60 + local.time.minute,
   }
 }
