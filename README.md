@@ -259,8 +259,7 @@ These are proved of every `Bill` that it returns.
 **Credit**
 
 - The total is never below the protected charges, or below zero. Credit goes unused only when
-  nothing but protected charges is left. That a tariff with no `export` protects no charge is only
-  tested.
+  nothing but protected charges is left. A tariff with no `export` protects no charge.
 - The credit that was brought forward is the amount that was given. That and the credit earned add
   up to exactly what came off the total and what's unused.
 - Bringing credit forward, or more of it, never raises the total. It changes no charge, and no line

@@ -15,8 +15,6 @@ import ./prices
 import ./tariff { Tariff }
 import ./units { Kvarh, Kw, Kwh, Money }
 
-pub type EnergyLine = lines.EnergyLine
-
 // A bill keeps everything that's needed to work it out again.
 pub data Bill {
   tariff: Tariff,
@@ -24,7 +22,7 @@ pub data Bill {
   slots: List<Slot>,
   usage: Totals,
   fixed_lines: List<FixedLine>,
-  energy: List<EnergyLine>,  // By the tariff's order of bands, and then by date.
+  energy: List<lines.EnergyLine>,  // By the tariff's order of bands, and then by date.
   demand: Demand,
   demand_lines: List<SharedLine>,  // Each is for all of `demand.billed`.
   // What the tariff leaves out of `usage.reactive`, as drawn while exporting.
@@ -41,7 +39,8 @@ pub data Bill {
   ignored_readings: Size,               // How many were outside the period.
   // If the tariff lists holidays, the years of the period's days that have none, in order.
   stale_holiday_years: List<time.Year>,
-  has_stale_holidays: Bool,  // Whether there's any such year.
+  // Use `stale_holiday_years`. This says whether it has any, and is kept for older callers.
+  has_stale_holidays: Bool,
   // With a ratchet, the months from the bill's on whose peaks started before the period, in order.
   uncarried_peaks: List<time.YearMonth>,
   // The period's holidays on a Saturday or a Sunday that a span names without `holiday`, in order.
@@ -50,6 +49,9 @@ pub data Bill {
 
 // The reactive energy that the power factor and the penalty are worked out from.
 pub fn Bill.counted_reactive(self) -> Kvarh { @usage.reactive - @ignored_reactive }
+
+// Use `lines.EnergyLine`. This second name is kept only for older callers.
+pub type EnergyLine = lines.EnergyLine
 
 pub data UnknownTimeZone { name: Text }
 
@@ -71,7 +73,7 @@ pub fn build(
   dates: Dates? = none,
   brought_forward: BroughtForward = 0,
 ) -> Bill
-    fails UnknownTimeZone | demand.BadHistory | energy.BadBands | meter.BadReading | period.UnbillableMonth | prices.BadChange {
+    fails UnknownTimeZone | demand.BadHistory | energy.BadBands | meter.BadReading | period.UnbillablePeriod | prices.BadChange {
   // Valid input always gets a bill, and the reason that's given for a refusal is true.
   claim never panics
   claim terminates
@@ -86,7 +88,7 @@ pub fn build(
   }
 
   claim if fails prices.BadChange(refusal) { refusal.is_true_of(old tariff) }
-  claim if fails period.UnbillableMonth(refusal) {
+  claim if fails period.UnbillablePeriod(refusal) {
     tzdata.load((old tariff).time_zone) is some(clocks) and refusal.is_true_of(month, dates, clocks)
   }
 
@@ -542,7 +544,7 @@ spec fn are_shared_by_days(
 
 fn add_up(
   fixed: [FixedLine],
-  energy: [EnergyLine],
+  energy: [lines.EnergyLine],
   demand: [SharedLine],
   reactive: [SharedLine],
 ) -> Charges {

@@ -11,9 +11,10 @@ test "a bill that was worked out by hand" {
     PastPeak { month: month_of("2026-01"), kw: 100 },
   ])
 
+  dates = february().dates
   expect bill.energy == [
-    EnergyLine { band: "Peak", dates: february().dates, kwh: 9160, rate: 0.2, amount: 1832 },
-    EnergyLine { band: "Off-peak", dates: february().dates, kwh: 17_760, rate: 0.1, amount: 1776 },
+    lines.EnergyLine { band: "Peak", dates, kwh: 9160, rate: 0.2, amount: 1832 },
+    lines.EnergyLine { band: "Off-peak", dates, kwh: 17_760, rate: 0.1, amount: 1776 },
   ]
   expect bill.demand.billed == 120 and bill.demand.set_by == :measured
   expect bill.demand.measured.start == moment_of("2026-02-02T14:00:00-05:00")

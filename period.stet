@@ -103,25 +103,25 @@ pub spec fn is_billable(month: time.YearMonth, dates: Dates, clocks: zone.Zone) 
     and 0s < length <= 46 * 24h
 }
 
-pub table MonthProblem | message: Str {
-  year                 | "isn't in the years 1 to 9998"
-  days                 | "must have 1 to 45 days"
-  outside_its_dates    | "isn't the month of either date, or one between them"
-  uneven               | "can't be divided into quarter hours in the tariff's time zone"
-  length               | "is empty or longer than 46 days in the tariff's time zone"
+pub table PeriodProblem | message: Str {
+  year                  | "isn't in the years 1 to 9998"
+  days                  | "must have 1 to 45 days"
+  outside_its_dates     | "isn't the month of either date, or one between them"
+  uneven                | "can't be divided into quarter hours in the tariff's time zone"
+  length                | "is empty or longer than 46 days in the tariff's time zone"
 }
 
 // `dates` are those that were given for it, if any.
-pub data UnbillableMonth { month: time.YearMonth, dates: Dates? = none, problem: MonthProblem }
+pub data UnbillablePeriod { month: time.YearMonth, dates: Dates? = none, problem: PeriodProblem }
 
-pub UnbillableMonth is Shown {
+pub UnbillablePeriod is Shown {
   fn text(self) -> Text {
     between = @dates.map(dates => ", from {dates.from} to {dates.to},") else ""
     "{@month}{between} {@problem.message}"
   }
 }
 
-pub spec fn UnbillableMonth.is_true_of(
+pub spec fn UnbillablePeriod.is_true_of(
   self,
   month: time.YearMonth,
   given: Dates?,
@@ -138,6 +138,11 @@ pub spec fn UnbillableMonth.is_true_of(
   }
 }
 
+// Use the names on the right. These date from when every period was a month, and are kept only for
+// older callers.
+pub type UnbillableMonth = UnbillablePeriod
+pub type MonthProblem = PeriodProblem
+
 const first_date = time.Date { year: 1, month: 1, day: 1 }
 const last_end = time.Date { year: 9999, month: 1, day: 1 }
 
@@ -145,7 +150,7 @@ const last_end = time.Date { year: 9999, month: 1, day: 1 }
 // last years, and for the few months of long ago in which a zone's clocks moved by an odd number of
 // minutes.
 pub fn Period.new(month: time.YearMonth, take clocks: zone.Zone, given: Dates? = none) -> Period
-    fails UnbillableMonth {
+    fails UnbillablePeriod {
   claim if succeeds {
     result.month == month
       and result.has_given_dates == (given is not none)
@@ -157,12 +162,12 @@ pub fn Period.new(month: time.YearMonth, take clocks: zone.Zone, given: Dates? =
   claim if fails refusal { refusal.is_true_of(month, given, old clocks) }
 
   Period.lay_out(month, clocks, given) catch problem {
-    fail UnbillableMonth { month, dates: given, problem }
+    fail UnbillablePeriod { month, dates: given, problem }
   }
 }
 
 fn Period.lay_out(month: time.YearMonth, take clocks: zone.Zone, given: Dates?) -> Period
-    fails MonthProblem {
+    fails PeriodProblem {
   if month.year is 0 | 9999 { fail :year }
 
   next = month.plus_months(1) else panic("only the year 9999 has a last month")

@@ -27,8 +27,8 @@ test "a repeated hour is shown with two offsets" {
 }
 
 test "a month that has no row of quarter hours is refused" {
-  expect period_of("1883-11", "America/New_York") fails UnbillableMonth { problem: :uneven, .. }
-  expect period_of(each("0000-01", "9999-12"), "Asia/Tokyo") fails UnbillableMonth {
+  expect period_of("1883-11", "America/New_York") fails UnbillablePeriod { problem: :uneven, .. }
+  expect period_of(each("0000-01", "9999-12"), "Asia/Tokyo") fails UnbillablePeriod {
     problem: :year,
     ..,
   }
@@ -59,7 +59,7 @@ test "given dates run from when the clocks first reach one until they first reac
 }
 
 test "a period has 1 to 45 days, and its month is from its first date's through its last date's" {
-  (month, from, to, problem): (Str, Str, Str, MonthProblem?) = each(
+  (month, from, to, problem): (Str, Str, Str, PeriodProblem?) = each(
     ("2026-07", "2026-07-15", "2026-07-16", none),
     ("2026-07", "2026-07-15", "2026-07-15", :days),
     ("2026-07", "2026-07-15", "2026-07-14", :days),
@@ -89,5 +89,5 @@ test "a period that the clocks skip altogether is refused" {
     "2011-12",
     "Pacific/Apia",
     between("2011-12-30", "2011-12-31"),
-  ) fails UnbillableMonth { problem: :length, .. }
+  ) fails UnbillablePeriod { problem: :length, .. }
 }

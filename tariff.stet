@@ -46,8 +46,13 @@ pub fn Tariff.power_factor_terms(self) -> power_factor.Terms {
   @power_factor else power_factor.Terms { threshold: 0, rate: 0 }
 }
 
+// A tariff without these terms pays nothing for exports, and protects no charge from old credit.
 pub fn Tariff.export_terms(self) -> credit.Terms {
-  claim if @export is some(terms) { result == terms } else { result.rate == 0 }
+  claim if @export is some(terms) {
+    result == terms
+  } else {
+    result.rate == 0 and result.protected.is_empty()
+  }
 
   @export else credit.Terms { rate: 0, protected: [] }
 }

@@ -164,5 +164,29 @@ test "a caller bills between two dates, and gets each line's figures" {
   expect bill.build(tariff, february, [], [], period.Dates { from: on(5), to: on(5) })
     fails period.UnbillableMonth { problem: :days, .. }
 }
+
+fn problem_with(dates: period.Dates) -> period.MonthProblem? {
+  _ = bill.build(full_tariff(), february, [], [], dates) catch e {
+    return match e {
+      period.UnbillableMonth(refusal) => refusal.problem
+      else => none
+    }
+  }
+
+  none
+}
+
+test "the names that are kept for older callers mean the same as the new ones" {
+  no_days = period.Dates { from: on(5), to: on(5) }
+  expect problem_with(no_days) == period.MonthProblem.days
+  expect period.MonthProblem.all == period.PeriodProblem.all
+  expect period.UnbillableMonth { month: february, problem: :year }
+    == period.UnbillablePeriod { month: february, problem: :year }
+  expect bill.build(full_tariff(), february, [], [], no_days)
+    fails period.UnbillablePeriod { problem: :days, .. }
+
+  energy_lines: List<lines.EnergyLine> = bill.build(full_tariff(), february, [], []).energy
+  expect energy_lines[0] is bill.EnergyLine { band: "Morning", .. }
+}
 STET
 stet test src/caller.stet

@@ -81,7 +81,7 @@ fn build_bill(options: Options) -> Bill {
       bill.UnknownTimeZone(_) | energy.BadBands(_) | prices.BadChange(_) => "tariff"
       meter.BadReading(_) => "readings"
       demand.BadHistory(_) => "peaks"
-      period.UnbillableMonth(refusal) => if refusal.dates is none { "month" } else { "dates" }
+      period.UnbillablePeriod(refusal) => if refusal.dates is none { "month" } else { "dates" }
     }
 
     fail refused(input, e)
