@@ -1,6 +1,8 @@
 // The library's entry point, which builds a bill. It reads no file and no clock.
 pub module
 
+part claims/one_bill, claims/two_bills
+
 import time
 import tzdata
 import ./credit { BroughtForward, Charges, Credit }
@@ -205,278 +207,6 @@ pub fn build(
   }
 }
 
-// All that the inputs have to meet. Missing readings and absent peaks are no reason to refuse them.
-pub spec fn is_valid(
-  tariff: Tariff,
-  month: time.YearMonth,
-  readings: [Reading],
-  history: [PastPeak],
-  dates: Dates?,
-) -> Bool {
-  tzdata.load(tariff.time_zone) is some(clocks)
-    and is_billable(month, dates_of(month, dates), clocks)
-    and energy.cover_the_year(tariff.energy, tariff.holidays)
-    and prices.are_valid(tariff)
-    and demand.is_valid(history, tariff.demand.ratchet, month, dates, clocks)
-    and meter.are_valid(readings, dates_of(month, dates), clocks)
-}
-
-// Bills whose dates meet have each watt-hour of their periods once, even if their tariffs differ.
-pub proof fn bills_meet(
-  tariffs: (Tariff, Tariff),
-  months: (time.YearMonth, time.YearMonth),
-  readings: [Reading],
-  histories: (List<PastPeak>, List<PastPeak>),
-  dates: (Dates?, Dates?),
-) {
-  require tariffs.0.time_zone == tariffs.1.time_zone
-  require dates_of(months.0, dates.0).to == dates_of(months.1, dates.1).from
-  claim every credits: (BroughtForward, BroughtForward) {
-    if build(tariffs.0, months.0, readings, histories.0, dates.0, credits.0) returns first {
-      if build(tariffs.1, months.1, readings, histories.1, dates.1, credits.1) returns second {
-        (start, end) = (first.period.start, second.period.start_of(second.period.quarters))
-        first.energy.sum(line => line.kwh) + second.energy.sum(line => line.kwh)
-          == meter.imported_between(start, end, readings)
-      }
-    }
-  } by {
-    if build(tariffs.0, months.0, readings, histories.0, dates.0, credits.0) returns first {
-      if build(tariffs.1, months.1, readings, histories.1, dates.1, credits.1) returns second {
-        meter.periods_share_out(first.period, second.period, readings)
-      }
-    }
-  }
-}
-
-// Whatever the changes of price are, the billed demand and the penalized kvarh are the same.
-pub proof fn changes_alter_no_quantity(
-  tariff: Tariff,
-  changes: List<prices.Change>,
-  month: time.YearMonth,
-  readings: [Reading],
-  history: [PastPeak],
-  dates: Dates?,
-) {
-  spec changed = Tariff { ..tariff, changes }
-
-  claim every brought: BroughtForward {
-    if build(tariff, month, readings, history, dates, brought) returns first {
-      if build(changed, month, readings, history, dates, brought) returns second {
-        first.demand.billed == second.demand.billed
-          and first.excess_reactive == second.excess_reactive
-      }
-    }
-  } by {
-    if build(tariff, month, readings, history, dates, brought) returns first {
-      if build(changed, month, readings, history, dates, brought) returns second {
-        prove identical(first.period, second.period)
-        prove first.usage == second.usage and first.ignored_reactive == second.ignored_reactive
-        meter.have_the_same_flows(first.period, readings, readings, first.slots, second.slots)
-        imports_set_the_demand(first, second, history)
-        less_reactive_is_no_worse(first, second)
-        less_reactive_is_no_worse(second, first)
-      }
-    }
-  }
-}
-
-// If two tariffs differ only in `while_exporting`, the penalty with `ignored` is never the greater.
-pub proof fn ignoring_never_costs_more(
-  tariff: Tariff,
-  month: time.YearMonth,
-  readings: [Reading],
-  history: [PastPeak],
-  dates: Dates?,
-) {
-  require tariff.power_factor_terms().while_exporting == :counted
-
-  spec ignoring = Tariff {
-    ..tariff,
-    power_factor: power_factor.Terms { ..tariff.power_factor_terms(), while_exporting: :ignored },
-  }
-
-  claim every brought: BroughtForward {
-    if build(ignoring, month, readings, history, dates, brought) returns ignored {
-      if build(tariff, month, readings, history, dates, brought) returns counted {
-        ignored.charges.reactive <= counted.charges.reactive
-      }
-    }
-  } by {
-    if build(ignoring, month, readings, history, dates, brought) returns ignored {
-      if build(tariff, month, readings, history, dates, brought) returns counted {
-        prove identical(ignored.period, counted.period)
-        prove ignored.usage == counted.usage
-        less_reactive_is_no_worse(ignored, counted)
-        less_excess_costs_no_more(ignored, counted)
-      }
-    }
-  }
-}
-
-// With `ignored`, no reactive energy that's drawn while exporting changes what's paid.
-pub proof fn ignored_reactive_is_free(
-  tariff: Tariff,
-  month: time.YearMonth,
-  readings: [Reading],
-  others: [Reading],
-  history: [PastPeak],
-  dates: Dates?,
-) {
-  require tariff.power_factor_terms().while_exporting == :ignored
-  require meter.differ_only_while_exporting(readings, others)
-  claim every brought: BroughtForward {
-    if build(tariff, month, readings, history, dates, brought) returns first {
-      if build(tariff, month, others, history, dates, brought) returns second {
-        first.charges == second.charges and first.total == second.total
-      }
-    }
-  } by {
-    if build(tariff, month, readings, history, dates, brought) returns first {
-      if build(tariff, month, others, history, dates, brought) returns second {
-        // Both bills have the same imports, exports and counted reactive energy, and those fix
-        // every amount.
-        prove identical(first.period, second.period)
-        meter.have_the_same_totals(first.period, readings, others)
-        meter.have_the_same_flows(first.period, readings, others, first.slots, second.slots)
-        imports_set_the_demand(first, second, history)
-        less_reactive_is_no_worse(first, second)
-        less_reactive_is_no_worse(second, first)
-        flows_set_the_metered_lines(first, second, readings, others)
-        quantities_set_the_shared_lines(first, second)
-        lines_set_the_total(first, second)
-      }
-    }
-  }
-}
-
-// Bringing more credit forward changes no line of a charge or of exports, and never raises the
-// total.
-pub proof fn credit_changes_no_charge(
-  tariff: Tariff,
-  month: time.YearMonth,
-  readings: [Reading],
-  history: [PastPeak],
-  dates: Dates?,
-  less: BroughtForward,
-  more: BroughtForward,
-) {
-  require less <= more
-  claim if build(tariff, month, readings, history, dates, less) returns first {
-    if build(tariff, month, readings, history, dates, more) returns second {
-      first.fixed_lines == second.fixed_lines
-        and first.energy == second.energy
-        and first.demand_lines == second.demand_lines
-        and first.reactive_lines == second.reactive_lines
-        and first.export_lines == second.export_lines
-        and first.charges == second.charges
-        and second.total <= first.total
-    }
-  }
-
-  if build(tariff, month, readings, history, dates, less) returns first {
-    if build(tariff, month, readings, history, dates, more) returns second {
-      prove identical(first.period, second.period)
-      prove first.usage == second.usage and first.ignored_reactive == second.ignored_reactive
-      meter.have_the_same_flows(first.period, readings, readings, first.slots, second.slots)
-      imports_set_the_demand(first, second, history)
-      less_reactive_is_no_worse(first, second)
-      less_reactive_is_no_worse(second, first)
-      flows_set_the_metered_lines(first, second, readings, readings)
-      quantities_set_the_shared_lines(first, second)
-      lines_set_the_total(first, second)
-    }
-  }
-}
-
-proof fn less_reactive_is_no_worse(less: Bill, more: Bill) {
-  require less.penalizes_only_the_excess(), more.penalizes_only_the_excess()
-  require less.tariff.power_factor_terms().threshold == more.tariff.power_factor_terms().threshold
-  require less.usage.imported == more.usage.imported
-  require less.counted_reactive() <= more.counted_reactive()
-  claim less.excess_reactive <= more.excess_reactive
-
-  power_factor.less_is_no_worse(
-    more.tariff.power_factor_terms().threshold,
-    more.usage.imported,
-    (less.counted_reactive(), more.counted_reactive()),
-    (less.excess_reactive, more.excess_reactive),
-  )
-}
-
-proof fn less_excess_costs_no_more(less: Bill, more: Bill) {
-  require less.shares_by_days(), more.shares_by_days(), less.adds_up(), more.adds_up()
-  require less.tariff.power_factor_terms().rate == more.tariff.power_factor_terms().rate
-  require less.tariff.changes == more.tariff.changes, less.period.dates == more.period.dates
-  require less.excess_reactive <= more.excess_reactive
-  claim less.charges.reactive <= more.charges.reactive
-
-  lines.less_costs_no_more(
-    less.reactive_lines,
-    more.reactive_lines,
-    :reactive,
-    (less.excess_reactive.units, more.excess_reactive.units),
-    (less.tariff, more.tariff),
-    more.period.dates,
-    more.period.dates.days(),
-  )
-}
-
-proof fn imports_set_the_demand(first: Bill, second: Bill, history: [PastPeak]) {
-  require meter.flow_the_same(first.slots, second.slots)
-  require first.tariff.demand == second.tariff.demand, first.period.month == second.period.month
-  require first.bills_the_greatest_demand(history), second.bills_the_greatest_demand(history)
-  claim first.demand.billed == second.demand.billed
-
-  prove every index: Int {
-    peak.wh_at(index, first.slots) == peak.wh_at(index, second.slots)
-  }
-}
-
-proof fn flows_set_the_metered_lines(
-  first: Bill,
-  second: Bill,
-  readings: [Reading],
-  others: [Reading],
-) {
-  require meter.flow_the_same(first.slots, second.slots)
-  require first.tariff == second.tariff, identical(first.period, second.period)
-  require first.prices_energy_once(readings), second.prices_energy_once(others)
-  require first.prices_exports_once(readings), second.prices_exports_once(others)
-  claim first.energy == second.energy and first.export_lines == second.export_lines
-
-  lines.imports_set_the_lines(
-    first.energy, second.energy, first.tariff.energy, first.tariff, first.period, first.slots,
-    second.slots,
-  )
-  prove first.slots.map(slot => meter.exported_in(slot))
-    == second.slots.map(slot => meter.exported_in(slot))
-}
-
-proof fn quantities_set_the_shared_lines(first: Bill, second: Bill) {
-  require first.tariff == second.tariff, first.period.dates == second.period.dates
-  require first.demand.billed == second.demand.billed,
-    first.excess_reactive == second.excess_reactive
-  require first.shares_by_days(), second.shares_by_days()
-  claim first.fixed_lines == second.fixed_lines
-  claim first.demand_lines == second.demand_lines
-  claim first.reactive_lines == second.reactive_lines
-}
-
-proof fn lines_set_the_total(first: Bill, second: Bill) {
-  require first.tariff == second.tariff, first.adds_up(), second.adds_up()
-  require first.fixed_lines == second.fixed_lines, first.energy == second.energy
-  require first.demand_lines == second.demand_lines, first.reactive_lines == second.reactive_lines
-  require first.export_lines == second.export_lines
-  claim first.charges == second.charges
-  claim if first.credit.brought_forward == second.credit.brought_forward {
-    first.total == second.total
-  }
-
-  claim if first.credit.brought_forward <= second.credit.brought_forward {
-    first.total >= second.total
-  }
-}
-
 fn reactive_to_ignore(terms: power_factor.Terms, slots: [Slot]) -> Kvarh {
   proved require slots.size <= 46 * 96
   claim never panics
@@ -615,120 +345,5 @@ spec fn lists_stale_years(years: [time.Year], holidays: [time.Date], dates: Date
         and dates.from.year <= year
         and time.Date { year, month: 1, day: 1 } < dates.to
         and every date in holidays { date.year != year })
-  }
-}
-
-spec fn Bill.accounts_for(self, readings: [Reading]) -> Bool {
-  meter.is_placed(@slots, @period, readings)
-    and @usage.imported == meter.imported_during(@period, readings)
-    and @usage.exported == meter.exported_during(@period, readings)
-    and @usage.reactive == meter.reactive_during(@period, readings)
-}
-
-spec fn Bill.reports_what_is_missing_from(self, readings: [Reading]) -> Bool {
-  @missing.size == @slots.count(slot => slot is none)
-    and meter.is_in_order(@missing)
-    and (every start in @missing {
-      any index in 0..@period.quarters { start == @period.start_of(index) }
-    })
-    and every index in 0..@period.quarters {
-      @missing.has(@period.start_of(index))
-        == every reading in readings { reading.start != @period.start_of(index) }
-    }
-}
-
-spec fn Bill.prices_energy_once(self, readings: [Reading]) -> Bool {
-  @energy.sum(line => line.kwh) == meter.imported_during(@period, readings)
-    and lines.are_for_bands(@energy, @tariff.energy, @tariff, @period, @slots)
-}
-
-spec fn Bill.prices_exports_once(self, readings: [Reading]) -> Bool {
-  @export_lines.sum(line => line.kwh) == meter.exported_during(@period, readings)
-    and lines.are_metered(
-      @export_lines,
-      :export,
-      @slots.map(slot => meter.exported_in(slot)),
-      @tariff,
-      @period,
-    )
-}
-
-spec fn Bill.bills_the_greatest_demand(self, history: [PastPeak]) -> Bool {
-  terms = @tariff.demand
-  @demand.is_greatest()
-    and peak.is_measured(@demand.measured, terms.window, @period, @slots)
-    and @demand.minimum == terms.minimum_kw
-    and match terms.ratchet {
-      some(ratchet) => ratchet.is_carried(@demand.carried, @period.month, history)
-      none => @demand.carried is none
-    }
-}
-
-spec fn Bill.counts_reactive_as_the_tariff_says(self, readings: [Reading]) -> Bool {
-  @counted_reactive() + @ignored_reactive == meter.reactive_during(@period, readings)
-    and match @tariff.power_factor_terms().while_exporting {
-      :counted => @ignored_reactive == 0
-      :ignored => @ignored_reactive == meter.exporting_reactive_during(@period, readings)
-    }
-}
-
-spec fn Bill.penalizes_only_the_excess(self) -> Bool {
-  terms = @tariff.power_factor_terms()
-  power_factor.is_excess(@excess_reactive, terms.threshold, @usage.imported, @counted_reactive())
-}
-
-spec fn Bill.spares_a_good_power_factor(self) -> Bool {
-  threshold = @tariff.power_factor_terms().threshold
-  if power_factor.is_at_least(threshold.units, @usage.imported.units, @usage.reactive.units) {
-    @excess_reactive == 0 and @charges.reactive == 0
-  }
-}
-
-spec fn Bill.shares_by_days(self) -> Bool {
-  are_shared_by_days(
-    @fixed_lines, @demand_lines, @reactive_lines, @tariff, @period.dates, @demand.billed,
-    @excess_reactive,
-  )
-}
-
-spec fn Bill.adds_up(self) -> Bool {
-  @charges.fixed == @fixed_lines.sum(line => line.amount)
-    and @charges.demand == @demand_lines.sum(line => line.amount)
-    and @charges.reactive == @reactive_lines.sum(line => line.amount)
-    and @charges.energy == @energy.sum(line => line.amount)
-    and @credit.exported == @usage.exported
-    and @credit.earned == @export_lines.sum(line => line.amount)
-    and @credit.is_fair(@tariff.export_terms(), @charges)
-    and @total
-      == @charges.fixed + @charges.energy + @charges.demand + @charges.reactive - @credit.applied
-}
-
-// What a bill tells its reader without charging for it.
-spec fn Bill.has_true_notes(self, readings: [Reading], history: [PastPeak]) -> Bool {
-  power_factor.is_measured(@power_factor, @usage.imported, @counted_reactive())
-    and @ignored_readings
-      == readings.count(reading => not is_during(reading.start, @period.dates, @period.clocks))
-    and lists_stale_years(@stale_holiday_years, @tariff.holidays, @period.dates)
-    and @has_stale_holidays == (@stale_holiday_years.size > 0)
-    and energy.lists_weekend_holidays(
-      @weekend_holidays, @tariff.energy, @tariff.holidays, @period.dates,
-    )
-    and match @tariff.demand.ratchet {
-      some(ratchet) => ratchet.lists_unknown(@unknown_peaks, @period.month, history)
-        and demand.lists_uncarried(@uncarried_peaks, @period, history)
-      none => @unknown_peaks.size == 0 and @uncarried_peaks.size == 0
-    }
-}
-
-// With a ratchet, a peak from before the period is in the look-back, older than it, or listed.
-spec fn Bill.drops_no_earlier_peak(self, history: [PastPeak]) -> Bool {
-  if @tariff.demand.ratchet is some(ratchet) {
-    every past in history {
-      if past.started_before(@period) {
-        ratchet.reaches(@period.month, past.month)
-          or past.month.months_until(@period.month) > ratchet.months
-          or @uncarried_peaks.has(past.month)
-      }
-    }
   }
 }
