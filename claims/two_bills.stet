@@ -49,12 +49,7 @@ pub proof fn changes_alter_no_quantity(
   } by {
     if build(tariff, month, readings, history, dates, brought) returns first {
       if build(changed, month, readings, history, dates, brought) returns second {
-        prove identical(first.period, second.period)
-        prove first.usage == second.usage and first.ignored_reactive == second.ignored_reactive
-        meter.have_the_same_flows(first.period, readings, readings, first.slots, second.slots)
-        imports_set_the_demand(first, second, history)
-        less_reactive_is_no_worse(first, second)
-        less_reactive_is_no_worse(second, first)
+        readings_set_the_quantities(first, second, readings, readings, history)
       }
     }
   }
@@ -113,17 +108,7 @@ pub proof fn ignored_reactive_is_free(
   } by {
     if build(tariff, month, readings, history, dates, brought) returns first {
       if build(tariff, month, others, history, dates, brought) returns second {
-        // Both bills have the same imports, exports and counted reactive energy, and those fix
-        // every amount.
-        prove identical(first.period, second.period)
-        meter.have_the_same_totals(first.period, readings, others)
-        meter.have_the_same_flows(first.period, readings, others, first.slots, second.slots)
-        imports_set_the_demand(first, second, history)
-        less_reactive_is_no_worse(first, second)
-        less_reactive_is_no_worse(second, first)
-        flows_set_the_metered_lines(first, second, readings, others)
-        quantities_set_the_shared_lines(first, second)
-        lines_set_the_total(first, second)
+        readings_set_the_amounts(first, second, readings, others, history)
       }
     }
   }
@@ -155,17 +140,77 @@ pub proof fn credit_changes_no_charge(
 
   if build(tariff, month, readings, history, dates, less) returns first {
     if build(tariff, month, readings, history, dates, more) returns second {
-      prove identical(first.period, second.period)
-      prove first.usage == second.usage and first.ignored_reactive == second.ignored_reactive
-      meter.have_the_same_flows(first.period, readings, readings, first.slots, second.slots)
-      imports_set_the_demand(first, second, history)
-      less_reactive_is_no_worse(first, second)
-      less_reactive_is_no_worse(second, first)
-      flows_set_the_metered_lines(first, second, readings, readings)
-      quantities_set_the_shared_lines(first, second)
-      lines_set_the_total(first, second)
+      readings_set_the_amounts(first, second, readings, readings, history)
     }
   }
+}
+
+// What the proofs below need of `build`'s claims.
+spec fn Bill.follows_from(self, readings: [Reading], history: [PastPeak]) -> Bool {
+  meter.are_valid(readings, @period.dates, @period.clocks)
+    and @accounts_for(readings)
+    and @prices_energy_once(readings)
+    and @prices_exports_once(readings)
+    and @bills_the_greatest_demand(history)
+    and @counts_reactive_as_the_tariff_says(readings)
+    and @penalizes_only_the_excess()
+    and @shares_by_days()
+    and @adds_up()
+}
+
+// The readings differ in nothing that the tariff counts.
+spec fn count_the_same(readings: [Reading], others: [Reading], tariff: Tariff) -> Bool {
+  meter.differ_only_while_exporting(readings, others)
+    and (readings == others or tariff.power_factor_terms().while_exporting == :ignored)
+}
+
+proof fn readings_set_the_quantities(
+  first: Bill,
+  second: Bill,
+  readings: [Reading],
+  others: [Reading],
+  history: [PastPeak],
+) {
+  require first.follows_from(readings, history), second.follows_from(others, history)
+  require identical(first.period, second.period), count_the_same(readings, others, first.tariff)
+  require first.tariff.demand == second.tariff.demand
+  require first.tariff.power_factor == second.tariff.power_factor
+  claim meter.flow_the_same(first.slots, second.slots)
+  claim first.demand.billed == second.demand.billed
+  claim first.excess_reactive == second.excess_reactive
+
+  meter.have_the_same_totals(first.period, readings, others)
+  meter.have_the_same_flows(first.period, readings, others, first.slots, second.slots)
+  imports_set_the_demand(first, second, history)
+  less_reactive_is_no_worse(first, second)
+  less_reactive_is_no_worse(second, first)
+}
+
+// With one tariff, the same quantities give the same lines. Only old credit can move the total.
+proof fn readings_set_the_amounts(
+  first: Bill,
+  second: Bill,
+  readings: [Reading],
+  others: [Reading],
+  history: [PastPeak],
+) {
+  require first.follows_from(readings, history), second.follows_from(others, history)
+  require identical(first.period, second.period), count_the_same(readings, others, first.tariff)
+  require first.tariff == second.tariff
+  claim first.fixed_lines == second.fixed_lines, first.energy == second.energy
+  claim first.demand_lines == second.demand_lines, first.reactive_lines == second.reactive_lines
+  claim first.export_lines == second.export_lines, first.charges == second.charges
+  claim if first.credit.brought_forward == second.credit.brought_forward {
+    first.total == second.total
+  }
+
+  claim if first.credit.brought_forward <= second.credit.brought_forward {
+    first.total >= second.total
+  }
+
+  readings_set_the_quantities(first, second, readings, others, history)
+  flows_set_the_metered_lines(first, second, readings, others)
+  quantities_set_the_shared_lines(first, second)
 }
 
 proof fn less_reactive_is_no_worse(less: Bill, more: Bill) {
@@ -240,19 +285,4 @@ proof fn quantities_set_the_shared_lines(first: Bill, second: Bill) {
   claim first.fixed_lines == second.fixed_lines
   claim first.demand_lines == second.demand_lines
   claim first.reactive_lines == second.reactive_lines
-}
-
-proof fn lines_set_the_total(first: Bill, second: Bill) {
-  require first.tariff == second.tariff, first.adds_up(), second.adds_up()
-  require first.fixed_lines == second.fixed_lines, first.energy == second.energy
-  require first.demand_lines == second.demand_lines, first.reactive_lines == second.reactive_lines
-  require first.export_lines == second.export_lines
-  claim first.charges == second.charges
-  claim if first.credit.brought_forward == second.credit.brought_forward {
-    first.total == second.total
-  }
-
-  claim if first.credit.brought_forward <= second.credit.brought_forward {
-    first.total >= second.total
-  }
 }
