@@ -15,7 +15,7 @@ import ./period { Dates, Period, dates_of, is_billable, is_during }
 import ./power_factor { Factor }
 import ./prices
 import ./tariff { Tariff }
-import ./units { Kvarh, Kw, Kwh, Money }
+import ./units { Kvarh, Kwh, Money }
 
 // A bill keeps everything that's needed to work it out again.
 pub data Bill {
@@ -120,6 +120,7 @@ pub fn build(
   claim if succeeds { result.prices_exports_once(readings) }
   claim if succeeds { result.bills_the_greatest_demand(history) }
   claim if succeeds { result.counts_reactive_as_the_tariff_says(readings) }
+  claim if succeeds { result.shows_the_true_power_factor() }
   claim if succeeds { result.penalizes_only_the_excess() }
   claim if succeeds { result.shares_by_days() }
   claim if succeeds { result.adds_up() }
@@ -174,11 +175,10 @@ pub fn build(
     factor_and_excess(tariff.power_factor_terms().threshold, usage.imported, counted_reactive)
   prove 0 <= excess <= 44_160_000_000
 
-  (fixed_lines, demand_lines, reactive_lines) =
-    lines_by_days(tariff, period.dates, billed_demand.billed, excess)
-  charges = add_up(fixed_lines, energy_lines, demand_lines, reactive_lines)
-  (export_lines, export_credit) = credit_exports(tariff, period, slots, charges, brought_forward)
-  stale_holiday_years = stale_years(tariff.holidays, period.dates)
+  by_days = lines.by_days(tariff, period.dates, billed_demand.billed, excess)
+  charges = add_up(by_days, energy_lines)
+  exports = credit_exports(tariff, period, slots, charges, brought_forward)
+  stale_holiday_years = energy.stale_years(tariff.holidays, period.dates)
 
   Bill {
     energy: energy_lines,
@@ -186,13 +186,13 @@ pub fn build(
     ignored_reactive,
     power_factor: factor,
     excess_reactive: excess,
-    total: charges.total() - export_credit.applied,
+    total: charges.total() - exports.credit.applied,
     charges,
-    fixed_lines,
-    demand_lines,
-    reactive_lines,
-    export_lines,
-    credit: export_credit,
+    fixed_lines: by_days.fixed,
+    demand_lines: by_days.demand,
+    reactive_lines: by_days.reactive,
+    export_lines: exports.lines,
+    credit: exports.credit,
     missing: meter.missing(period, slots),
     unknown_peaks: ratchet?.unknown_months(month, history) else [],
     ignored_readings: readings.count(reading => not period.contains(reading.start)),
@@ -225,78 +225,28 @@ fn factor_and_excess(threshold: Factor, imported: Kwh, reactive: Kvarh) -> (Fact
   (power_factor.measure(imported, reactive), power_factor.excess(threshold, imported, reactive))
 }
 
-// The lines of the fixed charge, demand and the penalty.
-fn lines_by_days(
-  tariff: Tariff,
-  dates: Dates,
-  billed: Kw,
-  excess: Kvarh,
-) -> (List<FixedLine>, List<SharedLine>, List<SharedLine>) {
-  require 1 <= dates.days() <= 45, 0 <= billed <= 40_000_000, 0 <= excess <= 44_160_000_000
-  claim never panics
-  claim are_shared_by_days(result.0, result.1, result.2, tariff, dates, billed, excess)
-  claim if excess == 0 { result.2.sum(line => line.amount) == 0 }
-  claim (every line in result.0 { line.amount >= 0 })
-    and result.0.sum(line => line.amount) <= 1_610_000_000_000_000
-  claim (every line in result.1 { line.amount >= 0 })
-    and result.1.sum(line => line.amount) <= 70_000_000_000_000
-  claim (every line in result.2 { line.amount >= 0 })
-    and result.2.sum(line => line.amount) <= 44_160_000_000_000_001
-
-  out_of = tariff.whole_charge_days(dates.days())
-  (
-    lines.for_fixed(tariff, dates, out_of),
-    lines.share_out(:demand, billed.units, tariff, dates, out_of),
-    lines.share_out(:reactive, excess.units, tariff, dates, dates.days()),
-  )
-}
-
-// Only the fixed charge and demand are ever prorated.
-spec fn are_shared_by_days(
-  fixed: [FixedLine],
-  demand: [SharedLine],
-  reactive: [SharedLine],
-  tariff: Tariff,
-  dates: Dates,
-  billed: Kw,
-  excess: Kvarh,
-) -> Bool {
-  days = time.epoch_day(dates.to) - time.epoch_day(dates.from)
-  out_of = match tariff.prorate {
-    some(prorate) if days < prorate.min_days or days > prorate.max_days => prorate.base_days
-    else => days
-  }
-
-  lines.are_for_fixed(fixed, tariff, dates, out_of)
-    and lines.are_shares(demand, :demand, billed.units, tariff, dates, out_of)
-    and lines.are_shares(reactive, :reactive, excess.units, tariff, dates, days)
-}
-
-fn add_up(
-  fixed: [FixedLine],
-  energy: [lines.EnergyLine],
-  demand: [SharedLine],
-  reactive: [SharedLine],
-) -> Charges {
+fn add_up(by_days: lines.ByDays, energy: [lines.EnergyLine]) -> Charges {
   // No amount is negative, and the limits in units.stet bound each charge, so no sum overflows.
-  proved require (every line in fixed { line.amount >= 0 })
-    and fixed.sum(line => line.amount) <= 1_610_000_000_000_000
+  proved require (every line in by_days.fixed { line.amount >= 0 })
+    and by_days.fixed.sum(line => line.amount) <= 1_610_000_000_000_000
   proved require (every line in energy { line.amount >= 0 })
     and energy.sum(line => line.amount) <= 44_160_000_000_000_000
-  proved require (every line in demand { line.amount >= 0 })
-    and demand.sum(line => line.amount) <= 70_000_000_000_000
-  proved require (every line in reactive { line.amount >= 0 })
-    and reactive.sum(line => line.amount) <= 44_160_000_000_000_001
+  proved require (every line in by_days.demand { line.amount >= 0 })
+    and by_days.demand.sum(line => line.amount) <= 70_000_000_000_000
+  proved require (every line in by_days.reactive { line.amount >= 0 })
+    and by_days.reactive.sum(line => line.amount) <= 44_160_000_000_000_001
   claim never panics
   claim result.fixed + result.energy + result.demand + result.reactive <= 91_000_000_000_000_000
 
   Charges {
-    fixed: fixed.sum(line => line.amount),
+    fixed: by_days.fixed.sum(line => line.amount),
     energy: energy.sum(line => line.amount),
-    demand: demand.sum(line => line.amount),
-    reactive: reactive.sum(line => line.amount),
+    demand: by_days.demand.sum(line => line.amount),
+    reactive: by_days.reactive.sum(line => line.amount),
   }
 }
+
+data Exports { lines: List<MeteredLine>, credit: Credit }
 
 // The credit is added up, and applied once to all the charges.
 fn credit_exports(
@@ -305,45 +255,29 @@ fn credit_exports(
   slots: [Slot],
   charges: Charges,
   brought_forward: BroughtForward,
-) -> (List<MeteredLine>, Credit) {
+) -> Exports {
   require slots.size == period.quarters
   proved require charges.fixed + charges.energy + charges.demand + charges.reactive
     <= 91_000_000_000_000_000
   claim never panics
   claim lines.are_metered(
-    result.0,
+    result.lines,
     :export,
     slots.map(slot => meter.exported_in(slot)),
     tariff,
     period,
   )
-  claim result.1.exported == slots.sum(slot => meter.exported_in(slot))
-  claim result.1.exported == result.0.sum(line => line.kwh)
-  claim result.1.earned == result.0.sum(line => line.amount)
-  claim result.1.brought_forward == brought_forward
-  claim result.1.is_fair(tariff.export_terms(), charges)
+  claim result.credit.exported == slots.sum(slot => meter.exported_in(slot))
+  claim result.credit.exported == result.lines.sum(line => line.kwh)
+  claim result.credit.earned == result.lines.sum(line => line.amount)
+  claim result.credit.brought_forward == brought_forward
+  claim result.credit.is_fair(tariff.export_terms(), charges)
 
-  exports = slots.map(slot => meter.exported_in(slot))
-  found = lines.metered(:export, exports, tariff, period)
+  exported = slots.map(slot => meter.exported_in(slot))
+  found = lines.metered(:export, exported, tariff, period)
   earned = found.sum(line => line.amount)
-  (found, credit.apply(tariff.export_terms(), exports.sum(), earned, charges, brought_forward))
-}
-
-fn stale_years(holidays: [time.Date], dates: Dates) -> List<time.Year> {
-  require dates.from < dates.to
-  claim lists_stale_years(result, holidays, dates)
-
-  if holidays.is_empty() { return [] }
-
-  dates.years().filter(year => not holidays.any(date => date.year == year))
-}
-
-spec fn lists_stale_years(years: [time.Year], holidays: [time.Date], dates: Dates) -> Bool {
-  (every at in 1..years.size { years[at - 1] < years[at] }) and every year: time.Year {
-    years.has(year)
-      == (holidays.size > 0
-        and dates.from.year <= year
-        and time.Date { year, month: 1, day: 1 } < dates.to
-        and every date in holidays { date.year != year })
+  Exports {
+    lines: found,
+    credit: credit.apply(tariff.export_terms(), exported.sum(), earned, charges, brought_forward),
   }
 }

@@ -174,6 +174,30 @@ pub proof fn cover_every_period(bands: [Band], holidays: [time.Date], period: Pe
   }
 }
 
+// If there are holidays, the years of these days that have none.
+internal fn stale_years(holidays: [time.Date], dates: Dates) -> List<time.Year> {
+  require dates.from < dates.to
+  claim lists_stale_years(result, holidays, dates)
+
+  if holidays.is_empty() { return [] }
+
+  dates.years().filter(year => not holidays.any(date => date.year == year))
+}
+
+internal spec fn lists_stale_years(
+  years: [time.Year],
+  holidays: [time.Date],
+  dates: Dates,
+) -> Bool {
+  (every at in 1..years.size { years[at - 1] < years[at] }) and every year: time.Year {
+    years.has(year)
+      == (holidays.size > 0
+        and dates.from.year <= year
+        and time.Date { year, month: 1, day: 1 } < dates.to
+        and every date in holidays { date.year != year })
+  }
+}
+
 // The holidays among these days that are on a Saturday or a Sunday which some span names without
 // `holiday`. A holiday isn't its weekday, so such a span leaves them out.
 pub fn weekend_holidays(bands: [Band], holidays: [time.Date], dates: Dates) -> List<time.Date> {

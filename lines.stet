@@ -1,12 +1,14 @@
 // A bill's priced lines. An item has a line for each run of days on which it has one price.
 pub module
 
+import time
 import ./energy { Band }
 import ./meter { Slot }
 import ./period { Dates, Period }
 import ./prices { Item, Part, split }
 import ./tariff { Tariff }
-import ./units { DayCount, Fee, IntervalKwh, Kwh, Money, PerUnit, Rate, Share, is_price, price }
+import ./units { DayCount, Fee, IntervalKwh, Kvarh, Kw, Kwh, Money, PerUnit, Rate, Share }
+import ./units { is_price, price }
 
 // What was imported or exported on some days.
 pub data MeteredLine { dates: Dates, kwh: Kwh, rate: Rate, amount: Money }
@@ -165,8 +167,54 @@ pub proof fn imports_set_the_lines(
   }
 }
 
+// The lines of the charges that are shared by days.
+internal data ByDays {
+  fixed: List<FixedLine>,
+  demand: List<SharedLine>,
+  reactive: List<SharedLine>,
+}
+
+internal fn by_days(tariff: Tariff, dates: Dates, billed: Kw, excess: Kvarh) -> ByDays {
+  require 1 <= dates.days() <= 45, 0 <= billed <= 40_000_000, 0 <= excess <= 44_160_000_000
+  claim never panics
+  claim result.are_for(tariff, dates, billed, excess)
+  claim if excess == 0 { result.reactive.sum(line => line.amount) == 0 }
+  claim (every line in result.fixed { line.amount >= 0 })
+    and result.fixed.sum(line => line.amount) <= 1_610_000_000_000_000
+  claim (every line in result.demand { line.amount >= 0 })
+    and result.demand.sum(line => line.amount) <= 70_000_000_000_000
+  claim (every line in result.reactive { line.amount >= 0 })
+    and result.reactive.sum(line => line.amount) <= 44_160_000_000_000_001
+
+  out_of = tariff.whole_charge_days(dates.days())
+  ByDays {
+    fixed: for_fixed(tariff, dates, out_of),
+    demand: share_out(:demand, billed.units, tariff, dates, out_of),
+    reactive: share_out(:reactive, excess.units, tariff, dates, dates.days()),
+  }
+}
+
+// Only the fixed charge and demand are ever prorated.
+internal spec fn ByDays.are_for(
+  self,
+  tariff: Tariff,
+  dates: Dates,
+  billed: Kw,
+  excess: Kvarh,
+) -> Bool {
+  days = time.epoch_day(dates.to) - time.epoch_day(dates.from)
+  out_of = match tariff.prorate {
+    some(prorate) if days < prorate.min_days or days > prorate.max_days => prorate.base_days
+    else => days
+  }
+
+  are_for_fixed(@fixed, tariff, dates, out_of)
+    and are_shares(@demand, :demand, billed.units, tariff, dates, out_of)
+    and are_shares(@reactive, :reactive, excess.units, tariff, dates, days)
+}
+
 // Each line pays for its days, out of `out_of`.
-internal fn for_fixed(tariff: Tariff, dates: Dates, out_of: DayCount) -> List<FixedLine> {
+fn for_fixed(tariff: Tariff, dates: Dates, out_of: DayCount) -> List<FixedLine> {
   require 1 <= dates.days() <= 45
   claim never panics
   claim are_for_fixed(result, tariff, dates, out_of)
@@ -200,7 +248,7 @@ pub spec fn are_for_fixed(lines: [FixedLine], tariff: Tariff, dates: Dates, out_
 }
 
 // Each line pays for the whole quantity, times its days out of `out_of`.
-internal fn share_out(
+fn share_out(
   item: Item,
   thousandths: Int,
   tariff: Tariff,

@@ -72,6 +72,10 @@ spec fn Bill.counts_reactive_as_the_tariff_says(self, readings: [Reading]) -> Bo
     }
 }
 
+spec fn Bill.shows_the_true_power_factor(self) -> Bool {
+  power_factor.is_measured(@power_factor, @usage.imported, @counted_reactive())
+}
+
 spec fn Bill.penalizes_only_the_excess(self) -> Bool {
   terms = @tariff.power_factor_terms()
   power_factor.is_excess(@excess_reactive, terms.threshold, @usage.imported, @counted_reactive())
@@ -85,10 +89,8 @@ spec fn Bill.spares_a_good_power_factor(self) -> Bool {
 }
 
 spec fn Bill.shares_by_days(self) -> Bool {
-  are_shared_by_days(
-    @fixed_lines, @demand_lines, @reactive_lines, @tariff, @period.dates, @demand.billed,
-    @excess_reactive,
-  )
+  by_days = lines.ByDays { fixed: @fixed_lines, demand: @demand_lines, reactive: @reactive_lines }
+  by_days.are_for(@tariff, @period.dates, @demand.billed, @excess_reactive)
 }
 
 spec fn Bill.adds_up(self) -> Bool {
@@ -105,10 +107,9 @@ spec fn Bill.adds_up(self) -> Bool {
 
 // What a bill tells its reader without charging for it.
 spec fn Bill.has_true_notes(self, readings: [Reading], history: [PastPeak]) -> Bool {
-  power_factor.is_measured(@power_factor, @usage.imported, @counted_reactive())
-    and @ignored_readings
+  @ignored_readings
       == readings.count(reading => not is_during(reading.start, @period.dates, @period.clocks))
-    and lists_stale_years(@stale_holiday_years, @tariff.holidays, @period.dates)
+    and energy.lists_stale_years(@stale_holiday_years, @tariff.holidays, @period.dates)
     and @has_stale_holidays == (@stale_holiday_years.size > 0)
     and energy.lists_weekend_holidays(
       @weekend_holidays, @tariff.energy, @tariff.holidays, @period.dates,
