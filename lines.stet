@@ -5,9 +5,9 @@ import time
 import ./energy { Band }
 import ./meter { Slot }
 import ./period { Dates, Period }
-import ./prices { Item, Part, split }
+import ./prices { Item, Part, split, split_fixed }
 import ./tariff { Tariff }
-import ./units { DayCount, Fee, IntervalKwh, Kvarh, Kw, Kwh, Money, PerUnit, Rate, Share }
+import ./units { DayCount, Fee, IntervalKwh, Kvarh, Kw, Kwh, Money, Rate, Share }
 import ./units { is_price, price }
 
 // What was imported or exported on some days.
@@ -26,7 +26,7 @@ internal fn metered(
   tariff: Tariff,
   period: Period,
 ) -> List<MeteredLine> {
-  require item is not :fixed, amounts.size == period.quarters
+  require amounts.size == period.quarters
   claim never panics
   claim are_metered(result, item, amounts, tariff, period)
   claim result.sum(line => line.kwh) == amounts.sum()
@@ -37,7 +37,7 @@ internal fn metered(
   proof parts_share_out(parts, period.dates, period, amounts)
   prove meter.sum_during(period.dates, period, amounts) == amounts.sum()
   parts.map(part => {
-    (kwh, rate) = (meter.total_during(part.dates, period, amounts), PerUnit.units(part.price))
+    (kwh, rate) = (meter.total_during(part.dates, period, amounts), part.price)
     MeteredLine { dates: part.dates, kwh, rate, amount: price(kwh.units, rate) }
   })
 }
@@ -53,13 +53,18 @@ pub spec fn are_metered(
 
   parts = split(period.dates, tariff, item)
   lines.size == parts.size and every at, line in lines {
-    Part { dates: line.dates, price: line.rate.units } == parts[at]
+    Part { dates: line.dates, price: line.rate } == parts[at]
       and line.kwh == meter.sum_during(line.dates, period, amounts)
       and is_price(line.amount, line.kwh.units, line.rate)
   }
 }
 
-proof fn parts_share_out(parts: [Part], dates: Dates, period: Period, amounts: [IntervalKwh]) {
+proof fn parts_share_out(
+  parts: [Part<Rate>],
+  dates: Dates,
+  period: Period,
+  amounts: [IntervalKwh],
+) {
   require prices.cover(parts, dates), amounts.size == period.quarters
   require dates.from == period.dates.from, dates.to <= period.dates.to
   claim parts.sum(part => meter.sum_during(part.dates, period, amounts))
@@ -129,7 +134,7 @@ pub spec fn are_for_bands(
     and are_for_bands(lines[..first], bands[..bands.size - 1], tariff, period, slots)
     and every at, line in lines[first..] {
       line.band == band.name
-        and Part { dates: line.dates, price: line.rate.units } == parts[at]
+        and Part { dates: line.dates, price: line.rate } == parts[at]
         and line.kwh == meter.sum_during(line.dates, period, imports)
         and is_price(line.amount, line.kwh.units, line.rate)
     }
@@ -221,13 +226,13 @@ fn for_fixed(tariff: Tariff, dates: Dates, out_of: DayCount) -> List<FixedLine> 
   claim every line in result { line.amount >= 0 }
   claim result.sum(line => line.amount.units) * out_of <= 100_000_000_000_000_045 * dates.days()
 
-  parts = split(dates, tariff, :fixed)
+  parts = split_fixed(dates, tariff)
   var found = List<FixedLine>()
   for at, part in parts {
     invariant found.sum(line => line.amount.units) * out_of
       <= 100_000_000_000_000_045 * parts[..at].sum(done => done.dates.days())
 
-    (share, fee) = (Share { days: part.dates.days(), out_of }, Money.units(part.price))
+    (share, fee) = (Share { days: part.dates.days(), out_of }, part.price)
     found.push(FixedLine { dates: part.dates, share, fee, amount: share.of_fee(fee) })
   }
 
@@ -237,11 +242,11 @@ fn for_fixed(tariff: Tariff, dates: Dates, out_of: DayCount) -> List<FixedLine> 
 pub spec fn are_for_fixed(lines: [FixedLine], tariff: Tariff, dates: Dates, out_of: Int) -> Bool {
   opaque
 
-  parts = split(dates, tariff, :fixed)
+  parts = split_fixed(dates, tariff)
   lines.size == parts.size
     and lines.sum(line => line.share.days) == dates.days()
     and every at, line in lines {
-      Part { dates: line.dates, price: line.fee.units } == parts[at]
+      Part { dates: line.dates, price: line.fee } == parts[at]
         and (line.share.days, line.share.out_of) == (line.dates.days(), out_of)
         and line.share.comes_to(line.amount, line.fee.units * 10_000_000)
     }
@@ -255,7 +260,7 @@ fn share_out(
   dates: Dates,
   out_of: DayCount,
 ) -> List<SharedLine> {
-  require item is not :fixed, 1 <= dates.days() <= 45
+  require 1 <= dates.days() <= 45
   proved require Share { days: dates.days(), out_of }.fits(thousandths)
   claim never panics
   claim are_shares(result, item, thousandths, tariff, dates, out_of)
@@ -272,7 +277,7 @@ fn share_out(
     invariant found.sum(line => line.share.days) == parts[..at].sum(done => done.dates.days())
     invariant if thousandths == 0 { found.sum(line => line.amount) == 0 }
 
-    (share, rate) = (Share { days: part.dates.days(), out_of }, PerUnit.units(part.price))
+    (share, rate) = (Share { days: part.dates.days(), out_of }, part.price)
     prove share.days <= dates.days()
     prove thousandths * share.days <= thousandths * dates.days()
     found.push(SharedLine {
@@ -300,7 +305,7 @@ pub spec fn are_shares(
   lines.size == parts.size
     and lines.sum(line => line.share.days) == dates.days()
     and every at, line in lines {
-      Part { dates: line.dates, price: line.rate.units } == parts[at]
+      Part { dates: line.dates, price: line.rate } == parts[at]
         and (line.share.days, line.share.out_of) == (line.dates.days(), out_of)
         and line.share.comes_to(line.amount, thousandths * line.rate.units)
     }

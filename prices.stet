@@ -117,54 +117,72 @@ fn Change.problem(self, tariff: Tariff) -> ChangeProblem? {
   none
 }
 
-// What a line of a bill is for.
-pub type Item = fixed | energy(Band) | demand | reactive | export
+// What a line of a bill can have a rate for. The fixed charge has a fee instead.
+pub type Item = energy(Band) | demand | reactive | export
 
-// A price in its smallest units: cents for the fixed charge, and millionths for every other item.
-pub type Price = Int
+// Days on which there's one price, which is a Rate or a Fee.
+pub data Part<Price> { dates: Dates, price: Price }
 
-spec fn Item.highest_price(self) -> Int {
-  if self is :fixed { 100_000_000_000_000_000 } else { 1_000_000_000_000 }
+// Cuts the days wherever the item's own rate changes, and nowhere else.
+pub fn split(dates: Dates, tariff: Tariff, item: Item) -> List<Part<Rate>> {
+  claim never panics
+  claim if dates.from < dates.to {
+    cover(result, dates)
+      and are_priced(result, own_rate(tariff, item), tariff.changes, change => change.rate_of(item))
+  }
+
+  claim result.sum(part => part.dates.days()) == dates.days()
+
+  cut(dates, own_rate(tariff, item), tariff.changes, change => change.rate_of(item))
 }
 
-fn own_price(tariff: Tariff, item: Item) -> Price {
-  claim is_own_price(result, tariff, item)
+// Cuts the days wherever the fixed charge changes, and nowhere else.
+pub fn split_fixed(dates: Dates, tariff: Tariff) -> List<Part<Fee>> {
+  claim never panics
+  claim if dates.from < dates.to {
+    cover(result, dates)
+      and are_priced(result, tariff.fixed_charge, tariff.changes, change => change.fixed_charge)
+  }
+
+  claim result.sum(part => part.dates.days()) == dates.days()
+
+  cut(dates, tariff.fixed_charge, tariff.changes, change => change.fixed_charge)
+}
+
+fn own_rate(tariff: Tariff, item: Item) -> Rate {
+  claim is_own_rate(result, tariff, item)
 
   match item {
-    :fixed => tariff.fixed_charge.units
-    :energy(band) => band.rate.units
-    :demand => tariff.demand.rate.units
-    :reactive => tariff.power_factor_terms().rate.units
-    :export => tariff.export_terms().rate.units
+    :energy(band) => band.rate
+    :demand => tariff.demand.rate
+    :reactive => tariff.power_factor_terms().rate
+    :export => tariff.export_terms().rate
   }
 }
 
-spec fn is_own_price(price: Int, tariff: Tariff, item: Item) -> Bool {
+spec fn is_own_rate(rate: Rate, tariff: Tariff, item: Item) -> Bool {
   match item {
-    :fixed => price == tariff.fixed_charge.units
-    :energy(band) => price == band.rate.units
-    :demand => price == tariff.demand.rate.units
-    :reactive => price == if tariff.power_factor is some(terms) { terms.rate.units } else { 0 }
-    :export => price == if tariff.export is some(terms) { terms.rate.units } else { 0 }
+    :energy(band) => rate == band.rate
+    :demand => rate == tariff.demand.rate
+    :reactive => rate == if tariff.power_factor is some(terms) { terms.rate } else { 0 }
+    :export => rate == if tariff.export is some(terms) { terms.rate } else { 0 }
   }
 }
 
-fn Change.price_of(self, item: Item) -> Price? {
+fn Change.rate_of(self, item: Item) -> Rate? {
   claim (result is not none) == @prices(item)
-  claim if result is some(price) { @sets(item, price) and 0 <= price <= item.highest_price() }
+  claim if result is some(rate) { @sets(item, rate) }
 
   match item {
-    :fixed => @fixed_charge?.units
-    :energy(band) => @energy.first_where(new => new.name == band.name)?.rate.units
-    :demand => @demand?.rate.units
-    :reactive => @power_factor?.rate.units
-    :export => @export?.rate.units
+    :energy(band) => @energy.first_where(new => new.name == band.name)?.rate
+    :demand => @demand?.rate
+    :reactive => @power_factor?.rate
+    :export => @export?.rate
   }
 }
 
 spec fn Change.prices(self, item: Item) -> Bool {
   match item {
-    :fixed => @fixed_charge is not none
     :energy(band) => any new in @energy { new.name == band.name }
     :demand => @demand is not none
     :reactive => @power_factor is not none
@@ -172,89 +190,50 @@ spec fn Change.prices(self, item: Item) -> Bool {
   }
 }
 
-spec fn Change.sets(self, item: Item, price: Int) -> Bool {
+spec fn Change.sets(self, item: Item, rate: Rate) -> Bool {
   match item {
-    :fixed => @fixed_charge is some(fee) and fee.units == price
-    :energy(band) => any new in @energy { new.name == band.name and new.rate.units == price }
-    :demand => @demand is some(new) and new.rate.units == price
-    :reactive => @power_factor is some(new) and new.rate.units == price
-    :export => @export is some(new) and new.rate.units == price
+    :energy(band) => any new in @energy { new.name == band.name and new.rate == rate }
+    :demand => @demand is some(new) and new.rate == rate
+    :reactive => @power_factor is some(new) and new.rate == rate
+    :export => @export is some(new) and new.rate == rate
   }
 }
 
-// `own` is the item's price before any change.
-fn price_on(date: time.Date, item: Item, own: Price, changes: [Change]) -> Price {
-  claim is_in_force(result, date, item, own, changes)
-  claim result == own or 0 <= result <= item.highest_price()
+// Gives the price that a change sets for one charge, or none if it leaves that alone.
+type PriceIn<Price> = pure fn(Change) -> Price?
 
-  for at, change in reverse changes {
-    invariant are_silent(changes, at, date, item)
-
-    if change.from <= date and change.price_of(item) is some(price) { return price }
-  }
-
-  own
-}
-
-// The price was set by the last change that priced the item on or before this date, or else it's
-// the tariff's own.
-spec fn is_in_force(price: Int, date: time.Date, item: Item, own: Int, changes: [Change]) -> Bool {
-  opaque
-
-  (price == own and are_silent(changes, 0, date, item)) or any at, change in changes {
-    change.from <= date and change.sets(item, price) and are_silent(changes, at + 1, date, item)
-  }
-}
-
-// From the change at `first` on, none has priced the item by this date.
-spec fn are_silent(changes: [Change], first: Int, date: time.Date, item: Item) -> Bool {
-  every at, change in changes { at < first or date < change.from or not change.prices(item) }
-}
-
-// Days on which an item has one price.
-pub data Part { dates: Dates, price: Price }
-
-// Cuts the days wherever the item's own price changes, and nowhere else.
-pub fn split(dates: Dates, tariff: Tariff, item: Item) -> List<Part> {
+// `own` is the price before any change.
+fn cut<Price: Plain + Equal>(
+  dates: Dates,
+  own: Price,
+  changes: [Change],
+  price_in: PriceIn<Price>,
+) -> List<Part<Price>> {
   claim never panics
   claim if dates.from < dates.to {
-    cover(result, dates) and are_priced(result, item, own_price(tariff, item), tariff.changes)
+    cover(result, dates) and are_priced(result, own, changes, price_in)
   }
 
   claim result.sum(part => part.dates.days()) == dates.days()
-  claim every part in result { 0 <= part.price <= item.highest_price() }
 
-  cut(dates, item, own_price(tariff, item), tariff.changes)
-}
-
-fn cut(dates: Dates, item: Item, own: Price, changes: [Change]) -> List<Part> {
-  claim never panics
-  claim if dates.from < dates.to {
-    cover(result, dates) and are_priced(result, item, own, changes)
-  }
-
-  claim result.sum(part => part.dates.days()) == dates.days()
-  claim every part in result { part.price == own or 0 <= part.price <= item.highest_price() }
-
-  var parts = List<Part>(), from = dates.from, price = price_on(dates.from, item, own, changes)
+  var parts = List<Part<Price>>(), from = dates.from
+  var price = price_on(dates.from, own, changes, price_in)
   for day in 1..dates.days() {
     invariant parts.size < day and time.epoch_day(from) < time.epoch_day(dates.from) + day
     invariant cover(parts, Dates { from: dates.from, to: from })
-    invariant are_priced(parts, item, own, changes)
+    invariant are_priced(parts, own, changes, price_in)
     invariant if parts.last() is some(last) { last.price != price }
     invariant every date: time.Date {
       if time.epoch_day(from) <= time.epoch_day(date) < time.epoch_day(dates.from) + day {
-        is_in_force(price, date, item, own, changes)
+        is_in_force(price, date, own, changes, price_in)
       }
     }
 
     invariant parts.sum(part => part.dates.days())
       == time.epoch_day(from) - time.epoch_day(dates.from)
-    invariant price == own or 0 <= price <= item.highest_price()
-    invariant every part in parts { part.price == own or 0 <= part.price <= item.highest_price() }
 
     date = dates.from.plus_days(day) else panic("this is before `dates.to`")
-    new_price = price_on(date, item, own, changes)
+    new_price = price_on(date, own, changes, price_in)
     if new_price != price {
       parts.push(Part { dates: Dates { from, to: date }, price })
       (from, price) = (date, new_price)
@@ -265,8 +244,53 @@ fn cut(dates: Dates, item: Item, own: Price, changes: [Change]) -> List<Part> {
   parts
 }
 
+fn price_on<Price: Plain + Equal>(
+  date: time.Date,
+  own: Price,
+  changes: [Change],
+  price_in: PriceIn<Price>,
+) -> Price {
+  claim is_in_force(result, date, own, changes, price_in)
+
+  for at, change in reverse changes {
+    invariant are_silent(changes, at, date, price_in)
+
+    if change.from <= date and price_in(change) is some(price) { return price }
+  }
+
+  own
+}
+
+// The price was set by the last change that gave one on or before this date, or else it's the
+// tariff's own.
+spec fn is_in_force<Price: Equal>(
+  price: Price,
+  date: time.Date,
+  own: Price,
+  changes: [Change],
+  price_in: PriceIn<Price>,
+) -> Bool {
+  opaque
+
+  (price == own and are_silent(changes, 0, date, price_in)) or any at, change in changes {
+    change.from <= date
+      and price_in(change) == price
+      and are_silent(changes, at + 1, date, price_in)
+  }
+}
+
+// From the change at `first` on, none has given a price by this date.
+spec fn are_silent<Price>(
+  changes: [Change],
+  first: Int,
+  date: time.Date,
+  price_in: PriceIn<Price>,
+) -> Bool {
+  every at, change in changes { at < first or date < change.from or price_in(change) is none }
+}
+
 // The parts lie end to end over just these dates, and none is empty.
-pub spec fn cover(parts: [Part], dates: Dates) -> Bool {
+pub spec fn cover<Price>(parts: [Part<Price>], dates: Dates) -> Bool {
   if parts.size == 0 { return dates.from == dates.to }
 
   parts[0].dates.from == dates.from
@@ -279,18 +303,23 @@ pub spec fn cover(parts: [Part], dates: Dates) -> Bool {
 }
 
 // Each part's price is in force on all its days, and isn't that of the part before.
-spec fn are_priced(parts: [Part], item: Item, own: Int, changes: [Change]) -> Bool {
+spec fn are_priced<Price: Equal>(
+  parts: [Part<Price>],
+  own: Price,
+  changes: [Change],
+  price_in: PriceIn<Price>,
+) -> Bool {
   (every at in 1..parts.size { parts[at - 1].price != parts[at].price }) and every part in parts {
     every date: time.Date {
       if part.dates.from <= date < part.dates.to {
-        is_in_force(part.price, date, item, own, changes)
+        is_in_force(part.price, date, own, changes, price_in)
       }
     }
   }
 }
 
 // No day of a split is in two parts, and none is left out.
-pub proof fn each_day_is_in_one_part(parts: [Part], dates: Dates, date: time.Date) {
+pub proof fn each_day_is_in_one_part<Price>(parts: [Part<Price>], dates: Dates, date: time.Date) {
   require cover(parts, dates)
   claim parts.count(part => part.dates.from <= date < part.dates.to)
     == if dates.from <= date < dates.to { 1 } else { 0 }

@@ -56,14 +56,12 @@ test "a change can price a penalty or a credit only if the tariff has one, even 
 }
 
 // The parts of the fixed charge, which is 60 until these changes.
-fn fixed_parts(fees: List<(Str, Fee?)>) -> List<Part> {
+fn fixed_parts(fees: List<(Str, Fee?)>) -> List<Part<Fee>> {
   changes = fees.map(((date, fixed_charge)) => Change { ..on(date), fixed_charge })
-  split(summer_reads(), Tariff { ..plain_tariff(), changes }, :fixed)
+  split_fixed(summer_reads(), Tariff { ..plain_tariff(), changes })
 }
 
-fn part(from: Str, to: Str, fee: Fee) -> Part {
-  Part { dates: between(from, to), price: fee.units }
-}
+fn part(from: Str, to: Str, fee: Fee) -> Part<Fee> { Part { dates: between(from, to), price: fee } }
 
 test "a price holds from its date until it's changed again" {
   expect fixed_parts([("0000-01-01", 1), ("2026-07-15", 2), ("2026-08-14", 3), ("9999-12-31", 4)])
@@ -84,7 +82,6 @@ test "a change that repeats the price in force splits nothing" {
 test "a change to one band leaves every other price alone" {
   tariff = Tariff { ..full_tariff(), changes: pricing(["Off-peak"]) }
   items: List<Item> = [
-    :fixed,
     :energy(tariff.energy[0]),
     :energy(tariff.energy[1]),
     :demand,
@@ -92,5 +89,6 @@ test "a change to one band leaves every other price alone" {
     :export,
   ]
   expect items.map(item => split(summer_reads(), tariff, item).map(found => found.price))
-    == [[5000], [200_000], [100_000, 1_000_000], [10_000_000], [20_000], [50_000]]
+    == [[0.2], [0.1, 1], [10], [0.02], [0.05]]
+  expect split_fixed(summer_reads(), tariff).map(found => found.price) == [50]
 }
