@@ -286,7 +286,7 @@ pub spec fn imports_under(
 }
 
 // If each time has one band, the bands have every imported watt-hour once.
-pub proof fn bands_share_out(bands: [Band], whens: [TimeOfUse], slots: [Slot]) {
+pub proof fn bands_lose_nothing(bands: [Band], whens: [TimeOfUse], slots: [Slot]) {
   require whens.size == slots.size, every when in whens { has_one_band(when, bands) }
   claim bands.sum(band => imports_under(band, bands, whens, slots).sum())
     == slots.sum(slot => imported_in(slot))

@@ -34,7 +34,7 @@ internal fn metered(
   claim result.sum(line => line.amount.units) <= 100_000 * result.sum(line => line.kwh.units)
 
   parts = split(period.dates, tariff, item)
-  proof parts_share_out(parts, period.dates, period, amounts)
+  proof parts_lose_nothing(parts, period.dates, period, amounts)
   prove meter.sum_during(period.dates, period, amounts) == amounts.sum()
   parts.map(part => {
     (kwh, rate) = (meter.total_during(part.dates, period, amounts), part.price)
@@ -59,7 +59,7 @@ pub spec fn are_metered(
   }
 }
 
-proof fn parts_share_out(
+proof fn parts_lose_nothing(
   parts: [Part<Rate>],
   dates: Dates,
   period: Period,
@@ -71,13 +71,13 @@ proof fn parts_share_out(
     == meter.sum_during(dates, period, amounts)
 
   if parts.last() is some(last) {
-    parts_share_out(
+    parts_lose_nothing(
       parts[..parts.size - 1],
       Dates { ..dates, to: last.dates.from },
       period,
       amounts,
     )
-    meter.days_share_out(dates, last.dates.from, period, amounts)
+    meter.days_lose_nothing(dates, last.dates.from, period, amounts)
   }
 }
 
@@ -93,7 +93,7 @@ internal fn for_energy(tariff: Tariff, period: Period, slots: [Slot]) -> List<En
 
   whens = energy.times_of_use(period, tariff.holidays)
   proof energy.cover_every_period(tariff.energy, tariff.holidays, period)
-  proof energy.bands_share_out(tariff.energy, whens, slots)
+  proof energy.bands_lose_nothing(tariff.energy, whens, slots)
   var found = List<EnergyLine>()
   for at, band in tariff.energy {
     invariant are_for_bands(found, tariff.energy[..at], tariff, period, slots)
@@ -194,8 +194,8 @@ internal fn by_days(tariff: Tariff, dates: Dates, billed: Kw, excess: Kvarh) -> 
   out_of = tariff.whole_charge_days(dates.days())
   ByDays {
     fixed: for_fixed(tariff, dates, out_of),
-    demand: share_out(:demand, billed.units, tariff, dates, out_of),
-    reactive: share_out(:reactive, excess.units, tariff, dates, dates.days()),
+    demand: shared(:demand, billed.units, tariff, dates, out_of),
+    reactive: shared(:reactive, excess.units, tariff, dates, dates.days()),
   }
 }
 
@@ -214,8 +214,8 @@ internal spec fn ByDays.are_for(
   }
 
   are_for_fixed(@fixed, tariff, dates, out_of)
-    and are_shares(@demand, :demand, billed.units, tariff, dates, out_of)
-    and are_shares(@reactive, :reactive, excess.units, tariff, dates, days)
+    and are_shared(@demand, :demand, billed.units, tariff, dates, out_of)
+    and are_shared(@reactive, :reactive, excess.units, tariff, dates, days)
 }
 
 // Each line pays for its days, out of `out_of`.
@@ -226,16 +226,18 @@ fn for_fixed(tariff: Tariff, dates: Dates, out_of: DayCount) -> List<FixedLine> 
   claim every line in result { line.amount >= 0 }
   claim result.sum(line => line.amount.units) * out_of <= 100_000_000_000_000_045 * dates.days()
 
-  parts = split_fixed(dates, tariff)
-  var found = List<FixedLine>()
-  for at, part in parts {
-    invariant found.sum(line => line.amount.units) * out_of
-      <= 100_000_000_000_000_045 * parts[..at].sum(done => done.dates.days())
+  found = split_fixed(dates, tariff).map(part => {
+    share = Share { days: part.dates.days(), out_of }
+    FixedLine { dates: part.dates, share, fee: part.price, amount: share.of_fee(part.price) }
+  })
 
-    (share, fee) = (Share { days: part.dates.days(), out_of }, part.price)
-    found.push(FixedLine { dates: part.dates, share, fee, amount: share.of_fee(fee) })
-  }
-
+  proof bound_the_sum(
+    found,
+    line => line.amount.units,
+    line => line.share.days,
+    out_of,
+    100_000_000_000_000_045,
+  )
   found
 }
 
@@ -253,7 +255,7 @@ pub spec fn are_for_fixed(lines: [FixedLine], tariff: Tariff, dates: Dates, out_
 }
 
 // Each line pays for the whole quantity, times its days out of `out_of`.
-fn share_out(
+fn shared(
   item: Item,
   thousandths: Int,
   tariff: Tariff,
@@ -263,35 +265,29 @@ fn share_out(
   require 1 <= dates.days() <= 45
   proved require Share { days: dates.days(), out_of }.fits(thousandths)
   claim never panics
-  claim are_shares(result, item, thousandths, tariff, dates, out_of)
+  claim are_shared(result, item, thousandths, tariff, dates, out_of)
   claim if thousandths == 0 { result.sum(line => line.amount) == 0 }
   claim every line in result { line.amount >= 0 }
   claim result.sum(line => line.amount.units) * out_of
     <= (100_000 * thousandths + 45) * dates.days()
 
-  parts = split(dates, tariff, item)
-  var found = List<SharedLine>()
-  for at, part in parts {
-    invariant found.sum(line => line.amount.units) * out_of
-      <= (100_000 * thousandths + 45) * parts[..at].sum(done => done.dates.days())
-    invariant found.sum(line => line.share.days) == parts[..at].sum(done => done.dates.days())
-    invariant if thousandths == 0 { found.sum(line => line.amount) == 0 }
-
+  found = split(dates, tariff, item).map(part => {
     (share, rate) = (Share { days: part.dates.days(), out_of }, part.price)
-    prove share.days <= dates.days()
     prove thousandths * share.days <= thousandths * dates.days()
-    found.push(SharedLine {
-      dates: part.dates,
-      share,
-      rate,
-      amount: share.of_price(thousandths, rate),
-    })
-  }
+    SharedLine { dates: part.dates, share, rate, amount: share.of_price(thousandths, rate) }
+  })
 
+  proof bound_the_sum(
+    found,
+    line => line.amount.units,
+    line => line.share.days,
+    out_of,
+    100_000 * thousandths + 45,
+  )
   found
 }
 
-pub spec fn are_shares(
+pub spec fn are_shared(
   lines: [SharedLine],
   item: Item,
   thousandths: Int,
@@ -311,6 +307,22 @@ pub spec fn are_shares(
     }
 }
 
+// If no line pays more than its share of `most` cents, nor do they all together.
+proof fn bound_the_sum<Line>(
+  lines: [Line],
+  cents: fn(Line) -> Int,
+  days: fn(Line) -> Int,
+  out_of: Int,
+  most: Int,
+) {
+  require every line in lines { cents(line) * out_of <= most * days(line) }
+  claim lines.sum(cents) * out_of <= most * lines.sum(days)
+
+  if lines.size > 0 {
+    bound_the_sum(lines[..lines.size - 1], cents, days, out_of, most)
+  }
+}
+
 // At the same prices, a smaller quantity never costs more.
 pub proof fn less_costs_no_more(
   less: [SharedLine],
@@ -323,8 +335,8 @@ pub proof fn less_costs_no_more(
 ) {
   require thousandths.0 <= thousandths.1
   require split(dates, tariffs.0, item) == split(dates, tariffs.1, item)
-  require are_shares(less, item, thousandths.0, tariffs.0, dates, out_of)
-  require are_shares(more, item, thousandths.1, tariffs.1, dates, out_of)
+  require are_shared(less, item, thousandths.0, tariffs.0, dates, out_of)
+  require are_shared(more, item, thousandths.1, tariffs.1, dates, out_of)
   claim less.sum(line => line.amount) <= more.sum(line => line.amount)
 
   prove every at, line in less { line.amount <= more[at].amount }

@@ -195,7 +195,7 @@ pub spec fn flow_the_same(slots: [Slot], others: [Slot]) -> Bool {
 
 // Two periods whose dates meet share out all that was imported from the start of one to the end of
 // the other.
-pub proof fn periods_share_out(first: Period, second: Period, readings: [Reading]) {
+pub proof fn periods_lose_nothing(first: Period, second: Period, readings: [Reading]) {
   require identical(first.clocks, second.clocks), first.dates.to == second.dates.from
   claim imported_during(first, readings) + imported_during(second, readings)
     == imported_between(first.start, second.start_of(second.quarters), readings)
@@ -311,7 +311,12 @@ pub spec fn sum_during(dates: Dates, period: Period, amounts: [IntervalKwh]) -> 
 }
 
 // Cutting some of a period's days in two loses no quarter hour, and repeats none.
-pub proof fn days_share_out(dates: Dates, cut: time.Date, period: Period, amounts: [IntervalKwh]) {
+pub proof fn days_lose_nothing(
+  dates: Dates,
+  cut: time.Date,
+  period: Period,
+  amounts: [IntervalKwh],
+) {
   require amounts.size == period.quarters
   require period.dates.from <= dates.from <= cut < dates.to <= period.dates.to
   claim sum_during(Dates { ..dates, to: cut }, period, amounts)

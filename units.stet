@@ -1,5 +1,4 @@
-// The quantities on a bill. All are exact decimals, and nothing here is ever a float. This is the
-// only place where money is rounded.
+// The quantities on a bill. All are exact decimals, and nothing here is ever a float.
 pub module
 
 pub type Kwh = Decimal(3)    // Energy, to the watt-hour.
@@ -28,10 +27,7 @@ pub fn price(thousandths: Int, rate: Rate) -> Money {
   claim result >= 0
   claim result.units <= 100_000 * thousandths
 
-  prove 0 <= thousandths * rate.units <= thousandths * 1_000_000_000_000
-  cents = thousandths.mul_div(rate.units, 10_000_000, :half_up)
-    else panic("the limits on readings and rates keep every price in range")
-  Money.units(cents)
+  Share { days: 1, out_of: 1 }.of_price(thousandths, rate)
 }
 
 pub type DayCount = Int where 1 <= it <= 45
@@ -47,15 +43,17 @@ pub spec fn Share.comes_to(self, amount: Money, billionths: Int) -> Bool {
     <= 5_000_000 * @out_of
 }
 
+// This panics only if the quantity is one that `fits` rules out.
 internal fn Share.of_price(self, thousandths: Int, rate: Rate) -> Money {
-  proved require @fits(thousandths)
-  claim never panics
+  require thousandths >= 0
   claim @comes_to(result, thousandths * rate.units)
   claim 0 <= result.units and result.units * @out_of <= (100_000 * thousandths + 45) * @days
 
-  cents = (thousandths * @days).mul_div(rate.units, 10_000_000 * @out_of, :half_up)
-    else panic("the limits on readings and rates keep every price in range")
-  Money.units(cents)
+  prove if @fits(thousandths) {
+    thousandths * rate.units * @days <= 44_160_000_000_000 * 1_000_000_000_000 * @out_of
+  }
+
+  @of(i128(thousandths) * rate.units)
 }
 
 // This share of the quantity is no more than the longest period can draw.
@@ -68,5 +66,14 @@ internal fn Share.of_fee(self, fee: Fee) -> Money {
   claim @comes_to(result, fee.units * 10_000_000)
   claim 0 <= result.units and result.units * @out_of <= 100_000_000_000_000_045 * @days
 
-  Money.units(fee.units.mul_div(@days, @out_of, :half_up) else panic("45 times a fee is in range"))
+  @of(i128(fee.units) * 10_000_000)
+}
+
+// Every amount of money is rounded here.
+fn Share.of(self, billionths: i128) -> Money {
+  require billionths >= 0
+  claim @comes_to(result, billionths)
+
+  cents = (billionths * @days + 5_000_000 * @out_of) / (10_000_000 * @out_of)
+  Money.units(Int.of(cents) else panic("the limits on readings and rates keep a price in range"))
 }

@@ -22,7 +22,7 @@ pub proof fn bills_meet(
   } by {
     if build(tariffs.0, months.0, readings, histories.0, dates.0, credits.0) returns first {
       if build(tariffs.1, months.1, readings, histories.1, dates.1, credits.1) returns second {
-        meter.periods_share_out(first.period, second.period, readings)
+        meter.periods_lose_nothing(first.period, second.period, readings)
       }
     }
   }
