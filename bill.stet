@@ -8,6 +8,8 @@ import tzdata
 import ./credit { BroughtForward, Charges, Credit }
 import ./demand { Demand, PastPeak }
 import ./energy
+import ./limits { max_charges, max_demand_charge, max_energy, max_energy_charge, max_fixed_charge }
+import ./limits { max_kw, max_penalty, max_quarters }
 import ./lines { FixedLine, MeteredLine, SharedLine }
 import ./meter { Reading, Slot, Totals }
 import ./peak
@@ -160,20 +162,20 @@ pub fn build(
     tariff.demand.minimum_kw,
   )
 
-  // The limits in units.stet bound each quantity, so no price or sum below can overflow.
-  prove 0 <= billed_demand.measured.kw <= 40_000_000
-  prove 0 <= billed_demand.billed <= 40_000_000
+  // limits.stet bounds each quantity, so no price or sum below can overflow.
+  prove 0 <= billed_demand.measured.kw <= max_kw
+  prove 0 <= billed_demand.billed <= max_kw
   prove energy_lines.sum(line => line.kwh) == usage.imported
-  prove 0 <= energy_lines.sum(line => line.amount) <= 44_160_000_000_000_000
+  prove 0 <= energy_lines.sum(line => line.amount) <= max_energy_charge
 
   ignored_reactive = reactive_to_ignore(tariff.power_factor_terms(), slots)
   counted_reactive = usage.reactive - ignored_reactive
   prove 0 <= ignored_reactive <= usage.reactive
-  prove 0 <= counted_reactive <= 44_160_000_000
-  prove 0 <= usage.imported <= 44_160_000_000
+  prove 0 <= counted_reactive <= max_energy
+  prove 0 <= usage.imported <= max_energy
   (factor, excess) =
     factor_and_excess(tariff.power_factor_terms().threshold, usage.imported, counted_reactive)
-  prove 0 <= excess <= 44_160_000_000
+  prove 0 <= excess <= max_energy
 
   by_days = lines.by_days(tariff, period.dates, billed_demand.billed, excess)
   charges = add_up(by_days, energy_lines)
@@ -208,7 +210,7 @@ pub fn build(
 }
 
 fn reactive_to_ignore(terms: power_factor.Terms, slots: [Slot]) -> Kvarh {
-  proved require slots.size <= 46 * 96
+  proved require slots.size <= max_quarters
   claim never panics
 
   match terms.while_exporting {
@@ -219,24 +221,24 @@ fn reactive_to_ignore(terms: power_factor.Terms, slots: [Slot]) -> Kvarh {
 
 fn factor_and_excess(threshold: Factor, imported: Kwh, reactive: Kvarh) -> (Factor?, Kvarh) {
   // A period's totals are never so large that their squares overflow.
-  proved require 0 <= imported <= 44_160_000_000 and 0 <= reactive <= 44_160_000_000
+  proved require 0 <= imported <= max_energy and 0 <= reactive <= max_energy
   claim never panics
 
   (power_factor.measure(imported, reactive), power_factor.excess(threshold, imported, reactive))
 }
 
 fn add_up(by_days: lines.ByDays, energy: [lines.EnergyLine]) -> Charges {
-  // No amount is negative, and the limits in units.stet bound each charge, so no sum overflows.
+  // No amount is negative, and limits.stet bounds each charge, so no sum overflows.
   proved require (every line in by_days.fixed { line.amount >= 0 })
-    and by_days.fixed.sum(line => line.amount) <= 1_610_000_000_000_000
+    and by_days.fixed.sum(line => line.amount) <= max_fixed_charge
   proved require (every line in energy { line.amount >= 0 })
-    and energy.sum(line => line.amount) <= 44_160_000_000_000_000
+    and energy.sum(line => line.amount) <= max_energy_charge
   proved require (every line in by_days.demand { line.amount >= 0 })
-    and by_days.demand.sum(line => line.amount) <= 70_000_000_000_000
+    and by_days.demand.sum(line => line.amount) <= max_demand_charge
   proved require (every line in by_days.reactive { line.amount >= 0 })
-    and by_days.reactive.sum(line => line.amount) <= 44_160_000_000_000_001
+    and by_days.reactive.sum(line => line.amount) <= max_penalty
   claim never panics
-  claim result.fixed + result.energy + result.demand + result.reactive <= 91_000_000_000_000_000
+  claim result.fixed + result.energy + result.demand + result.reactive <= max_charges
 
   Charges {
     fixed: by_days.fixed.sum(line => line.amount),
@@ -257,8 +259,7 @@ fn credit_exports(
   brought_forward: BroughtForward,
 ) -> Exports {
   require slots.size == period.quarters
-  proved require charges.fixed + charges.energy + charges.demand + charges.reactive
-    <= 91_000_000_000_000_000
+  proved require charges.fixed + charges.energy + charges.demand + charges.reactive <= max_charges
   claim never panics
   claim lines.are_metered(
     result.lines,

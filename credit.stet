@@ -2,6 +2,7 @@
 // doesn't protect.
 pub module
 
+import ./limits { max_brought_forward }
 import ./units { Kwh, Money, Rate }
 
 pub type Charge = fixed | energy | demand | reactive
@@ -39,7 +40,7 @@ pub spec fn protected_part(charges: Charges, protected: [Charge]) -> Money {
 }
 
 // The export credit that's left over from earlier bills.
-pub type BroughtForward = Money where 0 <= it <= 1_000_000_000_000_000
+pub type BroughtForward = Money where 0 <= it <= max_brought_forward
 
 // `applied` comes off the bill, and `unused` is the rest of what was earned or brought forward.
 pub data Credit {

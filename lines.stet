@@ -3,6 +3,8 @@ pub module
 
 import time
 import ./energy { Band }
+import ./limits { max_cents_per_thousandth, max_days, max_demand_charge, max_energy, max_fee_cents }
+import ./limits { max_fixed_charge, max_kw, max_penalty, rounding_cents }
 import ./meter { Slot }
 import ./period { Dates, Period }
 import ./prices { Item, Part, split, split_fixed }
@@ -31,7 +33,8 @@ internal fn metered(
   claim are_metered(result, item, amounts, tariff, period)
   claim result.sum(line => line.kwh) == amounts.sum()
   claim every line in result { line.amount >= 0 }
-  claim result.sum(line => line.amount.units) <= 100_000 * result.sum(line => line.kwh.units)
+  claim result.sum(line => line.amount.units)
+    <= max_cents_per_thousandth * result.sum(line => line.kwh.units)
 
   parts = split(period.dates, tariff, item)
   proof parts_lose_nothing(parts, period.dates, period, amounts)
@@ -89,7 +92,8 @@ internal fn for_energy(tariff: Tariff, period: Period, slots: [Slot]) -> List<En
   claim are_for_bands(result, tariff.energy, tariff, period, slots)
   claim result.sum(line => line.kwh) == slots.sum(slot => meter.imported_in(slot))
   claim every line in result { line.amount >= 0 }
-  claim result.sum(line => line.amount.units) <= 100_000 * result.sum(line => line.kwh.units)
+  claim result.sum(line => line.amount.units)
+    <= max_cents_per_thousandth * result.sum(line => line.kwh.units)
 
   whens = energy.times_of_use(period, tariff.holidays)
   proof energy.cover_every_period(tariff.energy, tariff.holidays, period)
@@ -100,7 +104,8 @@ internal fn for_energy(tariff: Tariff, period: Period, slots: [Slot]) -> List<En
     invariant found.sum(line => line.kwh) == tariff.energy[..at].sum(
       done => energy.imports_under(done, tariff.energy, whens, slots).sum()
     )
-    invariant found.sum(line => line.amount.units) <= 100_000 * found.sum(line => line.kwh.units)
+    invariant found.sum(line => line.amount.units)
+      <= max_cents_per_thousandth * found.sum(line => line.kwh.units)
 
     parts = metered(:energy(band), band.imports(tariff.energy, whens, slots), tariff, period)
     found.append(parts.map(part => EnergyLine {
@@ -180,16 +185,16 @@ internal data ByDays {
 }
 
 internal fn by_days(tariff: Tariff, dates: Dates, billed: Kw, excess: Kvarh) -> ByDays {
-  require 1 <= dates.days() <= 45, 0 <= billed <= 40_000_000, 0 <= excess <= 44_160_000_000
+  require 1 <= dates.days() <= max_days, 0 <= billed <= max_kw, 0 <= excess <= max_energy
   claim never panics
   claim result.are_for(tariff, dates, billed, excess)
   claim if excess == 0 { result.reactive.sum(line => line.amount) == 0 }
   claim (every line in result.fixed { line.amount >= 0 })
-    and result.fixed.sum(line => line.amount) <= 1_610_000_000_000_000
+    and result.fixed.sum(line => line.amount) <= max_fixed_charge
   claim (every line in result.demand { line.amount >= 0 })
-    and result.demand.sum(line => line.amount) <= 70_000_000_000_000
+    and result.demand.sum(line => line.amount) <= max_demand_charge
   claim (every line in result.reactive { line.amount >= 0 })
-    and result.reactive.sum(line => line.amount) <= 44_160_000_000_000_001
+    and result.reactive.sum(line => line.amount) <= max_penalty
 
   out_of = tariff.whole_charge_days(dates.days())
   ByDays {
@@ -220,11 +225,12 @@ internal spec fn ByDays.are_for(
 
 // Each line pays for its days, out of `out_of`.
 fn for_fixed(tariff: Tariff, dates: Dates, out_of: DayCount) -> List<FixedLine> {
-  require 1 <= dates.days() <= 45
+  require 1 <= dates.days() <= max_days
   claim never panics
   claim are_for_fixed(result, tariff, dates, out_of)
   claim every line in result { line.amount >= 0 }
-  claim result.sum(line => line.amount.units) * out_of <= 100_000_000_000_000_045 * dates.days()
+  claim result.sum(line => line.amount.units) * out_of
+    <= (max_fee_cents + rounding_cents) * dates.days()
 
   found = split_fixed(dates, tariff).map(part => {
     share = Share { days: part.dates.days(), out_of }
@@ -236,7 +242,7 @@ fn for_fixed(tariff: Tariff, dates: Dates, out_of: DayCount) -> List<FixedLine> 
     line => line.amount.units,
     line => line.share.days,
     out_of,
-    100_000_000_000_000_045,
+    max_fee_cents + rounding_cents,
   )
   found
 }
@@ -262,18 +268,23 @@ fn shared(
   dates: Dates,
   out_of: DayCount,
 ) -> List<SharedLine> {
-  require 1 <= dates.days() <= 45
+  require 1 <= dates.days() <= max_days
   proved require Share { days: dates.days(), out_of }.fits(thousandths)
   claim never panics
   claim are_shared(result, item, thousandths, tariff, dates, out_of)
   claim if thousandths == 0 { result.sum(line => line.amount) == 0 }
   claim every line in result { line.amount >= 0 }
   claim result.sum(line => line.amount.units) * out_of
-    <= (100_000 * thousandths + 45) * dates.days()
+    <= (max_cents_per_thousandth * thousandths + rounding_cents) * dates.days()
 
   found = split(dates, tariff, item).map(part => {
     (share, rate) = (Share { days: part.dates.days(), out_of }, part.price)
+
+    // A part has no more days than the period, so its share fits too.
+    prove share.days <= dates.days()
     prove thousandths * share.days <= thousandths * dates.days()
+    prove share.fits(thousandths)
+
     SharedLine { dates: part.dates, share, rate, amount: share.of_price(thousandths, rate) }
   })
 
@@ -282,7 +293,7 @@ fn shared(
     line => line.amount.units,
     line => line.share.days,
     out_of,
-    100_000 * thousandths + 45,
+    max_cents_per_thousandth * thousandths + rounding_cents,
   )
   found
 }

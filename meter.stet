@@ -3,6 +3,7 @@ pub module
 
 import time
 import zone
+import ./limits { max_reading_units }
 import ./period { Dates, Period, is_during, quarter_hour }
 import ./units { IntervalKvarh, IntervalKwh, Kvarh, Kwh }
 
@@ -274,9 +275,9 @@ pub data Totals { imported: Kwh, exported: Kwh, reactive: Kvarh }
 
 pub fn totals(slots: [Slot]) -> Totals {
   // These only rule out overflow. `bill.build` claims the totals themselves.
-  claim 0 <= result.imported.units <= 10_000_000_000 * slots.size
-  claim 0 <= result.exported.units <= 10_000_000_000 * slots.size
-  claim 0 <= result.reactive.units <= 10_000_000_000 * slots.size
+  claim 0 <= result.imported.units <= max_reading_units * slots.size
+  claim 0 <= result.exported.units <= max_reading_units * slots.size
+  claim 0 <= result.reactive.units <= max_reading_units * slots.size
 
   Totals {
     imported: slots.sum(slot => imported_in(slot)),
@@ -290,7 +291,7 @@ pub fn total_during(dates: Dates, period: Period, amounts: [IntervalKwh]) -> Kwh
   require amounts.size == period.quarters
   claim never panics
   claim result == sum_during(dates, period, amounts)
-  claim 0 <= result.units <= 10_000_000_000 * amounts.size
+  claim 0 <= result.units <= max_reading_units * amounts.size
 
   (start, end) = (period.clocks.start_of_day(dates.from), period.clocks.start_of_day(dates.to))
   var total: Kwh = 0

@@ -4,6 +4,7 @@ pub module
 
 import time
 import zone
+import ./limits { max_days, max_quarters }
 
 pub const quarter_hour = 15m
 
@@ -37,8 +38,7 @@ pub fn Dates.years(self) -> List<time.Year> {
   years
 }
 
-// No period of 45 days is longer, whatever its clocks do.
-pub type QuarterCount = Int where 1 <= it <= 46 * 96
+pub type QuarterCount = Int where 1 <= it <= max_quarters
 
 pub type Period {
   pub readonly month: time.YearMonth,  // This names the bill, and anchors the look-back.
@@ -49,7 +49,7 @@ pub type Period {
   pub readonly clocks: zone.Zone,
 } where time.min_millis <= start.ms() <= time.max_millis
   claim is_in_the_calendar(@month, @dates) and (@start + 15m * @quarters).ms() <= time.max_millis
-  claim 1 <= @dates.days() <= 45
+  claim 1 <= @dates.days() <= max_days
   claim @has_given_dates or @dates == dates_of(@month, none)
   claim @start == @clocks.start_of_day(@dates.from)
   claim @start + 15m * @quarters == @clocks.start_of_day(@dates.to)
@@ -172,7 +172,7 @@ fn Period.lay_out(month: time.YearMonth, take clocks: zone.Zone, given: Dates?) 
 
   next = month.plus_months(1) else panic("only the year 9999 has a last month")
   dates = given else Dates { from: month.first_day(), to: next.first_day() }
-  if not (1 <= dates.days() <= 45) { fail :days }
+  if not (1 <= dates.days() <= max_days) { fail :days }
   if dates.from < first_date or dates.to > last_end { fail :year }
   if month < dates.from.year_month() or month > dates.to.year_month() { fail :outside_its_dates }
 

@@ -4,6 +4,7 @@
 // numbers, so no rounding can put a site on the wrong side of the threshold.
 pub module
 
+import ./limits { max_energy, max_energy_units }
 import ./units { Kvarh, Kwh, Rate }
 
 pub type Thousandths = Decimal(3)
@@ -22,8 +23,9 @@ fn reaches(factor: Factor, imported: Kwh, reactive: Kvarh) -> Bool {
   claim result == is_at_least(factor.units, imported.units, reactive.units)
 
   // The squares of a period's totals leave plenty of room in 128 bits.
-  prove if 0 <= imported <= 44_160_000_000 { 0 <= imported.units * imported.units <= 1 << 91 }
-  prove if 0 <= reactive <= 44_160_000_000 { 0 <= reactive.units * reactive.units <= 1 << 91 }
+  spec max_squared = max_energy_units * max_energy_units
+  prove if 0 <= imported <= max_energy { 0 <= imported.units * imported.units <= max_squared }
+  prove if 0 <= reactive <= max_energy { 0 <= reactive.units * reactive.units <= max_squared }
   prove 0 <= factor.units * factor.units <= 1_000_000
 
   real_squared = i128(imported.units) * imported.units

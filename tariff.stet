@@ -6,6 +6,7 @@ import time
 import ./credit
 import ./demand
 import ./energy { Band }
+import ./limits { min_base_days }
 import ./power_factor
 import ./prices { Change }
 import ./units { DayCount, Fee }
@@ -27,7 +28,7 @@ pub data Tariff {
 pub Tariff is Json { null_is_none = false }
 
 pub type DayLimit = Int where it >= 0
-pub type BaseDays = Int where 28 <= it <= 31
+pub type BaseDays = Int where min_base_days <= it <= 31
 
 // A period with fewer days than `min_days`, or more than `max_days`, is prorated.
 pub data Prorate { min_days: DayLimit, max_days: DayLimit, base_days: BaseDays }

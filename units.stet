@@ -1,19 +1,20 @@
 // The quantities on a bill. All are exact decimals, and nothing here is ever a float.
 pub module
 
+import ./limits { max_cents_per_thousandth, max_days, max_energy_charge, max_energy_units, max_fee }
+import ./limits { max_fee_cents, max_kw, max_rate, max_reading, rounding_cents }
+
 pub type Kwh = Decimal(3)    // Energy, to the watt-hour.
 pub type Kvarh = Decimal(3)  // Reactive energy, to the var-hour.
 pub type Kw = Decimal(3)     // Power, to the watt.
 pub type Money = Decimal(2)
 pub type PerUnit = Decimal(6)
 
-// The spec has no limits. These come from the arithmetic: the longest period at the largest reading
-// and the largest rate has to fit in 64 bits. They allow a site that draws 40 GW.
-pub type IntervalKwh = Kwh where 0 <= it <= 10_000_000
-pub type IntervalKvarh = Kvarh where 0 <= it <= 10_000_000
-pub type PeakKw = Kw where 0 <= it <= 40_000_000
-pub type Rate = PerUnit where 0 <= it <= 1_000_000  // The price of one kWh, kvarh or kW.
-pub type Fee = Money where 0 <= it <= 1_000_000_000_000_000
+pub type IntervalKwh = Kwh where 0 <= it <= max_reading
+pub type IntervalKvarh = Kvarh where 0 <= it <= max_reading
+pub type PeakKw = Kw where 0 <= it <= max_kw
+pub type Rate = PerUnit where 0 <= it <= max_rate  // The price of one kWh, kvarh or kW.
+pub type Fee = Money where 0 <= it <= max_fee
 
 // Whether `amount` is the exact price to the nearest cent, where half a cent rounds up.
 pub spec fn is_price(amount: Money, thousandths: Int, rate: Rate) -> Bool {
@@ -25,12 +26,12 @@ pub fn price(thousandths: Int, rate: Rate) -> Money {
   require thousandths >= 0
   claim is_price(result, thousandths, rate)
   claim result >= 0
-  claim result.units <= 100_000 * thousandths
+  claim result.units <= max_cents_per_thousandth * thousandths
 
   Share { days: 1, out_of: 1 }.of_price(thousandths, rate)
 }
 
-pub type DayCount = Int where 1 <= it <= 45
+pub type DayCount = Int where 1 <= it <= max_days
 
 // The fraction of a charge that some days pay. It's never reduced.
 pub data Share { days: DayCount, out_of: DayCount }
@@ -43,14 +44,15 @@ pub spec fn Share.comes_to(self, amount: Money, billionths: Int) -> Bool {
     <= 5_000_000 * @out_of
 }
 
-// This panics only if the quantity is one that `fits` rules out.
 internal fn Share.of_price(self, thousandths: Int, rate: Rate) -> Money {
   require thousandths >= 0
   claim @comes_to(result, thousandths * rate.units)
-  claim 0 <= result.units and result.units * @out_of <= (100_000 * thousandths + 45) * @days
+  claim 0 <= result.units
+    and result.units * @out_of <= (max_cents_per_thousandth * thousandths + rounding_cents) * @days
 
+  // A quantity that fits has a price that does, so only another can panic.
   prove if @fits(thousandths) {
-    thousandths * rate.units * @days <= 44_160_000_000_000 * 1_000_000_000_000 * @out_of
+    thousandths * rate.units * @days <= max_energy_charge.units * billionths_per_cent * @out_of
   }
 
   @of(i128(thousandths) * rate.units)
@@ -58,22 +60,25 @@ internal fn Share.of_price(self, thousandths: Int, rate: Rate) -> Money {
 
 // This share of the quantity is no more than the longest period can draw.
 pub spec fn Share.fits(self, thousandths: Int) -> Bool {
-  0 <= thousandths and thousandths * @days <= 44_160_000_000_000 * @out_of
+  0 <= thousandths and thousandths * @days <= max_energy_units * @out_of
 }
 
 internal fn Share.of_fee(self, fee: Fee) -> Money {
   claim never panics
   claim @comes_to(result, fee.units * 10_000_000)
-  claim 0 <= result.units and result.units * @out_of <= 100_000_000_000_000_045 * @days
+  claim 0 <= result.units and result.units * @out_of <= (max_fee_cents + rounding_cents) * @days
 
-  @of(i128(fee.units) * 10_000_000)
+  @of(i128(fee.units) * billionths_per_cent)
 }
+
+const billionths_per_cent = 10_000_000
 
 // Every amount of money is rounded here.
 fn Share.of(self, billionths: i128) -> Money {
   require billionths >= 0
   claim @comes_to(result, billionths)
 
-  cents = (billionths * @days + 5_000_000 * @out_of) / (10_000_000 * @out_of)
+  divisor = billionths_per_cent * @out_of
+  cents = (billionths * @days + divisor / 2) / divisor
   Money.units(Int.of(cents) else panic("the limits on readings and rates keep a price in range"))
 }
