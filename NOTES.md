@@ -35,10 +35,8 @@ None.
   their day. If the clocks then go back past that midnight, the time that's repeated is on the new
   side, for readings and for past peaks.
 - Days are counted on the calendar, however long the clocks make them, and even if they skip one.
-- A period is refused if it isn't a whole number of quarter hours, if the clocks skip all of it, or
-  if its month or any of its days is in the year 0 or 9999.
-- The time zones EST and MST have no daylight saving time, unlike America/New_York and
-  America/Denver.
+- A period is refused if it isn't a whole number of quarter hours, if the clocks skip all of it or
+  stretch it past 46 days, or if its month or any of its days is in the year 0 or 9999.
 - Time zones come from a copy of the tz database that's built in, so a new clock rule needs a new
   build.
 
@@ -48,9 +46,9 @@ None.
   starts between its quarter hours.
 - A row with all three values blank is a missing reading, unless another row gives that quarter
   hour's values. A row with only some blank is refused.
-- Nothing is billed for a missing reading. It's never estimated, and the bill says that it's
-  incomplete. The total can then be too low or too high: missing exports lose their credit, and the
-  readings that are left can have a poor power factor when the whole period's was good.
+- Nothing is billed for a missing reading, and the bill says that it's incomplete. Missing exports
+  lose their credit, and the readings that are left can have a poor power factor when the whole
+  period's was good.
 - Imports and exports are never netted, even within a quarter hour.
 
 ### Energy bands and holidays
@@ -60,8 +58,8 @@ None.
 - A tariff is refused if any time of the year has no energy band, or has two.
 - A span includes its start and not its end, and can't cross midnight. Write a night as two spans.
 - A band's `times`, and a span's `months` and `days`, may be left out, but an empty list is refused.
-- The note on a weekend holiday goes by spans' `days` alone. So it's given even if the span is for
-  other months, or another span gives the holiday the same rate.
+- A holiday on a Saturday or a Sunday gets its note if some span's `days` names that day but not
+  `holiday`, even if that span is for other months, or another gives the holiday the same rate.
 
 ### Demand
 - A missing reading counts as no draw in a demand window.
@@ -74,28 +72,37 @@ None.
   measured peak is named before the carried one, and that before the minimum.
 - Two peaks for one month are refused, and so is a bad peak of any age, even one that the ratchet
   doesn't reach.
+- A peak's `start` has to be in its own month. With dates, it may be up to two calendar months
+  before or after that, but a peak in the look-back has to start before the period.
+- A peaks file with no `start` column may have no other column, even one with a blank heading, in
+  case that's `start` misspelled. A file that has `start` may have others, and so may the readings.
 - A note names each month of the look-back that has no peak. The bill is still complete, and the
   exit code is 0.
 - A null `ratchet` is no ratchet.
 
 ### Power factor
 - Reactive energy is lagging only.
-- Poor power factor is charged by each kvarh of the period beyond what the threshold allows. It
-  never raises the billed demand.
+- The power factor is that of the whole period's imports and counted reactive energy. A poor one
+  never raises the billed demand, and its penalty is never prorated.
 - With `ignored`, the reactive energy of exporting quarter hours is left out of the power factor,
   the penalty and the kvarh shown under the power factor. Their imports still earn free kvarh. A
   note gives what was left out, if that and the threshold are both above zero.
 - A quarter hour whose exports equal its imports isn't exporting, even if both are zero.
 
 ### Changes of price
-- Every change is checked, even one that's outside the period. Its `demand`, `power_factor` and
-  `export` each need their `rate`, and nothing in it may be null.
-- A tariff that writes out `power_factor` or `export` has it, even with a rate of 0, so a change may
-  price it.
+- A change needs only its `from`, and can set nothing but prices. Each holds until it's changed
+  again.
+- Every change is checked, even one that's outside the period. Its date has to be later than the one
+  before. Its `demand`, `power_factor` and `export` each need their `rate`, and nothing in it may be
+  null. It may name a band only once, by a name that's exactly one band's.
+- A change may price `power_factor` or `export` only if the tariff writes that out, even with a rate
+  of 0.
 - A change that repeats the price in force splits nothing. A price that goes back to what it was
   starts a new part.
 
 ### Credit
+- Credit is added up, and applied once to the whole bill. What's brought forward is shown whole, and
+  is used even if nothing was exported or the tariff has no `export`.
 - Credit that can't be used, old or new, is shown as one figure. It isn't paid out, and reaches a
   later bill only if it's given to that bill. Neither kind is used before the other.
 - `--credit` takes digits, and then perhaps a point and one or two more. So `+5`, `-0`, `1e3`, `.5`,
@@ -105,6 +112,7 @@ None.
 ### The printed bill
 - The fixed charge has no quantity. Its line is left off only if its price is 0 on every day.
 - A part of a split line always shows its fraction, even if that's 30/30 in a prorated period.
+- Missing quarter hours that follow one another are shown as one gap.
 - A measured peak of zero says `nothing was imported`, or if any reading is missing,
   `no reading shows an import`.
 - A bill prints offsets to the minute. So where one had seconds, as in Liberia until 1972, a time

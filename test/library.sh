@@ -190,3 +190,19 @@ test "the names that are kept for older callers mean the same as the new ones" {
 }
 STET
 stet test src/caller.stet
+
+# README.md's sample works as it's shown.
+sed -n '/^```stet$/,/^```$/p' "$library/README.md" | grep -v '^```' > src/sample.stet
+cat >> src/sample.stet <<'STET'
+
+test "the sample sums up a bill" {
+  tariff = `
+    {"name": "Flat", "currency": "GBP", "time_zone": "UTC",
+     "energy": [{"name": "All day", "rate": 0.25}], "demand": {"rate": 10}}
+    `
+  readings = "start,import_kwh,export_kwh,reactive_kvarh\n2026-02-10T09:00:00Z,1,0,0\n"
+  expect summary(time.YearMonth { year: 2026, month: 2 }, tariff, readings, "month,peak_kw\n")
+    == "40.25 for 4.000 kW, with 2687 readings missing"
+}
+STET
+stet test src/sample.stet
