@@ -252,9 +252,7 @@ fn price_on<Price: Plain + Equal>(
 ) -> Price {
   claim is_in_force(result, date, own, changes, price_in)
 
-  for at, change in reverse changes {
-    invariant are_silent(changes, at, date, price_in)
-
+  for change in reverse changes {
     if change.from <= date and price_in(change) is some(price) { return price }
   }
 
