@@ -3,8 +3,8 @@
 // fit in 64 bits of cents. They allow a site that draws 40 GW.
 //
 // To move a limit, change it in this first group. The rest follow, and `stet prove` says whether
-// everything still fits. The rules for a valid period, the refusals and the documents spell out
-// their own numbers, so change those too.
+// everything still fits. The rules for a valid period, the refusals, the tests and the documents
+// spell out their own numbers, so change those too.
 import ./units { Money }
 
 internal const max_reading = 10_000_000  // kWh or kvarh in one quarter hour
