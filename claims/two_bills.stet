@@ -148,6 +148,7 @@ pub proof fn credit_changes_no_charge(
 // What the proofs below need of `build`'s claims.
 spec fn Bill.follows_from(self, readings: [Reading], history: [PastPeak]) -> Bool {
   meter.are_valid(readings, @period.dates, @period.clocks)
+    and 0 <= @ignored_reactive <= @usage.reactive
     and @accounts_for(readings)
     and @prices_energy_once(readings)
     and @prices_exports_once(readings)
