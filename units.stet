@@ -28,7 +28,7 @@ pub fn price(thousandths: Int, rate: Rate) -> Money {
   claim result >= 0
   claim result.units <= max_cents_per_thousandth * thousandths
 
-  Share { days: 1, out_of: 1 }.of_price(thousandths, rate)
+  Share { days: 1, out_of: 1 }.of(i128(thousandths) * rate.units)
 }
 
 pub type DayCount = Int where 1 <= it <= max_days
@@ -45,15 +45,14 @@ pub spec fn Share.comes_to(self, amount: Money, billionths: Int) -> Bool {
 }
 
 internal fn Share.of_price(self, thousandths: Int, rate: Rate) -> Money {
-  require thousandths >= 0
+  proved require @fits(thousandths)
+  claim never panics
   claim @comes_to(result, thousandths * rate.units)
   claim 0 <= result.units
     and result.units * @out_of <= (max_cents_per_thousandth * thousandths + rounding_cents) * @days
 
-  // A quantity that fits has a price that does, so only another can panic.
-  prove if @fits(thousandths) {
-    thousandths * rate.units * @days <= max_energy_charge.units * billionths_per_cent * @out_of
-  }
+  // A quantity that fits has a price that does.
+  prove thousandths * rate.units * @days <= max_energy_charge.units * billionths_per_cent * @out_of
 
   @of(i128(thousandths) * rate.units)
 }
