@@ -282,7 +282,6 @@ fn shared(
 
     // A part has no more days than the period, so its share fits too.
     prove share.days <= dates.days()
-    prove thousandths * share.days <= thousandths * dates.days()
     prove share.fits(thousandths)
 
     SharedLine { dates: part.dates, share, rate, amount: share.of_price(thousandths, rate) }

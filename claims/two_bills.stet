@@ -49,6 +49,7 @@ pub proof fn changes_alter_no_quantity(
   } by {
     if build(tariff, month, readings, history, dates, brought) returns first {
       if build(changed, month, readings, history, dates, brought) returns second {
+        // Both quantities follow from the readings, and from terms that no change can touch.
         readings_set_the_quantities(first, second, readings, readings, history)
       }
     }
